@@ -1,0 +1,64 @@
+// A truck's equipment: the wiring, which is fixed, and the settings, which an engineer can change.
+
+pub type Milliseconds = Int where it >= 0
+pub type Channel = Int where it >= 1
+pub type PortId = index of Wiring.ports
+
+pub type Side = left | right | mono
+pub data Sound { name: Text, side: Side }
+
+// A connector on a device. It carries any number of audio channels.
+pub data Port { device: Text, name: Text }
+
+// One audio channel of one port.
+pub data Point { port: PortId, channel: Channel }
+
+// Where a port gets its sound.
+pub type Supply = cable(PortId) | source | router | shuffler
+
+// The delay is the cable's for an input, and the device's latency for an output.
+pub data Feed { supply: Supply, delay: Milliseconds = 0 }
+
+pub data Wiring {
+  ports: List<Port> = [],
+  feeds: Map<PortId, Feed> = Map(),  // An input with no cable has no feed.
+  sounds: Map<Point, Sound> = Map(),
+}
+
+// A router switches all of an output's channels together, and a shuffler sets each one by itself.
+pub type Setting = route(PortId) | shuffle(Point)
+
+pub type Choice = off | whole_port(PortId) | one_channel(input: Point, delay: Milliseconds)
+
+// A setting that isn't listed is off.
+pub type Settings = Map<Setting, Choice>
+
+// Why a path goes no further.
+pub type End = sound(Sound) | no_cable | switched_off | unused_channel
+
+pub type Upstream = from(Point) | end(End)
+
+// One step towards the source. Delays are added as i128s, so that no sum of them can overflow.
+pub data Hop { upstream: Upstream, delay: i128 = 0 }
+
+// Says where a point gets its sound, and how long the sound takes to reach it from there.
+pub fn Wiring.hop(self, settings: Settings, point: Point) -> Hop {
+  feed = @feeds.get(point.port) else return Hop { upstream: :end(:no_cable) }
+  match feed.supply {
+    :cable(output) => Hop { upstream: :from(Point { ..point, port: output }), delay: feed.delay }
+    :source => {
+      sound = @sounds.get(point) else return Hop { upstream: :end(:unused_channel) }
+      Hop { upstream: :end(:sound(sound)), delay: feed.delay }
+    }
+    :router => switch_hop(settings.get(:route(point.port)) else :off, point.channel, feed.delay)
+    :shuffler => switch_hop(settings.get(:shuffle(point)) else :off, point.channel, feed.delay)
+  }
+}
+
+fn switch_hop(choice: Choice, channel: Channel, latency: Milliseconds) -> Hop {
+  match choice {
+    :off => Hop { upstream: :end(:switched_off) }
+    :whole_port(port) => Hop { upstream: :from(Point { port, channel }), delay: latency }
+    :one_channel(input, delay) => Hop { upstream: :from(input), delay: i128(latency) + delay }
+  }
+}
