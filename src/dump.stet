@@ -1,0 +1,197 @@
+// Reads a dump of a truck's devices, cables, router selections and channel shuffles.
+import ./names {
+  BadLine, Mistake, expected, quoted, read_channel, read_milliseconds, read_name, read_side,
+}
+import ./truck {
+  Choice, Feed, Milliseconds, Point, Port, PortId, Setting, Settings, Sound, Supply, Wiring,
+}
+
+type DeviceKind = source | router | shuffler | server
+type Device { kind: DeviceKind, latency: Milliseconds }
+type Direction = input | output
+type SoundKind = camera | commentary | crowd | other
+
+pub type Dump {
+  pub readonly wiring: Wiring = Wiring {},
+  pub readonly settings: Settings = Map(),
+  pub readonly setting_lines: Map<Setting, Int> = Map(),
+  devices: Map<Text, Device> = Map(),
+  port_ids: Map<Port, (PortId, Direction)> = Map(),
+  sound_kinds: Map<Text, SoundKind> = Map(),
+}
+
+pub fn read(text: Str) -> Dump {
+  var dump = Dump {}
+  lines = text.trim_prefix("\u{feff}").lines().map(line => line.cut('#').0.words().list())
+
+  // Devices are read first, so that the lines can come in any order.
+  for is_reading_devices in [true, false] {
+    for index, words in lines {
+      keyword = words.first() else continue
+      line = index + 1
+      {
+        match DeviceKind.from_name(keyword) {
+          some(kind) => if is_reading_devices { dump.add_device(kind, words[1..]) }
+          none => if not is_reading_devices { dump.add_statement(keyword, words[1..], line) }
+        }
+      } catch mistake {
+        fail BadLine { line, message: mistake.message }
+      }
+    }
+  }
+
+  dump
+}
+
+pub fn Dump.is_commentary(self, sound: Sound) -> Bool {
+  @sound_kinds.get(sound.name) == :commentary
+}
+
+fn Dump.add_device(edit self, kind: DeviceKind, words: [Str]) {
+  latency = match words {
+    [_] => 0
+    [_, "latency", amount] if kind != :server => read_milliseconds(amount)
+    _ if kind == :server => fail usage("server NAME")
+    _ => fail usage("{kind.name} NAME [latency MS]")
+  }
+
+  name = read_name(words[0])
+  if @devices.has(name) {
+    fail Mistake { message: "there's already a device named {name}" }
+  }
+
+  @devices[name] = Device { kind, latency }
+}
+
+fn Dump.add_statement(edit self, keyword: Str, words: [Str], line: Int) {
+  match keyword {
+    "sound" => @add_sound(words)
+    "cable" => @add_cable(words)
+    "route" => @add_route(words, line)
+    "shuffle" => @add_shuffle(words, line)
+    _ => fail expected("source, router, shuffler, server, sound, cable, route or shuffle", keyword)
+  }
+}
+
+fn Dump.add_sound(edit self, words: [Str]) {
+  [place, kind_word, name_word, side] =
+    words else fail usage("sound SOURCE.OUTPUT:CHANNEL KIND NAME SIDE")
+
+  (device, channel) = @split_device(place, :source)
+  point = @read_point(device, channel, :output)
+  kind = SoundKind.from_name(kind_word)
+    else fail expected("camera, commentary, crowd or other", kind_word)
+  name = read_name(name_word)
+  if name == names.silence { fail Mistake { message: "a sound can't be named {name}" } }
+  if @wiring.sounds.has(point) { fail Mistake { message: "{place} already has a sound" } }
+  if @sound_kinds.get(name) is some(earlier) and earlier != kind {
+    fail Mistake { message: "an earlier line says that {name} is {earlier.name} sound" }
+  }
+
+  @sound_kinds[name] = kind
+  @wiring.sounds[point] = Sound { name, side: read_side(side) }
+}
+
+fn Dump.add_cable(edit self, words: [Str]) {
+  delay = match words {
+    [_, "to", _] => 0
+    [_, "to", _, "delay", amount] => read_milliseconds(amount)
+    _ => fail usage("cable DEVICE.OUTPUT to DEVICE.INPUT [delay MS]")
+  }
+
+  output = @read_port(words[0], :output)
+  input = @read_port(words[2], :input)
+  if @wiring.feeds.has(input) { fail Mistake { message: "{words[2]} already has a cable" } }
+  @wiring.feeds[input] = Feed { supply: :cable(output), delay }
+}
+
+fn Dump.add_route(edit self, words: [Str], line: Int) {
+  form = "route ROUTER.OUTPUT (from INPUT | off)"
+  (router, output) = @split_device(words.first() else fail usage(form), :router)
+  setting = Setting.route(@add_port(router, output, :output))
+  choice: Choice = match words[1..] {
+    ["off"] => :off
+    ["from", input] => :whole_port(@add_port(router, input, :input))
+    _ => fail usage(form)
+  }
+
+  @set(setting, choice, line)
+}
+
+fn Dump.add_shuffle(edit self, words: [Str], line: Int) {
+  form = "shuffle SHUFFLER.OUTPUT:CHANNEL (from INPUT:CHANNEL [delay MS] | off)"
+  (shuffler, output) = @split_device(words.first() else fail usage(form), :shuffler)
+  setting = Setting.shuffle(@read_point(shuffler, output, :output))
+  choice: Choice = match words[1..] {
+    ["off"] => :off
+    ["from", input] => :one_channel(@read_point(shuffler, input, :input), 0)
+    ["from", input, "delay", amount] => {
+      :one_channel(@read_point(shuffler, input, :input), read_milliseconds(amount))
+    }
+    _ => fail usage(form)
+  }
+
+  @set(setting, choice, line)
+}
+
+fn Dump.set(edit self, setting: Setting, choice: Choice, line: Int) {
+  if @setting_lines.get(setting) is some(earlier) {
+    fail Mistake { message: "this output was already set on line {earlier}" }
+  }
+
+  @settings[setting] = choice
+  @setting_lines[setting] = line
+}
+
+// Splits "DEVICE.REST", where the device has to be of this kind.
+fn Dump.split_device(self, word: Str, kind: DeviceKind) -> (Text, Text) {
+  (name, some(rest)) = word.cut('.') else fail expected("DEVICE.PORT", word)
+  actual = @device(name).kind
+  if actual != kind {
+    fail Mistake { message: "{name} is a {actual.name}, not a {kind.name}" }
+  }
+
+  (name, rest)
+}
+
+fn Dump.device(self, name: Str) -> Device {
+  @devices.get(name) else fail Mistake { message: "no device is named {quoted(name)}" }
+}
+
+fn Dump.read_port(edit self, word: Str, direction: Direction) -> PortId {
+  (device, some(name)) = word.cut('.') else fail expected("DEVICE.PORT", word)
+  @add_port(device, name, direction)
+}
+
+fn Dump.read_point(edit self, device: Str, word: Str, direction: Direction) -> Point {
+  (name, some(channel)) = word.cut(':') else fail expected("PORT:CHANNEL", word)
+  Point { port: @add_port(device, name, direction), channel: read_channel(channel) }
+}
+
+// Ports aren't declared. The first line that uses one settles whether it's an input or an output.
+fn Dump.add_port(edit self, device_name: Str, name: Str, direction: Direction) -> PortId {
+  Device { kind, latency } = @device(device_name)
+  port = Port { device: device_name, name: read_name(name) }
+  if @port_ids.get(port) is some((id, earlier)) {
+    if earlier == direction { return id }
+    fail Mistake { message: "{device_name}.{name} is an {earlier.name}, not an {direction.name}" }
+  }
+
+  supply: Supply? = match (kind, direction) {
+    (:source, :input) | (:server, :output) => {
+      fail Mistake { message: "{device_name} is a {kind.name}, so it has no {direction.name}s" }
+    }
+    (_, :input) => none
+    (:source, :output) => :source
+    (:router, :output) => :router
+    (:shuffler, :output) => :shuffler
+  }
+
+  @wiring.ports.push(port)
+  id = PortId.at(@wiring.ports, @wiring.ports.size - 1)
+  @port_ids[port] = (id, direction)
+  if supply is some(own) { @wiring.feeds[id] = Feed { supply: own, delay: latency } }
+  id
+}
+
+fn usage(form: Str) -> Mistake { Mistake { message: "write this line as: {form}" } }
