@@ -47,6 +47,16 @@ pub fn Dump.is_commentary(self, sound: Sound) -> Bool {
   @sound_kinds.get(sound.name) == :commentary
 }
 
+// Returns the input that a row of the sheet names. If the dump doesn't have it, it's added with
+// nothing behind it, so that the row is still traced and reported.
+pub fn Dump.server_input(edit self, server: Str, input: Str) -> PortId {
+  if @devices.get(server)?.kind == :server { return @add_port(server, input, :input) }
+  @wiring.ports.push(Port { device: server, name: input })
+  id = PortId.at(@wiring.ports, @wiring.ports.size - 1)
+  @wiring.feeds[id] = Feed { supply: :missing_server }
+  id
+}
+
 fn Dump.add_device(edit self, kind: DeviceKind, words: [Str]) {
   latency = match words {
     [_] => 0

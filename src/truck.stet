@@ -13,8 +13,8 @@ pub data Port { device: Text, name: Text }
 // One audio channel of one port.
 pub data Point { port: PortId, channel: Channel }
 
-// Where a port gets its sound.
-pub type Supply = cable(PortId) | source | router | shuffler
+// Where a port gets its sound. A missing server is one that the sheet names and the dump doesn't.
+pub type Supply = cable(PortId) | source | router | shuffler | missing_server
 
 // The delay is the cable's for an input, and the device's latency for an output.
 pub data Feed { supply: Supply, delay: Milliseconds = 0 }
@@ -34,7 +34,7 @@ pub type Choice = off | whole_port(PortId) | one_channel(input: Point, delay: Mi
 pub type Settings = Map<Setting, Choice>
 
 // Why a path goes no further.
-pub type End = sound(Sound) | no_cable | switched_off | unused_channel
+pub type End = sound(Sound) | no_cable | switched_off | unused_channel | missing_server
 
 pub type Upstream = from(Point) | end(End)
 
@@ -50,6 +50,7 @@ pub fn Wiring.hop(self, settings: Settings, point: Point) -> Hop {
       sound = @sounds.get(point) else return Hop { upstream: :end(:unused_channel) }
       Hop { upstream: :end(:sound(sound)), delay: feed.delay }
     }
+    :missing_server => Hop { upstream: :end(:missing_server) }
     :router => switch_hop(settings.get(:route(point.port)) else :off, point.channel, feed.delay)
     :shuffler => switch_hop(settings.get(:shuffle(point)) else :off, point.channel, feed.delay)
   }

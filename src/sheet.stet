@@ -1,0 +1,70 @@
+// Reads the production's recording sheet, which is CSV with a row for each recorded channel.
+import csv
+import ./dump { Dump }
+import ./names { BadLine, Mistake, read_channel, read_milliseconds, read_name, read_side }
+import ./truck { Channel, Milliseconds, Point, Sound }
+
+// A sound is in step if its delay is no further from `delay` than `tolerance`.
+pub data Timing { delay: Milliseconds, tolerance: Milliseconds }
+pub type Promise = silence | sound(Sound, Timing)
+pub data Request { point: Point, promise: Promise }
+
+const required_columns: List<Text> = ["server", "input", "channel", "sound", "side", "delay_ms"]
+
+// Server inputs that only the sheet names are added to the dump.
+pub fn read(text: Str, edit dump: Dump) -> List<Request> {
+  read_rows(text, edit dump) catch csv.ParseError(e) {
+    fail BadLine { line: e.line, message: "{e.kind.message()}" }
+  }
+}
+
+fn read_rows(text: Str, edit dump: Dump) -> List<Request> {
+  var rows = csv.named_reader(text, csv.guess_separator(text))
+  rows.rename_columns(name => name.trim().lower_ascii())
+  if required_columns.first_where(name => not rows.names.has(name)) is some(name) {
+    fail BadLine { line: 1, message: "there's no column named {name}" }
+  }
+
+  var requests = List<Request>(), lines = Map<(Text, Text, Channel), Int>()
+  while rows.next() {
+    if rows.row.all(entry => entry.is_blank()) { continue }
+    {
+      server = read_name(cell(rows, "server"))
+      input = read_name(cell(rows, "input"))
+      channel = read_channel(cell(rows, "channel"))
+      if lines.get((server, input, channel)) is some(earlier) {
+        fail Mistake { message: "{server}.{input}:{channel} is already on line {earlier}" }
+      }
+
+      lines[(server, input, channel)] = rows.line
+      point = Point { port: dump.server_input(server, input), channel }
+      requests.push(Request { point, promise: read_promise(rows) })
+    } catch mistake {
+      fail BadLine { line: rows.line, message: mistake.message }
+    }
+  }
+
+  // Otherwise an export that lost its rows would pass as a truck with nothing wrong.
+  if requests.is_empty() {
+    fail BadLine { line: 1, message: "the sheet lists no channels" }
+  }
+
+  requests
+}
+
+fn read_promise(rows: csv.Reader) -> Promise {
+  name = read_name(cell(rows, "sound"))
+  if name == names.silence { return :silence }
+  side = cell(rows, "side")
+  tolerance = cell(rows, "tolerance_ms")
+  :sound(
+    Sound { name, side: if side.is_empty() { :mono } else { read_side(side) } },
+    Timing {
+      delay: read_milliseconds(cell(rows, "delay_ms")),
+      tolerance: if tolerance.is_empty() { 0 } else { read_milliseconds(tolerance) },
+    },
+  )
+}
+
+// An optional column that's left out reads as blank.
+fn cell(rows: csv.Reader, column: Str) -> Text { (rows.get(column) else "").trim() }
