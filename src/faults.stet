@@ -1,0 +1,71 @@
+// Compares what a channel records with what the sheet promised.
+import ./dump { Dump }
+import ./sheet { Promise }
+import ./tracing { Trace }
+import ./truck { End, Side }
+
+pub table Fault       | label: Str {
+  missing_server      | "no such server"
+  feedback            | "loop"
+  silence             | "silence"
+  unwanted_commentary | "unwanted commentary"
+  wrong_sound         | "wrong sound"
+  swapped_sides       | "swapped sides"
+  out_of_step         | "out of step"
+}
+
+// What it means for a path that ends here, with this delay, to keep the promise.
+pub spec fn keeps(promise: Promise, end: End, delay: Int) -> Bool {
+  match promise {
+    :silence => end is :no_cable | :switched_off | :unused_channel
+    :sound(promised, timing) => end == :sound(promised)
+      and timing.delay - timing.tolerance <= delay <= timing.delay + timing.tolerance
+  }
+}
+
+pub spec fn is_correct(promise: Promise, trace: Trace) -> Bool {
+  trace.outcome is :ends(end) and keeps(promise, end, trace.delay)
+}
+
+// Returns none if the channel is correct.
+pub fn find(dump: Dump, promise: Promise, trace: Trace) -> Fault? {
+  claim (result is none) == is_correct(promise, trace)
+
+  // Whatever else is wrong with a channel, stray commentary is never reported as a lesser fault.
+  claim if trace.outcome is :ends(:sound(heard)) and dump.is_commentary(heard) {
+    result == :unwanted_commentary or (promise is :sound(asked, _) and asked.name == heard.name)
+  }
+
+  :ends(end) = trace.outcome else return :feedback
+  if is_kept(promise, end, trace.delay) { return none }
+  match end {
+    :missing_server => :missing_server
+    :no_cable | :switched_off | :unused_channel => :silence
+    :sound(sound) => match promise {
+      :sound(promised, _) if sound == promised => :out_of_step
+      :sound(promised, _) if sound.name == promised.name => {
+        if are_opposite(sound.side, promised.side) { :swapped_sides } else { :wrong_sound }
+      }
+      _ => if dump.is_commentary(sound) { :unwanted_commentary } else { :wrong_sound }
+    }
+  }
+}
+
+pub fn is_kept(promise: Promise, end: End, delay: i128) -> Bool {
+  claim result == keeps(promise, end, delay)
+
+  match (promise, end) {
+    (_, :missing_server) => false
+    (:silence, _) => end is not :sound(_)
+    (:sound(promised, timing), :sound(heard)) => {
+      heard == promised and (delay - timing.delay).abs() <= timing.tolerance
+    }
+    _ => false
+  }
+}
+
+table are_opposite(a: Side, b: Side) -> Bool {
+  :left  | :right => true
+  :right | :left  => true
+  _      | _      => false
+}

@@ -1,0 +1,40 @@
+import ./sheet { Timing }
+import ./truck { Sound }
+
+fn fault(promise: Promise, end: End, delay: Int = 40) -> Fault? {
+  booth = dump.read(
+    "source BOX\nsound BOX.a:1 commentary english mono\nsound BOX.a:2 commentary welsh mono"
+  )
+  find(booth, promise, Trace { steps: [], outcome: :ends(end), delay })
+}
+
+fn promised(name: Str, side: Side) -> Promise {
+  :sound(Sound { name, side }, Timing { delay: 40, tolerance: 2 })
+}
+
+fn heard(name: Str, side: Side) -> End { :sound(Sound { name, side }) }
+
+test "the tolerance reaches both ways, and includes its ends" {
+  expect fault(promised("cam1", :left), heard("cam1", :left), each(38..=42)) is none
+  expect fault(promised("cam1", :left), heard("cam1", :left), each(37, 43)) == :out_of_step
+}
+
+test "only the other side of the same sound counts as swapped" {
+  expect fault(promised("cam1", :left), heard("cam1", :right)) == :swapped_sides
+  expect fault(promised("cam1", :right), heard("cam1", :left), 0) == :swapped_sides
+  expect fault(promised("cam1", :left), heard("cam1", :mono)) == :wrong_sound
+  expect fault(promised("cam1", :left), heard("cam2", :right)) == :wrong_sound
+}
+
+test "commentary is unwanted unless it's the one that was promised" {
+  other = each(promised("crowd", :left), promised("welsh", :mono), Promise.silence)
+  expect fault(other, heard("english", :mono)) == :unwanted_commentary
+  expect fault(promised("english", :mono), heard("english", :mono)) is none
+}
+
+test "silence is a fault unless it was promised" {
+  end = each(End.no_cable, End.switched_off, End.unused_channel)
+  expect fault(promised("cam1", :left), end) == :silence and fault(:silence, end) is none
+  expect fault(:silence, heard("cam1", :left)) == :wrong_sound
+  expect fault(:silence, :missing_server) == :missing_server
+}
