@@ -1,0 +1,112 @@
+// Decides whether changes are safe. An engineer may make only some of them, in any order, so a
+// correct channel has to stay correct under every mixture of the old settings and the new.
+import ./dump { Dump }
+import ./faults { is_correct, is_kept, keeps }
+import ./sheet { Promise, Request }
+import ./tracing { Trace, follow, is_path }
+import ./truck { End, Hop, Point, Setting, Settings, Wiring }
+
+part proofs/safety
+
+// How far a path has been followed.
+type Position { point: Point, delay: i128 }
+
+pub spec fn is_mixture(mixed: Settings, before: Settings, after: Settings) -> Bool {
+  every setting: Setting {
+    mixed.get(setting) == before.get(setting) or mixed.get(setting) == after.get(setting)
+  }
+}
+
+pub spec fn is_always_correct(
+  wiring: Wiring,
+  before: Settings,
+  after: Settings,
+  request: Request,
+) -> Bool {
+  every mixed: Settings {
+    every trace: Trace {
+      if is_mixture(mixed, before, after) and is_path(wiring, mixed, request.point, trace) {
+        is_correct(request.promise, trace)
+      }
+    }
+  }
+}
+
+// True if no channel that's correct in the dump is spoiled on the way to these settings.
+pub fn spoils_nothing(dump: Dump, requests: [Request], after: Settings) -> Bool {
+  claim if result {
+    every request in requests {
+      if is_correct(request.promise, follow(dump.wiring, dump.settings, request.point)) {
+        is_always_correct(dump.wiring, dump.settings, after, request)
+      }
+    }
+  }
+
+  for request in requests {
+    trace = follow(dump.wiring, dump.settings, request.point)
+    if faults.find(dump, request.promise, trace) is not none { continue }
+    if not stays_correct(dump.wiring, dump.settings, after, request) { return false }
+  }
+
+  true
+}
+
+// Follows all the paths that the channel could take, side by side, one hop in each round.
+pub fn stays_correct(wiring: Wiring, before: Settings, after: Settings, request: Request) -> Bool {
+  claim if result { is_always_correct(wiring, before, after, request) }
+
+  var positions = Set<Position>(), points = Set<Point>(), rounds = 0
+  positions.add(Position { point: request.point, delay: 0 })
+  while not positions.is_empty() {
+    invariant rounds >= 0 and covers_all(wiring, before, after, request, rounds, positions)
+
+    for position in positions { points.add(position.point) }
+    if rounds >= points.size { return false }  // Some path has come to a point twice, so it loops.
+    next = advance(wiring, before, after, request.promise, positions) else return false
+    proof all_stay_covered(wiring, before, after, request, rounds, positions, next)
+    positions = next
+    rounds += 1
+  }
+
+  proof all_have_ended(wiring, before, after, request, rounds, positions)
+  true
+}
+
+// Returns none if a path ends in this round without keeping the promise.
+fn advance(
+  wiring: Wiring,
+  before: Settings,
+  after: Settings,
+  promise: Promise,
+  positions: Set<Position>,
+) -> Set<Position>? {
+  claim if result is some(reached) { leads_to(wiring, before, after, promise, positions, reached) }
+
+  var next = Set<Position>()
+  for position in positions {
+    invariant every done in positions {
+      _rest.has(done) or is_advanced(wiring, before, after, promise, done, next)
+    }
+
+    if not take_hop(edit next, promise, position, wiring.hop(before, position.point)) {
+      return none
+    }
+
+    if not take_hop(edit next, promise, position, wiring.hop(after, position.point)) { return none }
+  }
+
+  next
+}
+
+fn take_hop(edit next: Set<Position>, promise: Promise, position: Position, hop: Hop) -> Bool {
+  claim every earlier in old next { next.has(earlier) }
+  claim if result { covers(next, promise, one_further(hop, position.delay)) }
+
+  delay = position.delay + hop.delay
+  match hop.upstream {
+    :from(point) => next.add(Position { point, delay })
+    :end(end) => return is_kept(promise, end, delay)
+  }
+
+  true
+}

@@ -1,0 +1,52 @@
+import ./helpers { read_job }
+
+// The crowd reaches router A's three inputs, two of them late. Router B feeds the server, and can
+// take A's output directly or 5 ms late.
+const equipment = """
+  source MIC
+  router A
+  router B
+  server VT
+  sound MIC.out:1 crowd crowd mono
+  cable MIC.out to A.direct
+  cable MIC.out to A.late delay 5
+  cable MIC.out to A.later delay 10
+  cable A.out to B.direct
+  cable A.out to B.late delay 5
+  cable B.out to A.back
+  cable B.out to VT.a
+  cable MIC.out to B.mic
+  """
+
+// Each pair is what A and B select.
+fn is_safe(row: Str, before: (Str, Str), after: (Str, Str)) -> Bool {
+  (truck, requests) = read_job(routed(before.0, before.1), row)
+  (changed, _) = read_job(routed(after.0, after.1), row)
+  spoils_nothing(truck, requests, changed.settings)
+}
+
+fn routed(a: Str, b: Str) -> Text { "{equipment}\nroute A.out from {a}\nroute B.out from {b}" }
+
+test "a correct channel may be moved, if it stays within its tolerance" {
+  expect is_safe("VT,a,1,crowd,,0,5", ("direct", "direct"), ("late", "direct"))
+  expect not is_safe("VT,a,1,crowd,,0,5", ("direct", "direct"), ("later", "direct"))
+}
+
+test "two changes that are each safe may not be safe together" {
+  expect not is_safe("VT,a,1,crowd,,0,5", ("direct", "direct"), ("late", "late"))
+  expect is_safe("VT,a,1,crowd,,0,10", ("direct", "direct"), ("late", "late"))
+}
+
+test "two changes that are only safe together aren't safe" {
+  expect not is_safe("VT,a,1,crowd,,5,0", ("late", "direct"), ("direct", "late"))
+}
+
+test "a loop spoils a channel, even a silent one, and even if it's only there halfway" {
+  row = each("VT,a,1,crowd,,0,99", "VT,a,2,silence,,,")
+  expect not is_safe(row, ("direct", "direct"), ("back", "mic"))
+  expect not is_safe(row, ("direct", "late"), ("back", "late"))
+}
+
+test "a channel that's already wrong isn't protected" {
+  expect is_safe("VT,a,1,crowd,,77,0", ("direct", "direct"), ("back", "direct"))
+}
