@@ -64,6 +64,14 @@ pub fn is_kept(promise: Promise, end: End, delay: i128) -> Bool {
   }
 }
 
+// How far a channel is from its promise.
+pub table distance(fault: Fault?) -> Int {
+  none                 => 0
+  some(:out_of_step)   => 1
+  some(:swapped_sides) => 2
+  some(_)              => 3
+}
+
 table are_opposite(a: Side, b: Side) -> Bool {
   :left  | :right => true
   :right | :left  => true

@@ -1,5 +1,5 @@
 // Follows a recorded channel back to its source.
-import ./truck { End, Point, Settings, Wiring }
+import ./truck { End, Point, Setting, Settings, Wiring }
 
 // A point on a path, and the delay that's added on the way into it.
 pub data Step { point: Point, delay: i128 }
@@ -64,4 +64,9 @@ pub fn follow(wiring: Wiring, settings: Settings, start: Point) -> Trace {
   }
 
   Trace { steps, outcome: :loops_to(point), delay }
+}
+
+// The settings that the path passes through, starting with the one nearest to the server.
+pub fn Trace.settings(self, wiring: Wiring) -> List<Setting> {
+  @steps.filter_map(step => wiring.setting_at(step.point))
 }

@@ -51,9 +51,29 @@ pub fn Wiring.hop(self, settings: Settings, point: Point) -> Hop {
       Hop { upstream: :end(:sound(sound)), delay: feed.delay }
     }
     :missing_server => Hop { upstream: :end(:missing_server) }
-    :router => switch_hop(settings.get(:route(point.port)) else :off, point.channel, feed.delay)
-    :shuffler => switch_hop(settings.get(:shuffle(point)) else :off, point.channel, feed.delay)
+    :router => switch_hop(choice_for(settings, :route(point.port)), point.channel, feed.delay)
+    :shuffler => switch_hop(choice_for(settings, :shuffle(point)), point.channel, feed.delay)
   }
+}
+
+// Returns the setting that decides where a point gets its sound, if one does.
+pub fn Wiring.setting_at(self, point: Point) -> Setting? {
+  match (try @feeds.get(point.port)).supply {
+    :router => :route(point.port)
+    :shuffler => :shuffle(point)
+    :cable(_) | :source | :missing_server => none
+  }
+}
+
+pub fn Setting.port(self) -> PortId {
+  match self {
+    :route(port) => port
+    :shuffle(point) => point.port
+  }
+}
+
+pub fn choice_for(settings: Settings, setting: Setting) -> Choice {
+  settings.get(setting) else :off
 }
 
 fn switch_hop(choice: Choice, channel: Channel, latency: Milliseconds) -> Hop {

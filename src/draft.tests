@@ -1,0 +1,42 @@
+import ./helpers { read_job }
+
+// Both cameras carry the crowd on channel 2, and the spare doesn't.
+const equipment = """
+  source CAMS
+  router RTR
+  server VT
+  sound CAMS.one:1 camera cam1 mono
+  sound CAMS.one:2 crowd crowd mono
+  sound CAMS.two:1 camera cam2 mono
+  sound CAMS.two:2 crowd crowd mono
+  sound CAMS.spare:1 camera cam2 mono
+  cable CAMS.one to RTR.one
+  cable CAMS.two to RTR.two
+  cable CAMS.spare to RTR.spare
+  cable RTR.out to VT.a
+  """
+
+fn selecting(input: Str) -> Settings {
+  dump.read("{equipment}\nroute RTR.out from {input}").settings
+}
+
+test "trying a change says what it fixes and spoils, and leaves the draft as it was" {
+  crowd_delay = each(0, 40)  // A channel that's only late can be spoiled too.
+  (job, requests) = read_job(
+    "{equipment}\nroute RTR.out from one",
+    "VT,a,1,cam2,,0,0\nVT,a,2,crowd,,{crowd_delay},0",
+  )
+  var draft = Draft(job, requests)
+  expect draft.effect_of(selecting("two")) == Effect { fixed_count: 1, improved_count: 1 }
+  expect draft.effect_of(selecting("spare")).spoiled == [1]
+  expect draft.preview(selecting("spare"), 1).outcome == :ends(:unused_channel)
+  expect draft.settings == job.settings and draft.fault(0) == :wrong_sound
+}
+
+test "a row that the plan has fixed is protected from then on" {
+  (job, requests) = read_job(equipment, "VT,a,1,cam2,,0,0")
+  var draft = Draft(job, requests)
+  expect draft.effect_of(selecting("one")).spoiled == [] and draft.settings.is_empty()
+  draft.accept(selecting("two"))
+  expect draft.fault(0) is none and draft.effect_of(selecting("one")).spoiled == [0]
+}
