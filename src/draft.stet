@@ -70,6 +70,19 @@ pub fn Draft.accept(edit self, changes: Settings) {
   for row in @rows_touched_by(changes) { @refresh(row) }
 }
 
+// Leaves out any change that later ones have taken every wrong channel away from.
+pub fn Draft.needed_settings(self) -> Settings {
+  var needed = copy @dump.settings
+  for status in @statuses {
+    if status.was_correct { continue }
+    for setting in status.depends_on {
+      if @settings.get(setting) is some(choice) { needed[setting] = choice }
+    }
+  }
+
+  needed
+}
+
 // Makes the changes, and returns those that would undo them.
 fn Draft.swap_in(edit self, changes: Settings) -> Settings {
   var undo = Map<Setting, Choice>()

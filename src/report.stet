@@ -3,7 +3,8 @@ import ./dump { Dump }
 import ./faults { Fault }
 import ./sheet { Promise, Request }
 import ./tracing { Trace }
-import ./truck { Point, PortId, Sound, Wiring }
+import ./truck { Wiring }
+import ./wording { point_name, sound_name }
 
 pub data Report { text: Text, faulty_count: Int }
 
@@ -63,16 +64,4 @@ fn path(wiring: Wiring, trace: Trace) -> Text {
     :ends(:missing_server) => ", which isn't on a server in the dump"
     :loops_to(point) => " <- loops back to {point_name(wiring, point)}"
   }
-}
-
-fn sound_name(sound: Sound) -> Text {
-  if sound.side == :mono { sound.name } else { "{sound.name} {sound.side.name}" }
-}
-
-fn port_name(wiring: Wiring, id: PortId) -> Text {
-  "{wiring.ports[id].device}.{wiring.ports[id].name}"
-}
-
-fn point_name(wiring: Wiring, point: Point) -> Text {
-  "{port_name(wiring, point.port)}:{point.channel}"
 }

@@ -1,0 +1,73 @@
+// Chooses the changes to suggest, for one wrong channel at a time.
+import ./draft { Draft, Row }
+import ./dump { Dump }
+import ./faults { is_correct }
+import ./safety { is_always_correct }
+import ./search { Repair }
+import ./sheet { Request }
+import ./tracing { follow }
+import ./truck { Setting, Settings }
+
+// The setting that would fix a channel, and the rows that changing it would spoil.
+pub data Conflict { setting: Setting, spoiled: List<Row> }
+
+pub type Plan {
+  pub readonly settings: Settings,  // all of them, as they would be after the changes
+  pub readonly conflicts: Map<Row, Conflict>,
+}
+
+pub fn make(dump: Dump, requests: [Request]) -> Plan {
+  // A channel that was correct stays correct, whichever of the changes are made.
+  claim every request in requests {
+    if is_correct(request.promise, follow(dump.wiring, dump.settings, request.point)) {
+      is_always_correct(dump.wiring, dump.settings, result.settings, request)
+    }
+  }
+
+  plan = propose(dump, requests)
+  if not safety.spoils_nothing(dump, requests, plan.settings) {
+    panic("the search accepts no change that spoils a correct channel")
+  }
+
+  plan
+}
+
+fn propose(dump: Dump, requests: [Request]) -> Plan {
+  inputs = search.cabled_inputs(dump.wiring)
+  var draft = Draft(dump, requests)
+
+  // One repair can clear the way for another, so this goes on until a round finds none. Each one
+  // brings a row nearer to its promise and moves none away, so that round has to come.
+  loop {
+    var conflicts = Map<Row, Conflict>(), has_progressed = false
+    for row in wrong_rows(draft) {
+      if draft.fault(row) is none { continue }
+      repair = search.best_repair(edit draft, inputs, row) else continue
+      if repair.effect.spoiled.is_empty() {
+        draft.accept(repair.changes)
+        has_progressed = true
+      } else {
+        conflicts[row] = conflict_of(repair)
+      }
+    }
+
+    if not has_progressed { return Plan { settings: draft.needed_settings(), conflicts } }
+  }
+}
+
+// The worst come first, so that no delay is trimmed on a path that's about to be replaced. Channels
+// that should be silent come last, since switching things off would hide the real cause.
+fn wrong_rows(draft: Draft) -> List<Row> {
+  var rows = List<Row>()
+  for row in 0..draft.requests.size {
+    if draft.fault(row) is not none { rows.push(row) }
+  }
+
+  rows.sorted_by(
+    row => (draft.requests[row].promise is :silence, -faults.distance(draft.fault(row)))
+  )
+}
+
+fn conflict_of(repair: Repair) -> Conflict {
+  Conflict { setting: repair.changes.keys()[0], spoiled: repair.effect.spoiled.sorted() }
+}

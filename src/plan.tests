@@ -1,0 +1,77 @@
+import ./helpers { read_job }
+import ./wording
+
+// The router feeds input a of the server directly, and input b through two shufflers in a row.
+const equipment = """
+  source SRC
+  router RTR
+  shuffler UP
+  shuffler DOWN
+  server VT
+  sound SRC.one:1 camera cam1 left
+  sound SRC.one:2 camera cam1 right
+  sound SRC.one:3 crowd crowd mono
+  sound SRC.two:1 camera cam2 left
+  sound SRC.two:2 camera cam2 right
+  sound SRC.two:3 crowd crowd mono
+  sound SRC.booth:1 commentary english mono
+  cable SRC.one to RTR.one
+  cable SRC.two to RTR.two
+  cable SRC.booth to RTR.booth
+  cable RTR.a to VT.a
+  cable RTR.up to UP.in
+  cable UP.out to DOWN.in
+  cable DOWN.b to VT.b
+  cable DOWN.c to VT.c
+  """
+
+// Returns the changed lines, and then the conflicts. Lines and rows are separated by "; ".
+fn suggested(settings: Str, rows: Str) -> List<Text> {
+  (job, requests) =
+    read_job("{equipment}\n{settings.replace("; ", "\n")}", rows.replace("; ", "\n"))
+  plan = make(job, requests)
+  changed = plan.settings.filter((setting, choice) => job.settings.get(setting) != choice)
+  changed.map((setting, choice) => wording.setting_line(job.wiring, setting, choice))
+    + plan.conflicts.map((row, conflict) => {
+      "row {row}: {wording.setting_name(job.wiring, conflict.setting)} spoils {conflict.spoiled}"
+    })
+}
+
+test "a route that a correct channel uses is changed, if that channel stays correct" {
+  expect suggested("route RTR.a from two", "VT,a,1,cam1,left,0,0; VT,a,3,crowd,,0,0")
+    == ["route RTR.a from one"]
+}
+
+test "a route isn't changed at the cost of a correct channel" {
+  expect suggested("route RTR.a from two", "VT,a,1,english,,0,0; VT,a,3,crowd,,0,0")
+    == ["row 0: route RTR.a spoils [1]"]
+}
+
+test "of two rows that want one route set differently, the first gets it" {
+  expect suggested("", "VT,a,1,cam1,left,0,0; VT,a,2,cam2,right,0,0")
+    == ["route RTR.a from one", "row 1: route RTR.a spoils [0]"]
+}
+
+const upstream = "route RTR.up from one; shuffle UP.out:1 from in:2; shuffle UP.out:2 from in:1"
+const both_servers = "{upstream}; shuffle DOWN.b:1 from in:1; shuffle DOWN.c:1 from in:1"
+
+test "the setting that explains the most channels is blamed" {
+  expect suggested(both_servers, "VT,b,1,cam1,left,0,0; VT,c,1,cam1,left,0,0")
+    == ["shuffle UP.out:1 from in:1"]
+}
+
+test "a shared setting is left alone, and the channel is fixed further down" {
+  expect suggested(both_servers, "VT,b,1,cam1,left,0,0; VT,c,1,cam1,right,0,0")
+    == ["shuffle DOWN.b:1 from in:2"]
+}
+
+test "a channel that should be silent is switched off, unless its route is wrong anyway" {
+  expect suggested(both_servers, "VT,b,1,silence,,,") == ["shuffle DOWN.b:1 off"]
+  expect suggested("route RTR.a from one", "VT,a,2,silence,,,; VT,a,1,english,,0,0")
+    == ["route RTR.a from booth"]
+}
+
+test "a loop is broken" {
+  expect suggested("cable RTR.a to RTR.back; route RTR.a from back", "VT,a,3,crowd,,0,0")
+    == ["route RTR.a from one"]
+}
