@@ -47,6 +47,8 @@ pub fn Dump.is_commentary(self, sound: Sound) -> Bool {
   @sound_kinds.get(sound.name) == :commentary
 }
 
+pub fn Dump.has_sound(self, sound: Sound) -> Bool { @wiring.sounds.any((_, made) => made == sound) }
+
 // Returns the input that a row of the sheet names. If the dump doesn't have it, it's added with
 // nothing behind it, so that the row is still traced and reported.
 pub fn Dump.server_input(edit self, server: Str, input: Str) -> PortId {

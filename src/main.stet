@@ -4,6 +4,7 @@ import io
 import system
 import ./dump
 import ./names { BadLine }
+import ./plan
 import ./report { Report }
 import ./sheet
 
@@ -26,7 +27,7 @@ fn check_truck(sheet_path: Path, dump_path: Path) -> Report {
     fail BadFile { path: sheet_path, problem }
   }
 
-  report.write(truck, requests)
+  report.write(truck, requests, plan.make(truck, requests))
 }
 
 fn report_error(exit_code: u8, message: Str) -> u8 {

@@ -30,7 +30,7 @@ test "a truck with nothing wrong exits with 0" with scenarios {
         VT2.a:1  ok: cam1 left at 3 ms
             VT2.a:1 (+1 ms) <- RTR.vt2:1 <- RTR.cam1:1 <- CAM1.out:1 (+2 ms)
 
-        Checked 1 channel: 0 wrong.
+        Checked 1 channel: all correct.
 
         """,
     }
@@ -49,9 +49,9 @@ test "a path is shown as far as its loop or its end" with scenarios {
       PATHS
       VT.a:1  LOOP: no source; promised silence
           VT.a:1 <- R.out:1 <- R.in:1 <- loops back to R.out:1
-      VT.b:1  ok: silence
+      VT.b:1  ok: no sound
           VT.b:1 <- MIC.out:1, which carries no sound
-      EVS.a:1  NO SUCH SERVER: silence; promised silence
+      EVS.a:1  NO SUCH SERVER: no sound; promised silence
           EVS.a:1, which isn't on a server in the dump
 
       """)
