@@ -34,11 +34,13 @@ SUGGESTED CHANGES
     now:     shuffle SH.out:3 from booth:1 delay 39
     make it: shuffle SH.out:3 from pitch:1 delay 39
     VT1.a:3  UNWANTED COMMENTARY: english at 40 ms; promised crowd at 40 +/- 5 ms
+5. shuffle SH.out:4 (dump line 28)
+    now:     shuffle SH.out:4 from booth:1 delay 79
+    make it: shuffle SH.out:4 from booth:1 delay 39
+    VT1.a:4  OUT OF STEP: english at 80 ms; promised english at 40 +/- 5 ms
 
 NO SAFE FIX FOUND
-No delay setting on the path can make up the difference
-    VT1.a:4  OUT OF STEP: english at 80 ms; promised english at 40 +/- 5 ms
 VT2.b has no cable
     VT2.b:1  SILENCE: no sound; promised crowd at 0 +/- 5 ms
 
-Checked 8 channels: 7 wrong, of which the suggested changes fix 5.
+Checked 8 channels: 7 wrong, of which the suggested changes fix 6.

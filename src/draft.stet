@@ -34,6 +34,10 @@ pub fn Draft.new(dump: Dump, requests: [Request]) -> Draft {
 
 pub fn Draft.fault(self, row: Row) -> Fault? { @statuses[row].fault }
 
+pub fn Draft.depends_on(self, row: Row, setting: Setting) -> Bool {
+  @statuses[row].depends_on.has(setting)
+}
+
 pub fn Draft.follow(self, row: Row) -> Trace {
   tracing.follow(@dump.wiring, @settings, @requests[row].point)
 }

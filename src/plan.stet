@@ -47,7 +47,7 @@ fn propose(dump: Dump, requests: [Request]) -> Plan {
         draft.accept(repair.changes)
         has_progressed = true
       } else {
-        conflicts[row] = conflict_of(repair)
+        conflicts[row] = conflict_of(draft, repair)
       }
     }
 
@@ -68,6 +68,9 @@ fn wrong_rows(draft: Draft) -> List<Row> {
   )
 }
 
-fn conflict_of(repair: Repair) -> Conflict {
-  Conflict { setting: repair.changes.keys()[0], spoiled: repair.effect.spoiled.sorted() }
+fn conflict_of(draft: Draft, repair: Repair) -> Conflict {
+  spoiled = repair.effect.spoiled.sorted()
+  setting = repair.changes.keys().first_where(changed => draft.depends_on(spoiled[0], changed))
+    else panic("a row is only spoiled by a setting that it depends on")
+  Conflict { setting, spoiled }
 }

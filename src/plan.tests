@@ -75,3 +75,41 @@ test "a loop is broken" {
   expect suggested("cable RTR.a to RTR.back; route RTR.a from back", "VT,a,3,crowd,,0,0")
     == ["route RTR.a from one"]
 }
+
+// Both servers get cam1's left side, through these delays.
+fn delayed(up: Int, down: Int) -> Text {
+  "route RTR.up from one; shuffle UP.out:1 from in:1 delay {up}; "
+    + "shuffle DOWN.b:1 from in:1 delay {down}; shuffle DOWN.c:1 from in:1"
+}
+
+test "a delay is set to exactly what was promised" {
+  expect suggested(delayed(0, 0), "VT,b,1,cam1,left,40,5")
+    == ["shuffle DOWN.b:1 from in:1 delay 40"]
+  expect suggested(delayed(60, 10), "VT,b,1,cam1,left,40,5")
+    == ["shuffle UP.out:1 from in:1 delay 30"]
+}
+
+test "a delay that one shuffle can't lose is taken from several" {
+  expect suggested(delayed(20, 20), "VT,b,1,cam1,left,5,0")
+    == ["shuffle UP.out:1 from in:1 delay 5", "shuffle DOWN.b:1 from in:1"]
+}
+
+test "a shared delay moves only as far as a correct channel allows" {
+  expect suggested(delayed(50, 0), "VT,b,1,cam1,left,40,5; VT,c,1,cam1,left,50,5")
+    == ["shuffle UP.out:1 from in:1 delay 45"]
+  expect suggested(delayed(50, 0), "VT,b,1,cam1,left,40,5; VT,c,1,cam1,left,50,4")
+    == ["row 0: shuffle UP.out:1 spoils [1]"]
+}
+
+test "a new selection comes with the delay that it needs" {
+  expect suggested(delayed(0, 7), "VT,b,1,cam2,left,40,0")
+    == ["route RTR.up from two", "shuffle DOWN.b:1 from in:1 delay 40"]
+}
+
+test "the largest delay can be suggested" {
+  most = Int.max_value()
+  expect suggested(delayed(most, most), "VT,b,1,cam1,left,{most},0")
+    == ["shuffle DOWN.b:1 from in:1"]
+  expect suggested(delayed(0, 0), "VT,b,1,cam1,left,{most},1")
+    == ["shuffle DOWN.b:1 from in:1 delay {most}"]
+}
