@@ -38,6 +38,10 @@ pub fn Draft.depends_on(self, row: Row, setting: Setting) -> Bool {
   @statuses[row].depends_on.has(setting)
 }
 
+pub fn Draft.serves_correct_row(self, setting: Setting) -> Bool {
+  @dependents.get(setting) is some(rows) and rows.any(row => @fault(row) is none)
+}
+
 pub fn Draft.follow(self, row: Row) -> Trace {
   tracing.follow(@dump.wiring, @settings, @requests[row].point)
 }

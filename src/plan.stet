@@ -2,6 +2,7 @@
 import ./draft { Draft, Row }
 import ./dump { Dump }
 import ./faults { is_correct }
+import ./reach { Layout }
 import ./safety { is_always_correct }
 import ./search { Repair }
 import ./sheet { Request }
@@ -32,27 +33,45 @@ pub fn make(dump: Dump, requests: [Request]) -> Plan {
   plan
 }
 
+// Plainer repairs are made first for every channel, so that a detour for one channel doesn't take
+// the route that another needs.
+table Effort | allows_detours: Bool | accepts_out_of_step: Bool {
+  direct     | false                | false
+  detour     | true                 | false
+  partial    | true                 | true
+}
+
 fn propose(dump: Dump, requests: [Request]) -> Plan {
-  inputs = search.cabled_inputs(dump.wiring)
-  var draft = Draft(dump, requests)
+  layout = Layout(dump.wiring, dump.settings)
+  var draft = Draft(dump, requests), conflicts = Map<Row, Conflict>()
 
-  // One repair can clear the way for another, so this goes on until a round finds none. Each one
-  // brings a row nearer to its promise and moves none away, so that round has to come.
-  loop {
-    var conflicts = Map<Row, Conflict>(), has_progressed = false
-    for row in wrong_rows(draft) {
-      if draft.fault(row) is none { continue }
-      repair = search.best_repair(edit draft, inputs, row) else continue
-      if repair.effect.spoiled.is_empty() {
-        draft.accept(repair.changes)
-        has_progressed = true
-      } else {
-        conflicts[row] = conflict_of(draft, repair)
-      }
+  // One repair can clear the way for another, so any progress starts the efforts again. Each repair
+  // brings a row nearer to its promise and moves none away, so that has to stop.
+  while Effort.all.any(effort => repair_rows(edit draft, edit conflicts, layout, effort)) {}
+  Plan { settings: draft.needed_settings(), conflicts }
+}
+
+// Tries each wrong row once, and returns true if it repaired any.
+fn repair_rows(
+  edit draft: Draft,
+  edit conflicts: Map<Row, Conflict>,
+  layout: Layout,
+  effort: Effort,
+) -> Bool {
+  conflicts.clear()
+  var has_progressed = false
+  for row in wrong_rows(draft) {
+    if draft.fault(row) is none { continue }
+    repair = search.best_repair(edit draft, layout, row, effort.allows_detours) else continue
+    if not repair.is_safe() {
+      conflicts[row] = conflict_of(draft, repair)
+    } else if repair.is_in_step or effort.accepts_out_of_step {
+      draft.accept(repair.changes)
+      has_progressed = true
     }
-
-    if not has_progressed { return Plan { settings: draft.needed_settings(), conflicts } }
   }
+
+  has_progressed
 }
 
 // The worst come first, so that no delay is trimmed on a path that's about to be replaced. Channels

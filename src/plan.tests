@@ -113,3 +113,36 @@ test "the largest delay can be suggested" {
   expect suggested(delayed(0, 0), "VT,b,1,cam1,left,{most},1")
     == ["shuffle DOWN.b:1 from in:1 delay {most}"]
 }
+
+test "several faults on one path are all found" {
+  expect suggested(
+    "route RTR.up from two; shuffle UP.out:1 from in:2; shuffle DOWN.b:1 off",
+    "VT,b,1,cam1,left,40,0",
+  ).sorted()
+    == [
+      "route RTR.up from one",
+      "shuffle DOWN.b:1 from in:1 delay 40",
+      "shuffle UP.out:1 from in:1",
+    ]
+}
+
+test "a wrong route is found behind a swapped pair, though a correct channel uses it" {
+  expect suggested(
+    "route RTR.up from two; shuffle UP.out:1 from in:2; shuffle UP.out:3 from in:3; "
+      + "shuffle DOWN.b:1 from in:1; shuffle DOWN.b:3 from in:3",
+    "VT,b,1,cam1,left,0,0; VT,b,3,crowd,,0,0",
+  ) == ["route RTR.up from one", "shuffle UP.out:1 from in:1"]
+}
+
+test "a detour takes a spare channel, and not one that's in use or that the dump doesn't list" {
+  settings = "route RTR.up from one; shuffle UP.out:1 from in:1; "
+    + "shuffle DOWN.b:1 from in:1; shuffle DOWN.c:1 from in:1"
+  rows = "VT,b,1,crowd,,0,0; VT,c,1,cam1,left,0,0"
+  expect suggested(settings, rows) == ["row 0: shuffle UP.out:1 spoils [1]"]
+  expect suggested("{settings}; shuffle UP.out:7 off", rows)
+    == ["shuffle DOWN.b:1 from in:7", "shuffle UP.out:7 from in:3"]
+}
+
+test "the right sound is suggested even if nothing can bring it into step" {
+  expect suggested("route RTR.a from booth", "VT,a,1,cam1,left,40,0") == ["route RTR.a from one"]
+}

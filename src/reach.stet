@@ -1,45 +1,140 @@
-// Works forward from a sound's sources, to find the points that carry it.
-import ./truck { Point, PortId, Settings, Sound, Wiring }
-
-pub type Reach {
-  pub readonly points: Set<Point> = Set(),
-  port_listeners: Map<PortId, List<PortId>> = Map(),  // the cables and routes that leave a port
-  point_listeners: Map<Point, List<Point>> = Map(),   // the shuffles that take a point
+// Works forward from a sound's sources, to find the points that carry it, then those that would
+// after one change, then after two, and so on.
+import ./truck {
+  Channel, Choice, Milliseconds, Point, PortId, Setting, Settings, Sound, Wiring, choice_for,
 }
 
-pub fn Reach.new(wiring: Wiring, settings: Settings, sound: Sound) -> Reach {
-  var reach = Reach {}
-  for input, feed in wiring.feeds {
-    if feed.supply is :cable(output) { reach.port_listeners.get_or_insert(output, []).push(input) }
+// What a router or a shuffler can connect. Only inputs with a cable count, and only outputs that
+// the dump mentions, since nothing says which others exist.
+pub data Panel { inputs: List<PortId> = [], settings: List<Setting> = [] }
+
+// The parts of the wiring that every search looks up.
+pub type Layout {
+  pub readonly wiring: read Wiring,
+  panels: Map<Text, Panel> = Map(),
+  cables: Map<PortId, List<PortId>> = Map(),
+}
+
+pub fn Layout.new(wiring: Wiring, settings: Settings) -> Layout {
+  var layout = Layout { wiring }
+  for port, feed in wiring.feeds {
+    edit panel = layout.panels.get_or_insert(wiring.ports[port].device, Panel {})
+    match feed.supply {
+      :cable(output) => {
+        panel.inputs.push(port)
+        layout.cables.get_or_insert(output, []).push(port)
+      }
+      :router => panel.settings.push(:route(port))
+      :source | :shuffler | :missing_server => {}
+    }
   }
 
+  for setting, _ in settings {
+    if setting is :shuffle(point) {
+      layout.panels[wiring.ports[point.port].device].settings.push(setting)
+    }
+  }
+
+  layout
+}
+
+// The port has to be an output, or an input with a cable.
+pub fn Layout.panel(self, port: PortId) -> read Panel { @panels[@device(port)] }
+
+pub fn Layout.device(self, port: PortId) -> Str { @wiring.ports[port].device }
+
+// Returns the choice that takes sound from this input, and keeps any delay that's set.
+pub fn selecting(settings: Settings, setting: Setting, input: Point) -> Choice {
+  if setting is :route(_) { return :whole_port(input.port) }
+  delay: Milliseconds = if choice_for(settings, setting) is :one_channel(_, kept) {
+    kept
+  } else {
+    0
+  }
+
+  :one_channel(input, delay)
+}
+
+// How the sound gets to a point.
+type Link = source | carried(from: Point) | switched(from: Point, setting: Setting)
+
+pub type Reach {
+  // The inputs that were reached last, which all need the same number of changes.
+  pub readonly newest_inputs: List<Point> = [],
+  links: Map<Point, Link> = Map(),
+  routes: Map<PortId, List<PortId>> = Map(),  // the outputs that select each input
+  shuffles: Map<Point, List<Point>> = Map(),
+
+  // A second way into a device leads nowhere new. A router has to be entered on each channel.
+  entered: Set<(Text, Channel?)> = Set(),
+}
+
+pub fn Reach.new(layout: Layout, settings: Settings, sound: Sound) -> Reach {
+  var reach = Reach {}
   for setting, choice in settings {
     match (setting, choice) {
-      (:route(output), :whole_port(input)) =>
-        reach.port_listeners.get_or_insert(input, []).push(output)
+      (:route(output), :whole_port(input)) => reach.routes.get_or_insert(input, []).push(output)
       (:shuffle(output), :one_channel(input, _)) =>
-        reach.point_listeners.get_or_insert(input, []).push(output)
+        reach.shuffles.get_or_insert(input, []).push(output)
       _ => {}
     }
   }
 
-  for point, made in wiring.sounds {
-    if made == sound { reach.spread(point) }
+  for point, made in layout.wiring.sounds {
+    if made == sound { reach.spread(layout, point, :source) }
   }
 
   reach
 }
 
-// Adds a point, and all that it feeds.
-fn Reach.spread(edit self, start: Point) {
-  var pending: List<Point> = [start]
-  while pending.pop() is some(point) {
-    if @points.has(point) { continue }
-    @points.add(point)
-    if @port_listeners.get(point.port) is some(ports) {
-      for port in ports { pending.push(Point { ..point, port }) }
+// Goes one change further.
+pub fn Reach.widen(edit self, layout: Layout, may_change: fn(Setting) -> Bool) {
+  for input in replace(edit @newest_inputs, []) {
+    settings = layout.panel(input.port).settings
+    first = settings.first() else continue
+    entry: (Text, Channel?) =
+      (layout.device(input.port), if first is :route(_) { input.channel } else { none })
+    if @entered.has(entry) { continue }
+    @entered.add(entry)
+    for setting in settings {
+      output = match setting {
+        :route(port) => Point { ..input, port }
+        :shuffle(point) => point
+      }
+
+      if may_change(setting) { @spread(layout, output, :switched(input, setting)) }
+    }
+  }
+}
+
+// Returns the changes that bring the sound to a point that has been reached.
+pub fn Reach.changes_to(self, settings: Settings, target: Point) -> Settings {
+  var changes = Map<Setting, Choice>(), point = target
+  loop {
+    match @links[point] {
+      :source => return changes
+      :carried(from) => point = from
+      :switched(from, setting) => {
+        changes[setting] = selecting(settings, setting, from)
+        point = from
+      }
+    }
+  }
+}
+
+// Adds a point, and all that it already feeds.
+fn Reach.spread(edit self, layout: Layout, start: Point, start_link: Link) {
+  var pending: List<(Point, Link)> = [(start, start_link)]
+  while pending.pop() is some((point, link)) {
+    if @links.has(point) { continue }
+    @links[point] = link
+    if layout.wiring.feeds[point.port].supply is :cable(_) { @newest_inputs.push(point) }
+    if (layout.cables.get(point.port) else @routes.get(point.port)) is some(ports) {
+      for port in ports { pending.push((Point { ..point, port }, :carried(point))) }
     }
 
-    if @point_listeners.get(point) is some(outputs) { pending.extend(outputs) }
+    if @shuffles.get(point) is some(outputs) {
+      for output in outputs { pending.push((output, :carried(point))) }
+    }
   }
 }

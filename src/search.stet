@@ -2,89 +2,124 @@
 // the finished plan is checked.
 import ./draft { Draft, Effect, Row }
 import ./faults
-import ./reach { Reach }
+import ./reach { Layout, Reach, selecting }
 import ./timing
-import ./truck { Choice, Milliseconds, Point, PortId, Setting, Settings, Wiring }
+import ./tracing { Step }
+import ./truck { Choice, Point, Setting, Settings }
 
-// The offset is how far the channel would be from its promised delay.
-pub data Repair { changes: Settings, effect: Effect, offset: i128 }
-
-// The inputs of each device that have a cable.
-pub type Inputs = Map<Text, List<PortId>>
-
-pub fn cabled_inputs(wiring: Wiring) -> Inputs {
-  var inputs = Map<Text, List<PortId>>()
-  for port, feed in wiring.feeds {
-    if feed.supply is :cable(_) {
-      inputs.get_or_insert(wiring.ports[port].device, []).push(port)
-    }
-  }
-
-  inputs
+pub data Repair {
+  changes: Settings,
+  effect: Effect,
+  is_in_step: Bool,  // If not, it brings the right sound, and no delay setting can finish the job.
+  offset: i128,      // how far the channel would be from its promised delay
 }
 
-// If every repair that was found would spoil another channel, this returns the best of those.
-pub fn best_repair(edit draft: Draft, inputs: Inputs, row: Row) -> Repair? {
-  var repairs = List<Repair>()
-  for changes in single_changes(draft, inputs, row) {
-    repairs.append(completed(edit draft, changes, row))
-  }
-
-  repairs.min_by(repair => repair.rank())
-}
+pub fn Repair.is_safe(self) -> Bool { @effect.spoiled.is_empty() }
 
 // Lower is better. Ties go to the first, which is the nearest to the server and so affects least.
-fn Repair.rank(self) -> (Int, Int, Int, Int, i128) {
-  (@effect.spoiled.size, @changes.size, -@effect.fixed_count, -@effect.improved_count, @offset)
+fn Repair.rank(self) -> (Bool, Bool, Int, Int, Int, Int, i128) {
+  (
+    not @is_safe(),
+    not @is_in_step,
+    @changes.size,
+    @effect.spoiled.size,
+    -@effect.fixed_count,
+    -@effect.improved_count,
+    @offset,
+  )
 }
 
-// Returns the repairs that consist of these changes, and any delays that they need.
-fn completed(edit draft: Draft, changes: Settings, row: Row) -> List<Repair> {
-  promise = copy draft.requests[row].promise
-  trace = draft.preview(changes, row)
-  candidates: List<Settings> = match (faults.find(draft.dump, promise, trace), promise) {
-    (none, _) => [changes]
-    (some(:out_of_step), :sound(_, due)) =>
-      timing.adjustments(draft.dump.wiring, draft.settings, changes, trace, due)
-    _ => []
-  }
+// Tries one change of selection, and with `allows_detours`, more and more of them. If every repair
+// that was found would spoil another channel, this returns the best of those.
+pub fn best_repair(edit draft: Draft, layout: Layout, row: Row, allows_detours: Bool) -> Repair? {
+  steps = draft.follow(row).steps
+  var best: Repair? = none
+  for changes in blind_changes(draft, layout, row) { consider(edit best, edit draft, changes, row) }
+  :sound(sound, _) = draft.requests[row].promise else return best
 
-  candidates.map(candidate => Repair {
-    changes: candidate,
-    effect: draft.effect_of(candidate),
-    offset: if promise is :sound(_, due) {
-      (draft.preview(candidate, row).delay - due.delay).abs()
-    } else {
-      0
-    },
-  })
-}
-
-// Only a setting that's on a channel's path can make a difference to it by itself.
-fn single_changes(draft: Draft, inputs: Inputs, row: Row) -> List<Settings> {
-  wiring = draft.dump.wiring
-  carriers = match draft.requests[row].promise {
-    :sound(sound, _) => Reach(wiring, draft.settings, sound).points.keys()
-    :silence => List<Point>()
-  }
-
-  var candidates: List<Settings> = [Map()]  // The path may be right, and only need a delay.
-  for setting in draft.follow(row).settings(wiring) {
-    ports = inputs.get(wiring.ports[setting.port()].device) else List<PortId>()
-    delay = shuffle_delay(draft.settings, setting)
-    choices: List<Choice> = match setting {
-      :route(_) => ports.map(port => Choice.whole_port(port))
-      :shuffle(_) => carriers
-        .filter(point => ports.has(point.port))
-        .map(point => Choice.one_channel(point, delay))
+  // A detour leaves alone what correct channels use, except on this channel's own path, which is
+  // where its faults are.
+  own_settings = Set.of(draft.follow(row).settings(layout.wiring))
+  var reach = Reach(layout, draft.settings, sound)
+  while not reach.newest_inputs.is_empty() {
+    for changes in joining_changes(draft, layout, reach, steps) {
+      consider(edit best, edit draft, changes, row)
     }
 
-    for choice in [Choice.off] + choices { candidates.push(Map.of_pairs([(setting, choice)])) }
+    if not allows_detours or (best is some(found) and found.is_safe() and found.is_in_step) {
+      break
+    }
+
+    reach.widen(
+      layout,
+      setting => own_settings.has(setting) or not draft.serves_correct_row(setting),
+    )
+  }
+
+  best
+}
+
+// The changes that are worth trying wherever the sound is: none at all, since the path may only
+// need a delay, switching something on the path off, and each selection of a router on the path.
+fn blind_changes(draft: Draft, layout: Layout, row: Row) -> List<Settings> {
+  var candidates: List<Settings> = [Map()]
+  for setting in draft.follow(row).settings(layout.wiring) {
+    candidates.push(Map.of_pairs([(setting, Choice.off)]))
+    :route(output) = setting else continue
+    for input in layout.panel(output).inputs {
+      candidates.push(Map.of_pairs([(setting, Choice.whole_port(input))]))
+    }
   }
 
   candidates
 }
 
-fn shuffle_delay(settings: Settings, setting: Setting) -> Milliseconds {
-  if settings.get(setting) is some(:one_channel(_, delay)) { delay } else { 0 }
+// Returns each way to switch the path onto an input that the sound has just reached.
+fn joining_changes(draft: Draft, layout: Layout, reach: Reach, steps: [Step]) -> List<Settings> {
+  var candidates = List<Settings>()
+  for step in steps {
+    setting = layout.wiring.setting_at(step.point) else continue
+    for input in reach.newest_inputs {
+      if not can_select(layout, step.point, setting, input) { continue }
+      var changes = reach.changes_to(draft.settings, input)
+      changes[setting] = selecting(draft.settings, setting, input)
+      changes.retain((changed, choice) => choice != truck.choice_for(draft.settings, changed))
+      candidates.push(changes)
+    }
+  }
+
+  candidates
+}
+
+fn can_select(layout: Layout, output: Point, setting: Setting, input: Point) -> Bool {
+  (setting is :shuffle(_) or input.channel == output.channel)
+    and layout.device(input.port) == layout.device(output.port)
+}
+
+// Replaces `best` if these changes, with any delays that they need, make a better repair.
+fn consider(edit best: Repair?, edit draft: Draft, changes: Settings, row: Row) {
+  promise = draft.requests[row].promise
+  trace = draft.preview(changes, row)
+  candidates: List<Settings> = match (faults.find(draft.dump, promise, trace), promise) {
+    (none, _) => [changes]
+    (some(:out_of_step), :sound(_, due)) => {
+      var adjusted = timing.adjustments(draft.dump.wiring, draft.settings, changes, trace, due)
+      if draft.fault(row) != :out_of_step { adjusted.push(changes) }
+      adjusted
+    }
+    _ => return
+  }
+
+  for candidate in take candidates {
+    repaired = draft.preview(candidate, row)
+    repair = Repair {
+      effect: draft.effect_of(candidate),
+      is_in_step: faults.find(draft.dump, promise, repaired) is none,
+      offset: if promise is :sound(_, due) { (repaired.delay - due.delay).abs() } else { 0 },
+      changes: candidate,
+    }
+
+    if best is some(earlier) and earlier.rank() <= repair.rank() { continue }
+    best = repair
+  }
 }
