@@ -8,8 +8,9 @@ import ./truck { End, Hop, Point, Setting, Settings, Wiring }
 
 part proofs/safety
 
-// How far a path has been followed.
-type Position { point: Point, delay: i128 }
+// How far a path has been followed, and which changes it took to be made or skipped on the way. It
+// has to keep to those, since it can come back to a route on another channel.
+type Position { point: Point, delay: i128, made: List<Setting> = [], skipped: List<Setting> = [] }
 
 pub spec fn is_mixture(mixed: Settings, before: Settings, after: Settings) -> Bool {
   every setting: Setting {
@@ -88,23 +89,43 @@ fn advance(
       _rest.has(done) or is_advanced(wiring, before, after, promise, done, next)
     }
 
-    if not take_hop(edit next, promise, position, wiring.hop(before, position.point)) {
-      return none
-    }
-
-    if not take_hop(edit next, promise, position, wiring.hop(after, position.point)) { return none }
+    if not branch(edit next, wiring, before, after, promise, position) { return none }
   }
 
   next
 }
 
+// Takes one hop, and both ways if it meets a change for the first time.
+fn branch(
+  edit next: Set<Position>,
+  wiring: Wiring,
+  before: Settings,
+  after: Settings,
+  promise: Promise,
+  position: Position,
+) -> Bool {
+  claim every earlier in old next { next.has(earlier) }
+  claim if result { is_advanced(wiring, before, after, promise, position, next) }
+
+  (old_hop, new_hop) = (wiring.hop(before, position.point), wiring.hop(after, position.point))
+  if old_hop == new_hop { return take_hop(edit next, promise, position, old_hop) }
+  setting = wiring.setting_at(position.point) else panic("only a setting can change a hop")
+  if position.made.has(setting) { return take_hop(edit next, promise, position, new_hop) }
+  if position.skipped.has(setting) { return take_hop(edit next, promise, position, old_hop) }
+  made = Position { ..position, made: position.made + [setting] }
+  skipped = Position { ..position, skipped: position.skipped + [setting] }
+  take_hop(edit next, promise, made, new_hop) and take_hop(edit next, promise, skipped, old_hop)
+}
+
 fn take_hop(edit next: Set<Position>, promise: Promise, position: Position, hop: Hop) -> Bool {
   claim every earlier in old next { next.has(earlier) }
-  claim if result { covers(next, promise, one_further(hop, position.delay)) }
+  claim if result {
+    lands(next, promise, position, position.made, position.skipped, hop)
+  }
 
   delay = position.delay + hop.delay
   match hop.upstream {
-    :from(point) => next.add(Position { point, delay })
+    :from(point) => next.add(Position { ..position, point, delay })
     :end(end) => return is_kept(promise, end, delay)
   }
 

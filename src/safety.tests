@@ -50,3 +50,22 @@ test "a loop spoils a channel, even a silent one, and even if it's only there ha
 test "a channel that's already wrong isn't protected" {
   expect is_safe("VT,a,1,crowd,,77,0", ("direct", "direct"), ("back", "direct"))
 }
+
+test "a route that's passed twice is changed for both passes, or for neither" {
+  reentry = """
+    source MIC
+    router R
+    shuffler SH
+    server VT
+    sound MIC.crowd:2 crowd crowd mono
+    cable MIC.crowd to R.crowd
+    cable R.out to SH.in
+    cable SH.out to R.back
+    cable R.out to VT.a
+    shuffle SH.out:1 from in:2
+    """
+
+  // Channel 1 is silent either way. It would only get the crowd by going back, and then not.
+  (truck, requests) = read_job("{reentry}\nroute R.out from back", "VT,a,1,silence,,,")
+  expect spoils_nothing(truck, requests, dump.read("{reentry}\nroute R.out from crowd").settings)
+}

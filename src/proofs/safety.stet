@@ -18,10 +18,22 @@ spec fn one_further(hop: Hop, delay: Int) -> Walk {
   }
 }
 
-spec fn covers(positions: Set<Position>, promise: Promise, walked: Walk) -> Bool {
+// True if the mixture makes and skips what the position took it to.
+spec fn agrees(position: Position, before: Settings, mixed: Settings) -> Bool {
+  (every setting in position.made { mixed.get(setting) != before.get(setting) })
+    and (every setting in position.skipped { mixed.get(setting) == before.get(setting) })
+}
+
+spec fn covers(
+  positions: Set<Position>,
+  before: Settings,
+  mixed: Settings,
+  promise: Promise,
+  walked: Walk,
+) -> Bool {
   match walked {
     :at(point, delay) => any position in positions {
-      position.point == point and position.delay == delay
+      position.point == point and position.delay == delay and agrees(position, before, mixed)
     }
     :ended(end, delay) => keeps(promise, end, delay)
   }
@@ -37,7 +49,7 @@ spec fn covers_all(
 ) -> Bool {
   every mixed: Settings {
     if is_mixture(mixed, before, after) {
-      covers(positions, request.promise, walk(wiring, mixed, request.point, hops))
+      covers(positions, before, mixed, request.promise, walk(wiring, mixed, request.point, hops))
     }
   }
 }
@@ -61,21 +73,68 @@ spec fn is_advanced(
   position: Position,
   next: Set<Position>,
 ) -> Bool {
-  covers(next, promise, one_further(wiring.hop(before, position.point), position.delay))
-    and covers(next, promise, one_further(wiring.hop(after, position.point), position.delay))
+  (old_hop, new_hop) = (wiring.hop(before, position.point), wiring.hop(after, position.point))
+  (made, skipped) = (position.made, position.skipped)
+  if old_hop == new_hop {
+    return lands(next, promise, position, made, skipped, old_hop)
+  }
+
+  setting = wiring.setting_at(position.point) else return false
+  if made.has(setting) {
+    return lands(next, promise, position, made, skipped, new_hop)
+  }
+
+  if skipped.has(setting) {
+    return lands(next, promise, position, made, skipped, old_hop)
+  }
+
+  lands(next, promise, position, made + [setting], skipped, new_hop)
+    and lands(next, promise, position, made, skipped + [setting], old_hop)
 }
 
-// A hop reads at most one setting.
-proof fn hop_is_old_or_new(
+spec fn lands(
+  next: Set<Position>,
+  promise: Promise,
+  from: Position,
+  made: [Setting],
+  skipped: [Setting],
+  hop: Hop,
+) -> Bool {
+  match hop.upstream {
+    :from(point) => any landed in next {
+      landed.point == point
+        and landed.delay == from.delay + hop.delay
+        and landed.made == made
+        and landed.skipped == skipped
+    }
+    :end(end) => keeps(promise, end, from.delay + hop.delay)
+  }
+}
+
+proof fn one_stays_covered(
   wiring: Wiring,
   before: Settings,
   after: Settings,
   mixed: Settings,
-  point: Point,
+  promise: Promise,
+  position: Position,
+  next: Set<Position>,
 ) {
-  require is_mixture(mixed, before, after)
-  claim wiring.hop(mixed, point) == wiring.hop(before, point)
-    or wiring.hop(mixed, point) == wiring.hop(after, point)
+  require is_mixture(mixed, before, after), agrees(position, before, mixed)
+  require is_advanced(wiring, before, after, promise, position, next)
+  claim covers(
+    next,
+    before,
+    mixed,
+    promise,
+    one_further(wiring.hop(mixed, position.point), position.delay),
+  )
+
+  // A hop reads at most one setting.
+  spec is_made =
+    wiring.setting_at(position.point) is some(setting) and mixed.get(setting) != before.get(setting)
+  prove wiring.hop(mixed, position.point)
+    == if is_made { wiring.hop(after, position.point) } else { wiring.hop(before, position.point) }
 }
 
 proof fn all_stay_covered(
@@ -93,11 +152,21 @@ proof fn all_stay_covered(
 
   prove every mixed: Settings {
     if is_mixture(mixed, before, after) {
-      covers(next, request.promise, walk(wiring, mixed, request.point, hops + 1))
+      covers(next, before, mixed, request.promise, walk(wiring, mixed, request.point, hops + 1))
     }
   } by {
-    if walk(wiring, mixed, request.point, hops) is :at(point, _) {
-      hop_is_old_or_new(wiring, before, after, mixed, point)
+    prove every position in positions {
+      if agrees(position, before, mixed) {
+        covers(
+          next,
+          before,
+          mixed,
+          request.promise,
+          one_further(wiring.hop(mixed, position.point), position.delay),
+        )
+      }
+    } by {
+      one_stays_covered(wiring, before, after, mixed, request.promise, position, next)
     }
   }
 }
