@@ -1,4 +1,6 @@
+import random
 import ./helpers { read_job }
+import ./model { Truck, Wish }
 
 const equipment = """
   route RTR.out from one
@@ -63,4 +65,115 @@ test "a channel that no setting can fix says why" {
     ("VT,a,1,crowd,,0,0", "No free routes or shuffles were found to bring crowd here"),
   )
   expect advice(row).starts_with("NO SAFE FIX FOUND\n{heading}\n")
+}
+
+// A suggestion as an engineer reads it: the line to type, and the channels listed under it.
+type Suggestion { setting: Text, choice: Text, channels: List<Text> = [] }
+
+fn report_on(truck: Truck, wishes: [Wish]) -> Text {
+  (job, requests) = read_job(truck.dump_text(), wishes.map(wish => wish.row()).join("\n"))
+  write(job, requests, plan.make(job, requests)).text
+}
+
+fn section(text: Str, title: Str) -> Text {
+  (text.cut_text("{title}\n").1 else "").cut_text("\n\n").0
+}
+
+fn suggestions_in(text: Str) -> List<Suggestion> {
+  var found = List<Suggestion>()
+  for line in section(text, "SUGGESTED CHANGES").lines() {
+    words = line.words().list()
+    if words[0] == "make" {
+      found.push(Suggestion { setting: words[2..4].join(" "), choice: words[4..].join(" ") })
+    } else if words[0].starts_with("V.") {
+      found[found.size - 1].channels.push(words[0])
+    }
+  }
+
+  found
+}
+
+fn carried_out(take truck: Truck, suggestions: [Suggestion]) -> Truck {
+  for suggestion in suggestions { truck.settings[suggestion.setting] = suggestion.choice }
+  truck
+}
+
+fn misset(edit rng: random.Rng, take truck: Truck, count: Int) -> Truck {
+  for _ in 0..count {
+    setting = model.pick(edit rng, truck.settings.keys())
+    truck.settings[setting] = model.pick(edit rng, model.choices(setting))
+  }
+
+  truck
+}
+
+fn check_paths(truck: Truck, wishes: [Wish], text: Str) {
+  lines = section(text, "PATHS").lines().map(line => "{line}")
+  expect lines.size == 2 * wishes.size
+  for index, wish in wishes {
+    heard = truck.listen(wish.input, wish.channel)
+    sound = match heard.sound {
+      "loop" => "no source"
+      "silence" => "no sound"
+      _ => "{heard.sound.replace(" mono", "")} at {heard.delay} ms"
+    }
+
+    expect lines[2 * index].cut(';').0 == "{wish.name()}  {truck.verdict(wish)}: {sound}"
+    expect lines[2 * index + 1] == "    {heard.path}"
+  }
+}
+
+// Carries out every subset of the suggestions.
+fn check_advice(truck: Truck, wishes: [Wish], text: Str) {
+  suggestions = suggestions_in(text)
+  unfixed = section(text, "NO SAFE FIX FOUND")
+  for subset in 0..1 << suggestions.size {
+    var made = List<Suggestion>(), skipped = List<Suggestion>()
+    for index, suggestion in suggestions {
+      if ((subset >> index) & 1) == 1 { made.push(suggestion) } else { skipped.push(suggestion) }
+    }
+
+    changed = carried_out(copy truck, made)
+    for wish in wishes {
+      if truck.verdict(wish) == "ok" {
+        expect changed.verdict(wish) == "ok"
+      } else if not skipped.any(suggestion => suggestion.channels.has(wish.name())) {
+        expect (changed.verdict(wish) == "ok") != unfixed.contains("    {wish.name()}  ")
+      }
+    }
+  }
+}
+
+test "paths match the model, and any part of the advice does what it says" (seed: u64) {
+  var rng = random.new(seed)
+  for _ in 0..5 {
+    intended = model.random_truck(edit rng)
+    var wishes = intended.wishes(rng.below(4))
+    if wishes.is_empty() { continue }
+
+    // Some sheets ask for what no settings can give.
+    for edit wish in wishes {
+      if rng.below(8) == 0 { wish.sound = model.pick(edit rng, model.sounds.values()) }
+      if rng.below(8) == 0 { wish.delay = rng.below(20) }
+    }
+
+    truck = misset(edit rng, intended, rng.below(10))
+    text = report_on(truck, wishes)
+    check_paths(truck, wishes, text)
+    check_advice(truck, wishes, text)
+  }
+}
+
+test "one wrong setting is put right by one change" (seed: u64) {
+  var rng = random.new(seed)
+  for _ in 0..10 {
+    intended = model.random_truck(edit rng)
+    wishes = intended.wishes(0)
+    truck = misset(edit rng, intended, 1)
+    if wishes.all(wish => truck.verdict(wish) == "ok") { continue }
+    suggestions = suggestions_in(report_on(truck, wishes))
+    expect suggestions.size == 1
+    repaired = carried_out(truck, suggestions)
+    expect wishes.all(wish => repaired.verdict(wish) == "ok")
+  }
 }

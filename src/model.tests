@@ -1,0 +1,173 @@
+// A slow, plain model of a small truck, which works on the dump's words and shares no code with the
+// program.
+import random { Rng }
+
+pub data Truck {
+  cables: Map<Text, (Text, Int)>,  // the output and the delay behind each input
+  settings: Map<Text, Text>,       // such as "route R1.o1" and "from i2"
+}
+
+pub data Heard { sound: Text, delay: Int, path: Text }
+pub data Wish { input: Text, channel: Int, sound: Text, delay: Int, tolerance: Int }
+
+const latencies = Map<Text, Int>.of_pairs([("S", 2), ("R1", 0), ("R2", 1), ("H1", 0), ("H2", 3)])
+const switches: List<Text> = ["R1", "H1", "R2", "H2"]
+pub const server_inputs: List<Text> = ["V.i1", "V.i2", "V.i3"]
+
+pub const sounds = Map<Text, Text>.of_pairs([
+  ("S.o1:1", "cam left"),
+  ("S.o1:2", "cam right"),
+  ("S.o2:1", "english mono"),
+  ("S.o2:2", "crowd mono"),
+  ("S.o3:2", "crowd mono"),
+])
+
+pub fn pick(edit rng: Rng, options: [Text]) -> Text { options[rng.below(options.size)] }
+
+// Most cables come from earlier equipment. A few are missing, or go backward and can make loops.
+pub fn random_truck(edit rng: Rng) -> Truck {
+  var truck = Truck { cables: Map(), settings: Map() }
+  var outputs: List<Text> = ["S.o1", "S.o2", "S.o3"]
+  for device in switches + ["V"] {
+    for input in 1..=3 {
+      roll = rng.below(12)
+      if roll == 0 { continue }
+      from = if roll == 1 {
+        "{pick(edit rng, switches)}.o1"
+      } else {
+        pick(edit rng, outputs.last_items(4))
+      }
+
+      truck.cables["{device}.i{input}"] = (from, max(rng.below(8) - 5, 0))
+    }
+
+    if device == "V" { continue }
+    for output in ["{device}.o1", "{device}.o2"] {
+      outputs.push(output)
+      names: List<Text> = if device.starts_with("R") {
+        ["route {output}"]
+      } else {
+        ["shuffle {output}:1", "shuffle {output}:2"]
+      }
+
+      for name in names { truck.settings[name] = pick(edit rng, choices(name)) }
+    }
+  }
+
+  truck
+}
+
+pub fn choices(setting: Str) -> List<Text> {
+  var all: List<Text> = ["off"]
+  for input in 1..=3 {
+    if setting.starts_with("route") {
+      all.push("from i{input}")
+      continue
+    }
+
+    for rest in ["1", "2", "1 delay 2", "2 delay 5"] { all.push("from i{input}:{rest}") }
+  }
+
+  all
+}
+
+pub fn Truck.dump_text(self) -> Text {
+  var text = "server V\n"
+  for device, latency in latencies {
+    kind = if device == "S" {
+      "source"
+    } else if device.starts_with("R") {
+      "router"
+    } else {
+      "shuffler"
+    }
+
+    text.add("{kind} {device} latency {latency}\n")
+  }
+
+  for point, sound in sounds {
+    text.add(
+      "sound {point} {if sound == "english mono" { "commentary" } else { "other" }} {sound}\n"
+    )
+  }
+
+  for input, (output, delay) in @cables { text.add("cable {output} to {input} delay {delay}\n") }
+  for name, choice in @settings { text.add("{name} {choice}\n") }
+  text
+}
+
+fn number(word: Str?) -> Int {
+  (word else "0").to_int() else panic("the model wrote a number")
+}
+
+// The sound is "silence" or "loop" if the path reaches no source.
+pub fn Truck.listen(self, port: Str, channel: Int, seen: [Text] = []) -> Heard {
+  here = "{port}:{channel}"
+  if seen.has(here) {
+    return Heard { sound: "loop", delay: 0, path: "loops back to {here}" }
+  }
+
+  silent = Heard { sound: "silence", delay: 0, path: here }
+  device = port.cut('.').0
+  var from = "", from_channel = channel, delay = 0
+  if port.contains(".i") {
+    (output, cable_delay) = @cables.get(port)
+      else return Heard { ..silent, path: "{here}, which has no cable" }
+    from = output
+    delay = cable_delay
+  } else if device == "S" {
+    sound = sounds.get(here) else return Heard { ..silent, path: "{here}, which carries no sound" }
+    return Heard { sound, delay: 2, path: "{here} (+2 ms)" }
+  } else {
+    words = (@settings.get("route {port}") else @settings["shuffle {here}"]).words().list()
+    if words[0] == "off" {
+      return Heard { ..silent, path: "{here}, which is switched off" }
+    }
+
+    (input, selected) = words[1].cut(':')
+    from = "{device}.{input}"
+    if selected is not none { from_channel = number(selected) }
+    delay = latencies[device] + number(words.get(3))
+  }
+
+  rest = @listen(from, from_channel, (copy seen) + [here])
+  step = if delay == 0 { here } else { "{here} (+{delay} ms)" }
+  Heard { sound: rest.sound, delay: delay + rest.delay, path: "{step} <- {rest.path}" }
+}
+
+pub fn Truck.verdict(self, wish: Wish) -> Text {
+  heard = @listen(wish.input, wish.channel)
+  if heard.sound == wish.sound {
+    is_in_step = wish.sound == "silence" or (heard.delay - wish.delay).abs() <= wish.tolerance
+    return if is_in_step { "ok" } else { "OUT OF STEP" }
+  }
+
+  match heard.sound {
+    "loop" => "LOOP"
+    "silence" => "SILENCE"
+    "english mono" => "UNWANTED COMMENTARY"
+    _ if heard.sound.starts_with("cam") and wish.sound.starts_with("cam") => "SWAPPED SIDES"
+    _ => "WRONG SOUND"
+  }
+}
+
+// Promises what this truck records, apart from its loops.
+pub fn Truck.wishes(self, tolerance: Int) -> List<Wish> {
+  var wishes = List<Wish>()
+  for input in server_inputs {
+    for channel in 1..=2 {
+      heard = @listen(input, channel)
+      sound = if heard.sound == "loop" { continue } else { heard.sound }
+      wishes.push(Wish { input, channel, sound, delay: heard.delay, tolerance })
+    }
+  }
+
+  wishes
+}
+
+pub fn Wish.name(self) -> Text { "{@input}:{@channel}" }
+
+pub fn Wish.row(self) -> Text {
+  sound = if @sound == "silence" { "silence," } else { @sound.replace(" ", ",") }
+  "{@input.replace(".", ",")},{@channel},{sound},{@delay},{@tolerance}"
+}
