@@ -42,6 +42,10 @@ pub fn Draft.serves_correct_row(self, setting: Setting) -> Bool {
   @dependents.get(setting) is some(rows) and rows.any(row => @fault(row) is none)
 }
 
+pub fn Draft.serves_wrong_row(self, setting: Setting) -> Bool {
+  @dependents.get(setting) is some(rows) and rows.any(row => @fault(row) is not none)
+}
+
 pub fn Draft.follow(self, row: Row) -> Trace {
   tracing.follow(@dump.wiring, @settings, @requests[row].point)
 }

@@ -35,10 +35,14 @@ pub fn make(dump: Dump, requests: [Request]) -> Plan {
 
 // Plainer repairs are made first for every channel, so that a detour for one channel doesn't take
 // the route that another needs.
-table Effort | allows_detours: Bool | accepts_out_of_step: Bool {
-  direct     | false                | false
-  detour     | true                 | false
-  partial    | true                 | true
+type Effort = one_change | several_changes | right_sound_only
+
+fn Effort.accepts(self, repair: Repair) -> Bool {
+  match self {
+    :one_change => repair.is_in_step and repair.changes.size == 1
+    :several_changes => repair.is_in_step
+    :right_sound_only => true
+  }
 }
 
 fn propose(dump: Dump, requests: [Request]) -> Plan {
@@ -62,10 +66,11 @@ fn repair_rows(
   var has_progressed = false
   for row in wrong_rows(draft) {
     if draft.fault(row) is none { continue }
-    repair = search.best_repair(edit draft, layout, row, effort.allows_detours) else continue
+    repair = search.best_repair(edit draft, layout, row, allows_detours: effort != :one_change)
+      else continue
     if not repair.is_safe() {
       conflicts[row] = conflict_of(draft, repair)
-    } else if repair.is_in_step or effort.accepts_out_of_step {
+    } else if effort.accepts(repair) {
       draft.accept(repair.changes)
       has_progressed = true
     }

@@ -146,3 +146,16 @@ test "a detour takes a spare channel, and not one that's in use or that the dump
 test "the right sound is suggested even if nothing can bring it into step" {
   expect suggested("route RTR.a from booth", "VT,a,1,cam1,left,40,0") == ["route RTR.a from one"]
 }
+
+test "a repair doesn't borrow the shuffler that another wrong channel needs" {
+  spare = "shuffler OWN; cable RTR.own to OWN.in; cable OWN.out to VT.d; cable DOWN.b to RTR.down"
+  settings = "route RTR.own from booth; shuffle OWN.out:1 from in:1; route RTR.up from two; "
+    + "shuffle UP.out:1 from in:2; shuffle DOWN.b:1 from in:1"
+  expect suggested("{spare}; {settings}", "VT,d,1,cam2,right,40,0; VT,b,1,cam1,left,0,0").sorted()
+    == [
+      "route RTR.own from two",
+      "route RTR.up from one",
+      "shuffle OWN.out:1 from in:2 delay 40",
+      "shuffle UP.out:1 from in:1",
+    ]
+}

@@ -12,21 +12,30 @@ pub data Repair {
   effect: Effect,
   is_in_step: Bool,  // If not, it brings the right sound, and no delay setting can finish the job.
   offset: i128,      // how far the channel would be from its promised delay
+
+  // The settings that the channel would newly share with wrong ones, whose repair it may then
+  // block.
+  borrowed_count: Int,
 }
 
 pub fn Repair.is_safe(self) -> Bool { @effect.spoiled.is_empty() }
 
 // Lower is better. Ties go to the first, which is the nearest to the server and so affects least.
-fn Repair.rank(self) -> (Bool, Bool, Int, Int, Int, Int, i128) {
+fn Repair.rank(self) -> (Bool, Bool, Int, Int, Int, Int, Int, i128) {
   (
     not @is_safe(),
     not @is_in_step,
     @changes.size,
     @effect.spoiled.size,
     -@effect.fixed_count,
+    @borrowed_count,
     -@effect.improved_count,
     @offset,
   )
+}
+
+fn Repair.beats_any_with(self, change_count: Int) -> Bool {
+  @is_safe() and @is_in_step and @changes.size < change_count
 }
 
 // Tries one change of selection, and with `allows_detours`, more and more of them. If every repair
@@ -40,16 +49,14 @@ pub fn best_repair(edit draft: Draft, layout: Layout, row: Row, allows_detours: 
   // A detour leaves alone what correct channels use, except on this channel's own path, which is
   // where its faults are.
   own_settings = Set.of(draft.follow(row).settings(layout.wiring))
-  var reach = Reach(layout, draft.settings, sound)
+  var reach = Reach(layout, draft.settings, sound), change_count = 1
   while not reach.newest_inputs.is_empty() {
     for changes in joining_changes(draft, layout, reach, steps) {
       consider(edit best, edit draft, changes, row)
     }
 
-    if not allows_detours or (best is some(found) and found.is_safe() and found.is_in_step) {
-      break
-    }
-
+    change_count += 1
+    if not allows_detours or (best is some(found) and found.beats_any_with(change_count)) { break }
     reach.widen(
       layout,
       setting => own_settings.has(setting) or not draft.serves_correct_row(setting),
@@ -116,6 +123,9 @@ fn consider(edit best: Repair?, edit draft: Draft, changes: Settings, row: Row) 
       effect: draft.effect_of(candidate),
       is_in_step: faults.find(draft.dump, promise, repaired) is none,
       offset: if promise is :sound(_, due) { (repaired.delay - due.delay).abs() } else { 0 },
+      borrowed_count: repaired.settings(draft.dump.wiring).count(setting => {
+        not draft.depends_on(row, setting) and draft.serves_wrong_row(setting)
+      }),
       changes: candidate,
     }
 

@@ -1,0 +1,68 @@
+#!/usr/bin/env python3
+# Runs the built program, $PROGRAM, on a truck larger than a real one, and on a very long path.
+import os
+import subprocess
+
+CAMERAS = 96  # Each has a shuffler and a server input with 16 channels, and there are 400 routes.
+SPARES = 400 - 2 * CAMERAS
+HEADER = "server,input,channel,sound,side,delay_ms"
+
+
+def run(dump, sheet, exit_code, summary):
+    with open("dump", "w") as file:
+        file.write("\n".join(dump))
+    with open("sheet", "w") as file:
+        file.write("\n".join([HEADER] + sheet))
+    done = subprocess.run([os.environ["PROGRAM"], "sheet", "dump"], capture_output=True, text=True)
+    assert done.returncode == exit_code, (done.returncode, done.stderr)
+    assert done.stdout.splitlines()[-1] == summary, done.stdout.splitlines()[-1]
+    return done.stdout
+
+
+def wiring():
+    lines = ["router R"]
+    for n in range(CAMERAS):
+        lines += [f"source C{n}", f"shuffler H{n} latency 1", f"server V{n}"]
+        lines += [f"sound C{n}.out:{c} camera cam{n}-{c} mono" for c in range(1, 17)]
+        lines += [f"cable C{n}.out to R.c{n}", f"cable R.to-h{n} to H{n}.in"]
+        lines += [f"cable H{n}.out to R.h{n}", f"cable R.v{n} to V{n}.a"]
+    return lines + [f"cable R.tie{n} to R.back{n}" for n in range(SPARES)]
+
+
+def settings(camera_of, channel_of, delay):
+    lines = {}
+    for n in range(CAMERAS):
+        lines[f"route R.to-h{n}"] = f"from c{camera_of(n)}"
+        lines[f"route R.v{n}"] = f"from h{n}"
+        for c in range(1, 17):
+            lines[f"shuffle H{n}.out:{c}"] = f"from in:{channel_of(c)} delay {delay}"
+    return lines
+
+
+def truck(chosen):
+    return wiring() + [f"{name} {choice}" for name, choice in chosen.items()]
+
+
+def sheet(camera_of):
+    return [f"V{n},a,{c},cam{camera_of(n, c)}-{c},,40" for n in range(CAMERAS) for c in range(1, 17)]
+
+
+# Every channel has the wrong camera, the wrong channel and the wrong delay.
+plan = sheet(lambda n, c: n)
+chosen = settings(lambda n: (n + 1) % CAMERAS, lambda c: 17 - c, 7)
+report = run(truck(chosen), plan, 1, "Checked 1,536 channels: 1,536 wrong, of which the suggested changes fix 1,536.")
+for words in map(str.split, report.splitlines()):
+    if words[:2] == ["make", "it:"]:
+        chosen[" ".join(words[2:4])] = " ".join(words[4:])
+run(truck(chosen), plan, 0, "Checked 1,536 channels: all correct.")
+
+# Half of the channels want another camera than their neighbours, so their searches come to nothing.
+torn = sheet(lambda n, c: n if c <= 8 else (n + 1) % CAMERAS)
+run(truck(settings(lambda n: n, lambda c: c, 39)), torn, 1, "Checked 1,536 channels: 768 wrong, of which the suggested changes fix 0.")
+
+# The delay of 100,000 routers in a row adds up exactly.
+chain = ["source S", "server V", "sound S.out:1 crowd crowd mono", "cable S.out to R0.in"]
+for n in range(100_000):
+    onward = "V.a" if n == 99_999 else f"R{n + 1}.in"
+    chain += [f"router R{n} latency 3", f"route R{n}.out from in", f"cable R{n}.out to {onward}"]
+run(chain, ["V,a,1,crowd,,300000"], 0, "Checked 1 channel: all correct.")
