@@ -13,3 +13,15 @@
 4. A suggested change never spoils a channel that was already correct, whichever of the other suggestions I make or skip.
 5. If I make the changes that a channel is listed under, it ends up as the report says.
 6. A sheet or dump that contradicts itself is refused, and never guessed at.
+
+## Other rules that a user would notice
+- A row whose server, input or sound isn't in the dump is reported like any other, and doesn't stop the run. A missing server is always a fault. An input with no cable is silent, which is correct if silence was promised.
+- A loop is always a fault, even where silence was promised.
+- A channel gets one fault. Its timing is only judged once its sound and side are right. Mono in place of one side is a wrong sound, and commentary in the wrong language is unwanted commentary.
+- A suggestion doesn't make a wrong channel worse either: one that's only out of step keeps its sound, and one that's only swapped keeps its source.
+- The repair with the fewest changes wins, then the one that fixes the most channels. Between equals, the setting nearest to the server is blamed.
+- When two wrong channels need one setting set differently, the worse fault gets it, and then the earlier row. Promised silence comes last.
+- A change that brings the right sound is suggested even if nothing can bring it into step, and the report says what's left.
+- A suggested delay aims at the promised one, and settles for the edge of the tolerance if that suits the other channels better.
+- A sheet with no rows, or with a channel twice, is refused. So is a dump that sets something twice, or uses one port as both an input and an output. Only the first mistake is reported.
+- A delay is from 0 to 2^63 - 1 ms.
