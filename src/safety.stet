@@ -52,13 +52,15 @@ pub fn spoils_nothing(dump: Dump, requests: [Request], after: Settings) -> Bool 
   true
 }
 
-// Follows all the paths that the channel could take, side by side, one hop in each round.
+// Follows all the paths that the channel could take, side by side, one hop in each round. Only a
+// change on the way forks a path, so there are few.
 pub fn stays_correct(wiring: Wiring, before: Settings, after: Settings, request: Request) -> Bool {
   claim if result { is_always_correct(wiring, before, after, request) }
 
   var positions = Set<Position>(), points = Set<Point>(), rounds = 0
   positions.add(Position { point: request.point, delay: 0 })
   while not positions.is_empty() {
+    // Every mixture's path is at one of these positions, or has already kept the promise.
     invariant rounds >= 0 and covers_all(wiring, before, after, request, rounds, positions)
 
     for position in positions { points.add(position.point) }
@@ -85,10 +87,6 @@ fn advance(
 
   var next = Set<Position>()
   for position in positions {
-    invariant every done in positions {
-      _rest.has(done) or is_advanced(wiring, before, after, promise, done, next)
-    }
-
     if not branch(edit next, wiring, before, after, promise, position) { return none }
   }
 
