@@ -4,6 +4,7 @@ import server/scenarios { CommandResult, run_command, start_command, write_file 
 const example_sheet: [u8] = embed "../example/sheet.csv"
 const example_dump: [u8] = embed "../example/truck.txt"
 const example_report: [u8] = embed "../example/report.txt"
+const cases = embed "../cases/"
 const header = "server,input,channel,sound,side,delay_ms\n"
 
 fn with_example(scene: fn()) {
@@ -19,6 +20,28 @@ test "the example's report" with scenarios {
     expect run_command("sheet dump")
       == CommandResult { exit_code: 1, stdout: example_report.utf8_lossy() }
   })
+}
+
+fn case_file(name: Str) -> Text {
+  (_, contents) = cases.first_where(file => file.0 == name) else panic("the case has this file")
+  contents.utf8_lossy()
+}
+
+fn expect_report(case: Str) {
+  scenarios.run(main, autostart: false, () => {
+    write_file("sheet", case_file("{case}.csv"))
+    write_file("dump", case_file("{case}.dump"))
+    expect run_command("sheet dump")
+      == CommandResult { exit_code: 1, stdout: case_file("{case}.report") }
+  })
+}
+
+test "a swapped crowd pair is put right at its source, despite another slip" with scenarios {
+  expect_report(each("bed-and-commentary", "bed-and-silence"))
+}
+
+test "a swapped crowd pair is left alone if a correct channel swaps it back" with scenarios {
+  expect_report("bed-swapped-back")
 }
 
 test "a truck with nothing wrong exits with 0" with scenarios {

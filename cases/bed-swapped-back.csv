@@ -1,0 +1,3 @@
+server,input,channel,sound,side,delay_ms,tolerance_ms
+VT,a,1,crowd,left,0,0
+VT,b,2,crowd,right,0,0

@@ -1,0 +1,17 @@
+source DESK
+source BOOTH
+sound DESK.out:1 crowd crowd left
+sound DESK.out:2 crowd crowd right
+sound BOOTH.out:1 commentary english mono
+server VT
+shuffler BED
+cable DESK.out to BED.desk
+cable BOOTH.out to BED.booth
+shuffle BED.out:1 from desk:2
+shuffle BED.out:2 from desk:1
+shuffle BED.out:3 from booth:1
+shuffler E1
+cable BED.out to E1.bed
+cable E1.out to VT.a
+shuffle E1.out:1 from bed:2
+cable BED.out to VT.b
