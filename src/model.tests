@@ -5,6 +5,8 @@ import random { Rng }
 pub data Truck {
   cables: Map<Text, (Text, Int)>,  // the output and the delay behind each input
   settings: Map<Text, Text>,       // such as "route R1.o1" and "from i2"
+  latencies: Map<Text, Int>,
+  sounds: Map<Text, Text>,
 }
 
 pub data Heard { sound: Text, delay: Int, path: Text }
@@ -26,7 +28,7 @@ pub fn pick(edit rng: Rng, options: [Text]) -> Text { options[rng.below(options.
 
 // Most cables come from earlier equipment. A few are missing, or go backward and can make loops.
 pub fn random_truck(edit rng: Rng) -> Truck {
-  var truck = Truck { cables: Map(), settings: Map() }
+  var truck = Truck { cables: Map(), settings: Map(), latencies, sounds }
   var outputs: List<Text> = ["S.o1", "S.o2", "S.o3"]
   for device in switches + ["V"] {
     for input in 1..=3 {
@@ -73,7 +75,7 @@ pub fn choices(setting: Str) -> List<Text> {
 
 pub fn Truck.dump_text(self) -> Text {
   var text = "server V\n"
-  for device, latency in latencies {
+  for device, latency in @latencies {
     kind = if device == "S" {
       "source"
     } else if device.starts_with("R") {
@@ -85,7 +87,7 @@ pub fn Truck.dump_text(self) -> Text {
     text.add("{kind} {device} latency {latency}\n")
   }
 
-  for point, sound in sounds {
+  for point, sound in @sounds {
     text.add(
       "sound {point} {if sound == "english mono" { "commentary" } else { "other" }} {sound}\n"
     )
@@ -116,7 +118,7 @@ pub fn Truck.listen(self, port: Str, channel: Int, seen: [Text] = []) -> Heard {
     from = output
     delay = cable_delay
   } else if device == "S" {
-    sound = sounds.get(here) else return Heard { ..silent, path: "{here}, which carries no sound" }
+    sound = @sounds.get(here) else return Heard { ..silent, path: "{here}, which carries no sound" }
     return Heard { sound, delay: 2, path: "{here} (+2 ms)" }
   } else {
     words = (@settings.get("route {port}") else @settings["shuffle {here}"]).words().list()
@@ -127,7 +129,7 @@ pub fn Truck.listen(self, port: Str, channel: Int, seen: [Text] = []) -> Heard {
     (input, selected) = words[1].cut(':')
     from = "{device}.{input}"
     if selected is not none { from_channel = number(selected) }
-    delay = latencies[device] + number(words.get(3))
+    delay = @latencies[device] + number(words.get(3))
   }
 
   rest = @listen(from, from_channel, (copy seen) + [here])
@@ -146,7 +148,7 @@ pub fn Truck.verdict(self, wish: Wish) -> Text {
     "loop" => "LOOP"
     "silence" => "SILENCE"
     "english mono" => "UNWANTED COMMENTARY"
-    _ if heard.sound.starts_with("cam") and wish.sound.starts_with("cam") => "SWAPPED SIDES"
+    _ if heard.sound.cut(' ').0 == wish.sound.cut(' ').0 => "SWAPPED SIDES"
     _ => "WRONG SOUND"
   }
 }

@@ -1,6 +1,7 @@
 import random
 import ./helpers { read_job }
 import ./model { Truck, Wish }
+import ./slips
 
 const equipment = """
   route RTR.out from one
@@ -123,17 +124,23 @@ fn check_paths(truck: Truck, wishes: [Wish], text: Str) {
   }
 }
 
+// Returns the suggestions whose bits are set.
+fn picked(suggestions: [Suggestion], bits: Int) -> List<Suggestion> {
+  var found = List<Suggestion>()
+  for index, suggestion in suggestions {
+    if ((bits >> index) & 1) == 1 { found.push(suggestion) }
+  }
+
+  found
+}
+
 // Carries out every subset of the suggestions.
 fn check_advice(truck: Truck, wishes: [Wish], text: Str) {
   suggestions = suggestions_in(text)
   unfixed = section(text, "NO SAFE FIX FOUND")
   for subset in 0..1 << suggestions.size {
-    var made = List<Suggestion>(), skipped = List<Suggestion>()
-    for index, suggestion in suggestions {
-      if ((subset >> index) & 1) == 1 { made.push(suggestion) } else { skipped.push(suggestion) }
-    }
-
-    changed = carried_out(copy truck, made)
+    skipped = picked(suggestions, ~subset)
+    changed = carried_out(copy truck, picked(suggestions, subset))
     for wish in wishes {
       if truck.verdict(wish) == "ok" {
         expect changed.verdict(wish) == "ok"
@@ -175,5 +182,34 @@ test "one wrong setting is put right by one change" (seed: u64) {
     expect suggestions.size == 1
     repaired = carried_out(truck, suggestions)
     expect wishes.all(wish => repaired.verdict(wish) == "ok")
+  }
+}
+
+// Returns the suggestions that would undo the slips, unless that could spoil a correct channel.
+fn undoing(truck: Truck, intended: Truck, wishes: [Wish]) -> List<Suggestion>? {
+  undo = intended.settings
+    .filter((setting, choice) => truck.settings[setting] != choice)
+    .map((setting, choice) => Suggestion { setting, choice })
+  correct = wishes.filter(wish => truck.verdict(wish) == "ok")
+  for subset in 1..1 << undo.size {
+    changed = carried_out(copy truck, picked(undo, subset))
+    if correct.any(wish => changed.verdict(wish) != "ok") { return none }
+  }
+
+  undo
+}
+
+test "advice on ordinary slips is at least as good as undoing them" (seed: u64) {
+  var rng = random.new(seed)
+  for camera_count in [2, 3, 4, 12] {
+    intended = slips.ordinary_truck(edit rng, camera_count)
+    wishes = slips.ordinary_sheet(edit rng, intended, camera_count)
+    var truck = copy intended
+    for _ in 0..2 { slips.make_slip(edit rng, edit truck, camera_count) }
+    undo = undoing(truck, intended, wishes) else continue
+    suggestions = suggestions_in(report_on(truck, wishes))
+    repaired = carried_out(truck, suggestions)
+    expect wishes.filter(wish => repaired.verdict(wish) != "ok") == []
+    expect suggestions.size <= undo.size
   }
 }

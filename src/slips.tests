@@ -1,0 +1,83 @@
+// An ordinary truck for the model, and the slips that people make on one. Each camera goes through
+// the router to its own shuffler, which adds the crowd and commentary from BED, and then through the
+// router again to a server input.
+import random { Rng }
+import ./model { Truck, Wish }
+
+pub fn ordinary_truck(edit rng: Rng, camera_count: Int) -> Truck {
+  var truck = Truck {
+    cables: Map.of_pairs([("BED.in", ("S.desk", 0))]),
+    settings: Map(),
+    latencies: Map.of_pairs([("S", 2), ("R", 0), ("BED", 0)]),
+    sounds: Map(),
+  }
+
+  for index, sound in ["crowd left", "crowd right", "english mono"] {
+    truck.sounds["S.desk:{index + 1}"] = sound
+    truck.settings["shuffle BED.out:{index + 1}"] = "from in:{index + 1}"
+  }
+
+  var cameras = List.filled_by(camera_count, index => index + 1)
+  rng.shuffle(edit cameras)  // This is the order of the dump's lines.
+  for n in cameras {
+    truck.latencies["E{n}"] = 0
+    truck.sounds["S.cam{n}:1"] = "cam{n} left"
+    truck.sounds["S.cam{n}:2"] = "cam{n} right"
+    truck.cables["R.in-cam{n}"] = ("S.cam{n}", 0)
+    truck.cables["E{n}.in-cam"] = ("R.to-e{n}", 0)
+    truck.cables["E{n}.in-bed"] = ("BED.out", 0)
+    truck.cables["R.in-e{n}"] = ("E{n}.out", 0)
+    truck.cables["V.i{n}"] = ("R.to-v{n}", 0)
+    truck.settings["route R.to-e{n}"] = "from in-cam{n}"
+    truck.settings["route R.to-v{n}"] = "from in-e{n}"
+    for index, input in shuffler_inputs {
+      truck.settings["shuffle E{n}.out:{index + 1}"] = "from {input} delay 40"
+    }
+  }
+
+  truck
+}
+
+const shuffler_inputs: List<Text> = ["in-cam:1", "in-cam:2", "in-bed:1", "in-bed:2", "in-bed:3"]
+
+// Promises the first two to five channels of each input, in any order.
+pub fn ordinary_sheet(edit rng: Rng, truck: Truck, camera_count: Int) -> List<Wish> {
+  var wishes = List<Wish>()
+  channel_count = 2 + rng.below(4)
+  for n in 1..=camera_count {
+    for channel in 1..=channel_count {
+      heard = truck.listen("V.i{n}", channel)
+      wishes.push(
+        Wish { input: "V.i{n}", channel, sound: heard.sound, delay: heard.delay, tolerance: 0 },
+      )
+    }
+  }
+
+  rng.shuffle(edit wishes)
+  wishes
+}
+
+type Slip = swapped_bed | swapped_pair | wrong_channel | switched_off | wrong_delay
+
+// Slips are made on the first three cameras, so that they often meet.
+pub fn make_slip(edit rng: Rng, edit truck: Truck, camera_count: Int) {
+  n = 1 + rng.below(min(camera_count, 3))
+  index = rng.below(shuffler_inputs.size)
+  shuffle = "shuffle E{n}.out:{index + 1}"
+  match Slip.all[rng.below(Slip.all.size)] {
+    :swapped_bed => exchange(edit truck, "shuffle BED.out:1", "shuffle BED.out:2")
+    :swapped_pair => {
+      left = 1 + 2 * rng.below(2)
+      exchange(edit truck, "shuffle E{n}.out:{left}", "shuffle E{n}.out:{left + 1}")
+    }
+    :wrong_channel => truck.settings[shuffle] = "from {model.pick(edit rng, shuffler_inputs)} delay 40"
+    :switched_off => truck.settings[shuffle] = "off"
+    :wrong_delay => truck.settings[shuffle] = "from {shuffler_inputs[index]} delay 80"
+  }
+}
+
+fn exchange(edit truck: Truck, one: Str, other: Str) {
+  choice = copy truck.settings[one]
+  truck.settings[one] = truck.settings[other]
+  truck.settings[other] = choice
+}
