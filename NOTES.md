@@ -5,6 +5,7 @@
 - **Can equipment mix sounds?** The spec names only routers and shufflers, and gives each channel one path. So a channel carries one sound, and a mixing desk's outputs are listed as a source.
 - **Out of step with what?** Taken to mean the delay that the sheet promises for that channel, which is normally the picture's. Channels aren't compared with each other, so give the two sides of a pair no tolerance if they have to match exactly.
 - **Which setting is responsible,** when any of several could put a channel right? Nothing records what the settings were meant to be, so the one whose change does the most good is blamed.
+- **One wrong channel against several.** Putting more channels right comes first, but a setting that wrong channels really need set differently goes to the worse fault, and then the earlier row. That's taken to hold even if more channels want it the other way.
 
 ## Rules that must always hold
 1. Every channel on my sheet is in the report, with the path that its sound really takes, or the place where that path ends or loops.
@@ -19,8 +20,8 @@
 - A loop is always a fault, even where silence was promised.
 - A channel gets one fault. Its timing is only judged once its sound and side are right. Mono in place of one side is a wrong sound, and commentary in the wrong language is unwanted commentary.
 - A suggestion doesn't make a wrong channel worse either: one that's only out of step keeps its sound, and one that's only swapped keeps its source.
-- The repair with the fewest changes wins, then the one that fixes the most channels. Between equals, the setting nearest to the server is blamed.
-- When two wrong channels need one setting set differently, the worse fault gets it, and then the earlier row. Promised silence comes last.
+- Advice is judged for the truck as a whole. Putting more channels right comes first, and then fewer changes in all. Between equals, the setting nearest to the server is blamed.
+- When wrong channels really need one setting set differently, the worse fault gets it, and then the earlier row. Promised silence comes last.
 - A change that brings the right sound is suggested even if nothing can bring it into step, and the report says what's left.
 - A suggested delay aims at the promised one, and settles for the edge of the tolerance if that suits the other channels better.
 - A sheet with no rows, or with a channel twice, is refused. So is a dump that sets something twice, or uses one port as both an input and an output. Only the first mistake is reported.

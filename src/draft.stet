@@ -10,9 +10,14 @@ import ./truck { Choice, Point, Setting, Settings }
 // A row's position in the sheet's requests.
 pub type Row = Int
 
-pub data Effect { fixed_count: Int = 0, improved_count: Int = 0, spoiled: List<Row> = [] }
+pub data Effect {
+  fixed_count: Int = 0,
+  improved_count: Int = 0,
+  displaced_count: Int = 0,  // the open rows that would no longer be right
+  spoiled: List<Row> = [],
+}
 
-type Status { was_correct: Bool, fault: Fault? = none, depends_on: List<Setting> = [] }
+type Status { dump_fault: Fault?, fault: Fault? = none, depends_on: List<Setting> = [] }
 
 pub type Draft {
   pub readonly dump: read Dump,
@@ -20,12 +25,21 @@ pub type Draft {
   pub readonly settings: Settings,
   statuses: List<Status> = [],
   dependents: Map<Setting, Set<Row>> = Map(),  // The inverse of `depends_on`.
+
+  // A change may displace an open row, which is then repaired again. None was correct in the dump.
+  open_rows: Set<Row> = Set(),
+  disturbed_rows: Set<Row> = Set(),  // those whose path has changed since they were opened
+
+  // Roughly how many steps have been traced and settings looked at. It stands in for time, so that
+  // a truck gets the same advice on any machine.
+  pub readonly work: Int = 0,
 }
 
 pub fn Draft.new(dump: Dump, requests: [Request]) -> Draft {
   var draft = Draft { dump, requests, settings: dump.settings }
   for row in 0..requests.size {
-    draft.statuses.push(Status { was_correct: draft.judge(row) is none })
+    dump_fault = draft.judge(row)
+    draft.statuses.push(Status { dump_fault })
     draft.refresh(row)
   }
 
@@ -34,12 +48,45 @@ pub fn Draft.new(dump: Dump, requests: [Request]) -> Draft {
 
 pub fn Draft.fault(self, row: Row) -> Fault? { @statuses[row].fault }
 
+pub fn Draft.has_its_sound(self, row: Row) -> Bool { @fault(row) is none | some(:out_of_step) }
+
+pub fn Draft.is_worse_than_in_dump(self, row: Row) -> Bool {
+  faults.distance(@fault(row)) > faults.distance(@statuses[row].dump_fault)
+}
+
+pub fn Draft.is_open(self, row: Row) -> Bool { @open_rows.has(row) }
+
+pub fn Draft.needs_turn(self, row: Row) -> Bool {
+  @fault(row) is not none and @disturbed_rows.has(row) and @is_open(row)
+}
+
+pub fn Draft.differs_from_dump(self, setting: Setting, choice: Choice) -> Bool {
+  choice != truck.choice_for(@dump.settings, setting)
+}
+
+pub fn Draft.is_changed(self, setting: Setting) -> Bool {
+  @differs_from_dump(setting, truck.choice_for(@settings, setting))
+}
+
+pub fn Draft.changes(self) -> List<Setting> {
+  @settings.filter_map((setting, choice) => if @differs_from_dump(setting, choice) {
+    setting
+  } else {
+    none
+  })
+}
+
+pub fn Draft.as_in_dump(self, settings: [Setting]) -> Settings {
+  Map.of(settings, setting => (setting, truck.choice_for(@dump.settings, setting)))
+}
+
 pub fn Draft.depends_on(self, row: Row, setting: Setting) -> Bool {
   @statuses[row].depends_on.has(setting)
 }
 
-pub fn Draft.serves_correct_row(self, setting: Setting) -> Bool {
-  @dependents.get(setting) is some(rows) and rows.any(row => @fault(row) is none)
+pub fn Draft.serves_settled_row(self, setting: Setting) -> Bool {
+  @dependents.get(setting) is some(rows)
+    and rows.any(row => @fault(row) is none and not @is_open(row))
 }
 
 pub fn Draft.serves_wrong_row(self, setting: Setting) -> Bool {
@@ -54,18 +101,21 @@ pub fn Draft.follow(self, row: Row) -> Trace {
 pub fn Draft.preview(edit self, changes: Settings, row: Row) -> Trace {
   undo = @swap_in(changes)
   trace = @follow(row)
+  @work += trace.steps.size
   _ = @swap_in(undo)
   trace
 }
 
-// A change spoils a row if it leaves it further from its promise, whether or not it was correct.
+// A change spoils a row if it leaves it further from its promise, whether or not it was correct. An
+// open row is only spoiled if it's left further away than in the dump.
 pub fn Draft.effect_of(edit self, changes: Settings) -> Effect {
   undo = @swap_in(changes)
   var effect = Effect {}
   for row in @rows_touched_by(changes) {
-    status = @statuses[row]
-    (before, after) = (faults.distance(status.fault), faults.distance(@judge(row)))
-    if after > before or (status.was_correct and not @stays_correct(row)) {
+    (before, after) = (faults.distance(@fault(row)), faults.distance(@judge(row)))
+    if after > before and @is_open(row) and after <= faults.distance(@statuses[row].dump_fault) {
+      if before == 0 { effect.displaced_count += 1 }
+    } else if after > before or (@was_correct(row) and not @stays_correct(row)) {
       effect.spoiled.push(row)
     } else if after < before {
       effect.improved_count += 1
@@ -79,20 +129,38 @@ pub fn Draft.effect_of(edit self, changes: Settings) -> Effect {
 
 pub fn Draft.accept(edit self, changes: Settings) {
   _ = @swap_in(changes)
-  for row in @rows_touched_by(changes) { @refresh(row) }
+  for row in @rows_touched_by(changes) {
+    @refresh(row)
+    @disturbed_rows.add(row)
+  }
 }
 
-// Leaves out any change that later ones have taken every wrong channel away from.
-pub fn Draft.needed_settings(self) -> Settings {
-  var needed = copy @dump.settings
-  for status in @statuses {
-    if status.was_correct { continue }
-    for setting in status.depends_on {
-      if @settings.get(setting) is some(choice) { needed[setting] = choice }
-    }
-  }
+pub fn Draft.withdraw(edit self, settings: [Setting]) { @accept(@as_in_dump(settings)) }
 
-  needed
+// Withdraws any change that later ones have taken every wrong channel away from. An open row
+// doesn't count unless it has its sound.
+pub fn Draft.withdraw_idle_changes(edit self) {
+  @work += @settings.size
+  @withdraw(@changes().filter(setting => {
+    rows = @dependents.get(setting) else return true
+    rows.all(row => @was_correct(row) or (@is_open(row) and not @has_its_sound(row)))
+  }))
+}
+
+pub fn Draft.reopen(edit self, rows: [Row]) {
+  @open_rows = Set.of(rows)
+  @disturbed_rows = Set()
+}
+
+pub fn Draft.close(edit self, row: Row) { _ = @open_rows.swap_remove(row) }
+
+// Closes every row, and withdraws each change that the others have made unnecessary.
+pub fn Draft.settle(edit self) {
+  @work += @settings.size + @requests.size
+  @open_rows = Set()
+  for setting in @changes() {
+    if @effect_of(@as_in_dump([setting])).spoiled.is_empty() { @withdraw([setting]) }
+  }
 }
 
 // Makes the changes, and returns those that would undo them.
@@ -110,8 +178,12 @@ fn Draft.swap_in(edit self, changes: Settings) -> Settings {
   undo
 }
 
-fn Draft.judge(self, row: Row) -> Fault? {
-  faults.find(@dump, @requests[row].promise, @follow(row))
+fn Draft.was_correct(self, row: Row) -> Bool { @statuses[row].dump_fault is none }
+
+fn Draft.judge(edit self, row: Row) -> Fault? {
+  trace = @follow(row)
+  @work += trace.steps.size
+  faults.find(@dump, @requests[row].promise, trace)
 }
 
 fn Draft.stays_correct(self, row: Row) -> Bool {
@@ -131,7 +203,8 @@ fn Draft.refresh(edit self, row: Row) {
   for setting in @statuses[row].depends_on { _ = @dependents[setting].swap_remove(row) }
   depends_on = @points_in_use(row).keys().filter_map(point => @dump.wiring.setting_at(point))
   for setting in depends_on { @dependents.get_or_insert(setting, Set()).add(row) }
-  @statuses[row] = Status { ..@statuses[row], fault: @judge(row), depends_on }
+  fault = @judge(row)
+  @statuses[row] = Status { ..@statuses[row], fault, depends_on }
 }
 
 // A row that was correct also has to survive a plan that's only partly carried out, so it uses
@@ -140,8 +213,7 @@ fn Draft.points_in_use(self, row: Row) -> Set<Point> {
   graph.reachable([@requests[row].point], point => {
     var upstream = List<Point>()
     if @dump.wiring.hop(@settings, point).upstream is :from(next) { upstream.push(next) }
-    if @statuses[row].was_correct
-        and @dump.wiring.hop(@dump.settings, point).upstream is :from(next) {
+    if @was_correct(row) and @dump.wiring.hop(@dump.settings, point).upstream is :from(next) {
       upstream.push(next)
     }
 

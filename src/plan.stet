@@ -1,8 +1,9 @@
-// Chooses the changes to suggest, for one wrong channel at a time.
+// Chooses the changes to suggest, first for one wrong channel at a time, and then for them all.
 import ./draft { Draft, Row }
 import ./dump { Dump }
 import ./faults { is_correct }
 import ./reach { Layout }
+import ./rework
 import ./safety { is_always_correct }
 import ./search { Repair }
 import ./sheet { Request }
@@ -48,11 +49,17 @@ fn Effort.accepts(self, repair: Repair) -> Bool {
 fn propose(dump: Dump, requests: [Request]) -> Plan {
   layout = Layout(dump.wiring, dump.settings)
   var draft = Draft(dump, requests), conflicts = Map<Row, Conflict>()
+  rows = wrong_rows(draft)
+  repair_all(edit draft, edit conflicts, layout)
+  if rework.improve(edit draft, layout, rows) { repair_all(edit draft, edit conflicts, layout) }
+  Plan { settings: draft.settings, conflicts }
+}
 
-  // One repair can clear the way for another, so any progress starts the efforts again. Each repair
-  // brings a row nearer to its promise and moves none away, so that has to stop.
+// One repair can clear the way for another, so any progress starts the efforts again. Each repair
+// brings a row nearer to its promise and moves none away, so that has to stop.
+fn repair_all(edit draft: Draft, edit conflicts: Map<Row, Conflict>, layout: Layout) {
   while Effort.all.any(effort => repair_rows(edit draft, edit conflicts, layout, effort)) {}
-  Plan { settings: draft.needed_settings(), conflicts }
+  draft.withdraw_idle_changes()
 }
 
 // Tries each wrong row once, and returns true if it repaired any.

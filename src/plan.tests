@@ -52,6 +52,17 @@ test "of two rows that want one route set differently, the first gets it" {
     == ["route RTR.a from one", "row 1: route RTR.a spoils [0]"]
 }
 
+test "a row that comes first keeps its route against more rows that come after it" {
+  expect suggested("", "VT,a,1,english,,0,0; VT,a,2,cam2,right,0,0; VT,a,3,crowd,,0,0")[0]
+    == "route RTR.a from booth"
+}
+
+test "a row that comes first gets a route, though its repair takes more changes" {
+  settings = "shuffle UP.out:1 from in:1; shuffle DOWN.b:1 from in:1; shuffle DOWN.c:1 off"
+  expect suggested(settings, "VT,c,1,english,,0,0; VT,b,1,cam1,left,0,0").sorted()
+    == ["route RTR.up from booth", "row 1: route RTR.up spoils [0]", "shuffle DOWN.c:1 from in:1"]
+}
+
 const upstream = "route RTR.up from one; shuffle UP.out:1 from in:2; shuffle UP.out:2 from in:1"
 const both_servers = "{upstream}; shuffle DOWN.b:1 from in:1; shuffle DOWN.c:1 from in:1"
 

@@ -9,6 +9,7 @@ import ./truck { Choice, Point, Setting, Settings }
 
 pub data Repair {
   changes: Settings,
+  change_count: Int,  // Putting a setting back as the dump has it doesn't count.
   effect: Effect,
   is_in_step: Bool,  // If not, it brings the right sound, and no delay setting can finish the job.
   offset: i128,      // how far the channel would be from its promised delay
@@ -25,9 +26,9 @@ fn Repair.rank(self) -> (Bool, Bool, Int, Int, Int, Int, Int, i128) {
   (
     not @is_safe(),
     not @is_in_step,
-    @changes.size,
+    @change_count,
     @effect.spoiled.size,
-    -@effect.fixed_count,
+    @effect.displaced_count - @effect.fixed_count,
     @borrowed_count,
     -@effect.improved_count,
     @offset,
@@ -35,15 +36,26 @@ fn Repair.rank(self) -> (Bool, Bool, Int, Int, Int, Int, Int, i128) {
 }
 
 fn Repair.beats_any_with(self, change_count: Int) -> Bool {
-  @is_safe() and @is_in_step and @changes.size < change_count
+  @is_safe() and @is_in_step and @change_count < change_count
 }
 
 // Tries one change of selection, and with `allows_detours`, more and more of them. If every repair
-// that was found would spoil another channel, this returns the best of those.
-pub fn best_repair(edit draft: Draft, layout: Layout, row: Row, allows_detours: Bool) -> Repair? {
+// that was found would spoil another channel, this returns the best of those. With `blamed`, it
+// only finds repairs that change that setting on the path.
+pub fn best_repair(
+  edit draft: Draft,
+  layout: Layout,
+  row: Row,
+  allows_detours: Bool,
+  blamed: Setting? = none,
+) -> Repair? {
   steps = draft.follow(row).steps
+    .filter(step => blamed is none or layout.wiring.setting_at(step.point) == blamed)
   var best: Repair? = none
-  for changes in blind_changes(draft, layout, row) { consider(edit best, edit draft, changes, row) }
+  for changes in blind_changes(layout, steps) {
+    consider(edit best, edit draft, changes, row, blamed)
+  }
+
   :sound(sound, _) = draft.requests[row].promise else return best
 
   // A detour leaves alone what correct channels use, except on this channel's own path, which is
@@ -52,14 +64,14 @@ pub fn best_repair(edit draft: Draft, layout: Layout, row: Row, allows_detours: 
   var reach = Reach(layout, draft.settings, sound), change_count = 1
   while not reach.newest_inputs.is_empty() {
     for changes in joining_changes(draft, layout, reach, steps) {
-      consider(edit best, edit draft, changes, row)
+      consider(edit best, edit draft, changes, row, blamed)
     }
 
     change_count += 1
     if not allows_detours or (best is some(found) and found.beats_any_with(change_count)) { break }
     reach.widen(
       layout,
-      setting => own_settings.has(setting) or not draft.serves_correct_row(setting),
+      setting => own_settings.has(setting) or not draft.serves_settled_row(setting),
     )
   }
 
@@ -68,9 +80,10 @@ pub fn best_repair(edit draft: Draft, layout: Layout, row: Row, allows_detours: 
 
 // The changes that are worth trying wherever the sound is: none at all, since the path may only
 // need a delay, switching something on the path off, and each selection of a router on the path.
-fn blind_changes(draft: Draft, layout: Layout, row: Row) -> List<Settings> {
+fn blind_changes(layout: Layout, steps: [Step]) -> List<Settings> {
   var candidates: List<Settings> = [Map()]
-  for setting in draft.follow(row).settings(layout.wiring) {
+  for step in steps {
+    setting = layout.wiring.setting_at(step.point) else continue
     candidates.push(Map.of_pairs([(setting, Choice.off)]))
     :route(output) = setting else continue
     for input in layout.panel(output).inputs {
@@ -104,7 +117,7 @@ fn can_select(layout: Layout, output: Point, setting: Setting, input: Point) -> 
 }
 
 // Replaces `best` if these changes, with any delays that they need, make a better repair.
-fn consider(edit best: Repair?, edit draft: Draft, changes: Settings, row: Row) {
+fn consider(edit best: Repair?, edit draft: Draft, changes: Settings, row: Row, blamed: Setting?) {
   promise = draft.requests[row].promise
   trace = draft.preview(changes, row)
   candidates: List<Settings> = match (faults.find(draft.dump, promise, trace), promise) {
@@ -118,6 +131,7 @@ fn consider(edit best: Repair?, edit draft: Draft, changes: Settings, row: Row) 
   }
 
   for candidate in take candidates {
+    if blamed is some(setting) and not candidate.has(setting) { continue }
     repaired = draft.preview(candidate, row)
     repair = Repair {
       effect: draft.effect_of(candidate),
@@ -126,6 +140,7 @@ fn consider(edit best: Repair?, edit draft: Draft, changes: Settings, row: Row) 
       borrowed_count: repaired.settings(draft.dump.wiring).count(setting => {
         not draft.depends_on(row, setting) and draft.serves_wrong_row(setting)
       }),
+      change_count: candidate.count((setting, choice) => draft.differs_from_dump(setting, choice)),
       changes: candidate,
     }
 

@@ -1,6 +1,6 @@
 // An ordinary truck for the model, and the slips that people make on one. Each camera goes through
-// the router to its own shuffler, which adds the crowd and commentary from BED, and then through the
-// router again to a server input.
+// the router to its own shuffler, which adds the crowd and commentary from BED, and then through
+// the router again to a server input.
 import random { Rng }
 import ./model { Truck, Wish }
 
@@ -47,9 +47,13 @@ pub fn ordinary_sheet(edit rng: Rng, truck: Truck, camera_count: Int) -> List<Wi
   for n in 1..=camera_count {
     for channel in 1..=channel_count {
       heard = truck.listen("V.i{n}", channel)
-      wishes.push(
-        Wish { input: "V.i{n}", channel, sound: heard.sound, delay: heard.delay, tolerance: 0 },
-      )
+      wishes.push(Wish {
+        input: "V.i{n}",
+        channel,
+        sound: heard.sound,
+        delay: heard.delay,
+        tolerance: 0,
+      })
     }
   }
 
@@ -70,7 +74,8 @@ pub fn make_slip(edit rng: Rng, edit truck: Truck, camera_count: Int) {
       left = 1 + 2 * rng.below(2)
       exchange(edit truck, "shuffle E{n}.out:{left}", "shuffle E{n}.out:{left + 1}")
     }
-    :wrong_channel => truck.settings[shuffle] = "from {model.pick(edit rng, shuffler_inputs)} delay 40"
+    :wrong_channel =>
+      truck.settings[shuffle] = "from {model.pick(edit rng, shuffler_inputs)} delay 40"
     :switched_off => truck.settings[shuffle] = "off"
     :wrong_delay => truck.settings[shuffle] = "from {shuffler_inputs[index]} delay 80"
   }
