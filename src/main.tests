@@ -44,6 +44,10 @@ test "a swapped crowd pair is left alone if a correct channel swaps it back" wit
   expect_report("bed-swapped-back")
 }
 
+test "crossed server routes are put back, and not crossed again upstream" with scenarios {
+  expect_report(each("two-crossed-routes", "three-crossed-routes"))
+}
+
 test "a truck with nothing wrong exits with 0" with scenarios {
   with_example(() => {
     write_file("sheet", "{header}VT2,a,1,cam1,left,3")
