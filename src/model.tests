@@ -137,6 +137,13 @@ pub fn Truck.listen(self, port: Str, channel: Int, seen: [Text] = []) -> Heard {
   Heard { sound: rest.sound, delay: delay + rest.delay, path: "{step} <- {rest.path}" }
 }
 
+// Starts with the one that's nearest to the server.
+pub fn Truck.settings_on_path(self, wish: Wish) -> List<Text> {
+  @listen(wish.input, wish.channel).path.words()
+    .map(word => word.trim_suffix(","))
+    .flat_map(point => ["route {point.cut(':').0}", "shuffle {point}"].filter(name => @settings.has(name)))
+}
+
 pub fn Truck.verdict(self, wish: Wish) -> Text {
   heard = @listen(wish.input, wish.channel)
   if heard.sound == wish.sound {

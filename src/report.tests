@@ -199,6 +199,15 @@ fn undoing(truck: Truck, intended: Truck, wishes: [Wish]) -> List<Suggestion>? {
   undo
 }
 
+// Returns how many changes led to this truck, and how far from the server they are in all.
+fn cost(truck: Truck, wishes: [Wish], suggestions: [Suggestion]) -> (Int, Int) {
+  paths = wishes.map(wish => truck.settings_on_path(wish))
+  depths = suggestions.filter_map(
+    suggestion => paths.filter_map(path => path.find(suggestion.setting)).min()
+  )
+  (suggestions.size, depths.sum())
+}
+
 test "advice on ordinary slips is at least as good as undoing them" (seed: u64) {
   var rng = random.new(seed)
   for camera_count in [2, 3, 4, 12] {
@@ -210,6 +219,6 @@ test "advice on ordinary slips is at least as good as undoing them" (seed: u64) 
     suggestions = suggestions_in(report_on(truck, wishes))
     repaired = carried_out(truck, suggestions)
     expect wishes.filter(wish => repaired.verdict(wish) != "ok") == []
-    expect suggestions.size <= undo.size
+    expect cost(repaired, wishes, suggestions) <= cost(intended, wishes, undo)
   }
 }

@@ -61,11 +61,12 @@ pub fn ordinary_sheet(edit rng: Rng, truck: Truck, camera_count: Int) -> List<Wi
   wishes
 }
 
-type Slip = swapped_bed | swapped_pair | wrong_channel | switched_off | wrong_delay
+type Slip = swapped_bed | swapped_pair | wrong_channel | switched_off | wrong_delay | crossed_servers | crossed_cameras
 
 // Slips are made on the first three cameras, so that they often meet.
 pub fn make_slip(edit rng: Rng, edit truck: Truck, camera_count: Int) {
   n = 1 + rng.below(min(camera_count, 3))
+  other = 1 + rng.below(camera_count)
   index = rng.below(shuffler_inputs.size)
   shuffle = "shuffle E{n}.out:{index + 1}"
   match Slip.all[rng.below(Slip.all.size)] {
@@ -78,6 +79,8 @@ pub fn make_slip(edit rng: Rng, edit truck: Truck, camera_count: Int) {
       truck.settings[shuffle] = "from {model.pick(edit rng, shuffler_inputs)} delay 40"
     :switched_off => truck.settings[shuffle] = "off"
     :wrong_delay => truck.settings[shuffle] = "from {shuffler_inputs[index]} delay 80"
+    :crossed_servers => exchange(edit truck, "route R.to-v{n}", "route R.to-v{other}")
+    :crossed_cameras => exchange(edit truck, "route R.to-e{n}", "route R.to-e{other}")
   }
 }
 
