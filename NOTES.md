@@ -20,9 +20,9 @@
 - A loop is always a fault, even where silence was promised.
 - A channel gets one fault. Its timing is only judged once its sound and side are right. Mono in place of one side is a wrong sound, and commentary in the wrong language is unwanted commentary.
 - A suggestion doesn't make a wrong channel worse either: one that's only out of step keeps its sound, and one that's only swapped keeps its source.
-- Advice is judged for the truck as a whole. Putting more channels right comes first, and then fewer changes in all. Between equals, the setting nearest to the server is blamed.
+- Advice is judged for the truck as a whole. Putting more channels right comes first, and then fewer changes in all. Between equals, the settings nearest to the server are blamed, counting the settings between each change and its nearest server.
 - When wrong channels really need one setting set differently, the worse fault gets it, and then the earlier row. Promised silence comes last.
 - A change that brings the right sound is suggested even if nothing can bring it into step, and the report says what's left.
-- A suggested delay aims at the promised one, and settles for the edge of the tolerance if that suits the other channels better.
+- A suggested delay aims at the promised one, and settles for the edge of the tolerance if that suits the other channels better, but not just to be nearer to the server.
 - A sheet with no rows, or with a channel twice, is refused. So is a dump that sets something twice, or uses one port as both an input and an output. Only the first mistake is reported.
 - A delay is from 0 to 2^63 - 1 ms.

@@ -68,6 +68,10 @@ pub fn Draft.is_changed(self, setting: Setting) -> Bool {
   @differs_from_dump(setting, truck.choice_for(@settings, setting))
 }
 
+pub fn Draft.is_retimed(self, setting: Setting) -> Bool {
+  truck.choice_for(@settings, setting).delay() != truck.choice_for(@dump.settings, setting).delay()
+}
+
 pub fn Draft.changes(self) -> List<Setting> {
   @settings.filter_map((setting, choice) => if @differs_from_dump(setting, choice) {
     setting
@@ -89,8 +93,10 @@ pub fn Draft.serves_settled_row(self, setting: Setting) -> Bool {
     and rows.any(row => @fault(row) is none and not @is_open(row))
 }
 
+// An open row doesn't count, since it has a turn of its own to come.
 pub fn Draft.serves_wrong_row(self, setting: Setting) -> Bool {
-  @dependents.get(setting) is some(rows) and rows.any(row => @fault(row) is not none)
+  @dependents.get(setting) is some(rows)
+    and rows.any(row => @fault(row) is not none and not @is_open(row))
 }
 
 pub fn Draft.follow(self, row: Row) -> Trace {

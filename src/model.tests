@@ -139,9 +139,12 @@ pub fn Truck.listen(self, port: Str, channel: Int, seen: [Text] = []) -> Heard {
 
 // Starts with the one that's nearest to the server.
 pub fn Truck.settings_on_path(self, wish: Wish) -> List<Text> {
-  @listen(wish.input, wish.channel).path.words()
+  @listen(wish.input, wish.channel).path
+    .words()
     .map(word => word.trim_suffix(","))
-    .flat_map(point => ["route {point.cut(':').0}", "shuffle {point}"].filter(name => @settings.has(name)))
+    .flat_map(
+      point => ["route {point.cut(':').0}", "shuffle {point}"].filter(name => @settings.has(name))
+    )
 }
 
 pub fn Truck.verdict(self, wish: Wish) -> Text {

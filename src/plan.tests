@@ -100,6 +100,11 @@ test "a delay is set to exactly what was promised" {
     == ["shuffle UP.out:1 from in:1 delay 30"]
 }
 
+test "a delay doesn't settle for the edge of the tolerance just to be nearer to the server" {
+  expect suggested(delayed(42, 10), "VT,b,1,cam1,left,40,5")
+    == ["shuffle UP.out:1 from in:1 delay 30"]
+}
+
 test "a delay that one shuffle can't lose is taken from several" {
   expect suggested(delayed(20, 20), "VT,b,1,cam1,left,5,0")
     == ["shuffle UP.out:1 from in:1 delay 5", "shuffle DOWN.b:1 from in:1"]

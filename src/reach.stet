@@ -1,8 +1,6 @@
 // Works forward from a sound's sources, to find the points that carry it, then those that would
 // after one change, then after two, and so on.
-import ./truck {
-  Channel, Choice, Milliseconds, Point, PortId, Setting, Settings, Sound, Wiring, choice_for,
-}
+import ./truck { Channel, Choice, Point, PortId, Setting, Settings, Sound, Wiring, choice_for }
 
 // What a router or a shuffler can connect. Only inputs with a cable count, and only outputs that
 // the dump mentions, since nothing says which others exist.
@@ -46,13 +44,7 @@ pub fn Layout.device(self, port: PortId) -> Str { @wiring.ports[port].device }
 // Returns the choice that takes sound from this input, and keeps any delay that's set.
 pub fn selecting(settings: Settings, setting: Setting, input: Point) -> Choice {
   if setting is :route(_) { return :whole_port(input.port) }
-  delay: Milliseconds = if choice_for(settings, setting) is :one_channel(_, kept) {
-    kept
-  } else {
-    0
-  }
-
-  :one_channel(input, delay)
+  :one_channel(input, choice_for(settings, setting).delay())
 }
 
 // How the sound gets to a point.

@@ -10,15 +10,35 @@ const work_allowed = 40_000_000
 
 // Lower is better, and each field outranks those below it. The lists have the rows in order of
 // precedence, so that a row can't lose a setting that it needs to any that come after it.
-data Score { are_wrong: List<Bool>, lack_their_sound: List<Bool>, change_count: Int }
+data Score {
+  are_wrong: List<Bool>,
+  lack_their_sound: List<Bool>,
+  change_count: Int,
+  inexact_count: Int,  // the changed delays that give no row exactly the delay that it was promised
+  depth: Int,          // how many settings lie between each change and the nearest server, in all
+}
 
 Score is Ordered
 
 fn score(draft: Draft, rows: [Row]) -> Score {
+  var depths = Map<Setting, Int>(), exact = Set<Setting>()
+  for row in rows {
+    trace = draft.follow(row)
+    is_exact = draft.requests[row].promise is :sound(_, due) and trace.delay == due.delay
+    for depth, setting in trace.settings(draft.dump.wiring) {
+      if not draft.is_changed(setting) { continue }
+      depths[setting] = min(depth, depths.get(setting) else depth)
+      if is_exact { exact.add(setting) }
+    }
+  }
+
+  changes = draft.changes()
   Score {
     are_wrong: rows.map(row => draft.fault(row) is not none),
     lack_their_sound: rows.map(row => not draft.has_its_sound(row)),
-    change_count: draft.changes().size,
+    change_count: changes.size,
+    inexact_count: changes.count(setting => draft.is_retimed(setting) and not exact.has(setting)),
+    depth: depths.values().sum(),
   }
 }
 

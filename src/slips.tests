@@ -61,7 +61,14 @@ pub fn ordinary_sheet(edit rng: Rng, truck: Truck, camera_count: Int) -> List<Wi
   wishes
 }
 
-type Slip = swapped_bed | swapped_pair | wrong_channel | switched_off | wrong_delay | crossed_servers | crossed_cameras
+type Slip =
+  | swapped_bed
+  | swapped_pair
+  | wrong_channel
+  | switched_off
+  | wrong_delay
+  | crossed_servers
+  | crossed_cameras
 
 // Slips are made on the first three cameras, so that they often meet.
 pub fn make_slip(edit rng: Rng, edit truck: Truck, camera_count: Int) {

@@ -72,6 +72,10 @@ pub fn Setting.port(self) -> PortId {
   }
 }
 
+pub fn Choice.delay(self) -> Milliseconds {
+  if self is :one_channel(_, delay) { delay } else { 0 }
+}
+
 pub fn choice_for(settings: Settings, setting: Setting) -> Choice {
   settings.get(setting) else :off
 }

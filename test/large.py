@@ -6,6 +6,7 @@ import subprocess
 CAMERAS = 96  # Each has a shuffler and a server input with 16 channels, and there are 400 routes.
 SPARES = 400 - 2 * CAMERAS
 HEADER = "server,input,channel,sound,side,delay_ms"
+ALL_FIXED = "Checked 1,536 channels: 1,536 wrong, of which the suggested changes fix 1,536."
 
 
 def run(dump, sheet, exit_code, summary):
@@ -17,6 +18,11 @@ def run(dump, sheet, exit_code, summary):
     assert done.returncode == exit_code, (done.returncode, done.stderr)
     assert done.stdout.splitlines()[-1] == summary, done.stdout.splitlines()[-1]
     return done.stdout
+
+
+def suggestions(report):
+    lines = map(str.split, report.splitlines())
+    return {" ".join(words[2:4]): " ".join(words[4:]) for words in lines if words[:2] == ["make", "it:"]}
 
 
 def wiring():
@@ -50,15 +56,24 @@ def sheet(camera_of):
 # Every channel has the wrong camera, the wrong channel and the wrong delay.
 plan = sheet(lambda n, c: n)
 chosen = settings(lambda n: (n + 1) % CAMERAS, lambda c: 17 - c, 7)
-report = run(truck(chosen), plan, 1, "Checked 1,536 channels: 1,536 wrong, of which the suggested changes fix 1,536.")
-for words in map(str.split, report.splitlines()):
-    if words[:2] == ["make", "it:"]:
-        chosen[" ".join(words[2:4])] = " ".join(words[4:])
-run(truck(chosen), plan, 0, "Checked 1,536 channels: all correct.")
+report = run(truck(chosen), plan, 1, ALL_FIXED)
+run(truck(chosen | suggestions(report)), plan, 0, "Checked 1,536 channels: all correct.")
+
+intended = settings(lambda n: n, lambda c: c, 39)
+
+
+def expect_undone(slips):
+    report = run(truck(intended | slips), plan, 1, ALL_FIXED)
+    assert suggestions(report) == {name: intended[name] for name in slips}, suggestions(report)
+
+
+# The servers' routes are crossed in pairs, and then in one ring.
+expect_undone({f"route R.v{n}": f"from h{n ^ 1}" for n in range(CAMERAS)})
+expect_undone({f"route R.v{n}": f"from h{(n + 1) % CAMERAS}" for n in range(CAMERAS)})
 
 # Half of the channels want another camera than their neighbours, so their searches come to nothing.
 torn = sheet(lambda n, c: n if c <= 8 else (n + 1) % CAMERAS)
-run(truck(settings(lambda n: n, lambda c: c, 39)), torn, 1, "Checked 1,536 channels: 768 wrong, of which the suggested changes fix 0.")
+run(truck(intended), torn, 1, "Checked 1,536 channels: 768 wrong, of which the suggested changes fix 0.")
 
 # The delay of 100,000 routers in a row adds up exactly.
 chain = ["source S", "server V", "sound S.out:1 crowd crowd mono", "cable S.out to R0.in"]
