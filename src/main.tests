@@ -48,6 +48,10 @@ test "crossed server routes are put back, and not crossed again upstream" with s
   expect_report(each("two-crossed-routes", "three-crossed-routes"))
 }
 
+test "a bypassed shuffler is put back, though its pair is swapped" with scenarios {
+  expect_report("bypass")
+}
+
 test "a truck with nothing wrong exits with 0" with scenarios {
   with_example(() => {
     write_file("sheet", "{header}VT2,a,1,cam1,left,3")
