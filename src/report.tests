@@ -108,19 +108,37 @@ fn misset(edit rng: random.Rng, take truck: Truck, count: Int) -> Truck {
   truck
 }
 
+fn outcome(truck: Truck, wish: Wish) -> Text {
+  heard = truck.listen(wish.input, wish.channel)
+  sound = match heard.sound {
+    "loop" => "no source"
+    "silence" => "no sound"
+    _ => "{heard.sound.replace(" mono", "")} at {heard.delay} ms"
+  }
+
+  "{truck.verdict(wish)}: {sound}"
+}
+
+// Returns the outcome that the report gives for a channel that it leaves wrong.
+fn foretold(text: Str, wish: Wish) -> Text? {
+  entry = (try section(text, "NO SAFE FIX FOUND").cut_text("    {wish.name()}  ").1).lines()
+  after = (entry.get(1) else "").trim().strip_prefix("after the changes, ")
+  (after else entry[0]).cut(';').0
+}
+
+table severity(verdict: Str) -> Int {
+  "ok"            => 0
+  "OUT OF STEP"   => 1
+  "SWAPPED SIDES" => 2
+  else            => 3
+}
+
 fn check_paths(truck: Truck, wishes: [Wish], text: Str) {
   lines = section(text, "PATHS").lines().map(line => "{line}")
   expect lines.size == 2 * wishes.size
   for index, wish in wishes {
-    heard = truck.listen(wish.input, wish.channel)
-    sound = match heard.sound {
-      "loop" => "no source"
-      "silence" => "no sound"
-      _ => "{heard.sound.replace(" mono", "")} at {heard.delay} ms"
-    }
-
-    expect lines[2 * index].cut(';').0 == "{wish.name()}  {truck.verdict(wish)}: {sound}"
-    expect lines[2 * index + 1] == "    {heard.path}"
+    expect lines[2 * index].cut(';').0 == "{wish.name()}  {outcome(truck, wish)}"
+    expect lines[2 * index + 1] == "    {truck.listen(wish.input, wish.channel).path}"
   }
 }
 
@@ -146,6 +164,8 @@ fn check_advice(truck: Truck, wishes: [Wish], text: Str) {
         expect changed.verdict(wish) == "ok"
       } else if not skipped.any(suggestion => suggestion.channels.has(wish.name())) {
         expect (changed.verdict(wish) == "ok") != unfixed.contains("    {wish.name()}  ")
+        expect outcome(changed, wish) == foretold(text, wish) or changed.verdict(wish) == "ok"
+        expect severity(changed.verdict(wish)) <= severity(truck.verdict(wish))
       }
     }
   }
@@ -216,7 +236,9 @@ test "advice on ordinary slips is at least as good as undoing them" (seed: u64) 
     var truck = copy intended
     for _ in 0..2 { slips.make_slip(edit rng, edit truck, camera_count) }
     undo = undoing(truck, intended, wishes) else continue
-    suggestions = suggestions_in(report_on(truck, wishes))
+    text = report_on(truck, wishes)
+    check_advice(truck, wishes, text)
+    suggestions = suggestions_in(text)
     repaired = carried_out(truck, suggestions)
     expect wishes.filter(wish => repaired.verdict(wish) != "ok") == []
     expect cost(repaired, wishes, suggestions) <= cost(intended, wishes, undo)

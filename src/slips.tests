@@ -69,6 +69,7 @@ type Slip =
   | wrong_delay
   | crossed_servers
   | crossed_cameras
+  | bypass
 
 // Slips are made on the first three cameras, so that they often meet.
 pub fn make_slip(edit rng: Rng, edit truck: Truck, camera_count: Int) {
@@ -88,6 +89,7 @@ pub fn make_slip(edit rng: Rng, edit truck: Truck, camera_count: Int) {
     :wrong_delay => truck.settings[shuffle] = "from {shuffler_inputs[index]} delay 80"
     :crossed_servers => exchange(edit truck, "route R.to-v{n}", "route R.to-v{other}")
     :crossed_cameras => exchange(edit truck, "route R.to-e{n}", "route R.to-e{other}")
+    :bypass => truck.settings["route R.to-v{n}"] = "from in-cam{n}"
   }
 }
 
