@@ -12,14 +12,14 @@
 2. A channel's delay is the exact sum of the delays on its path, in whole milliseconds.
 3. A channel is called correct only if it has the promised sound and side at the promised time, or is silent where silence was promised.
 4. A suggested change never spoils a channel that was already correct, whichever of the other suggestions I make or skip.
-5. If I make the changes that a channel is listed under, it ends up as the report says.
+5. If I make the changes that a channel is listed under, it ends up as the report says, and no worse than it was.
 6. A sheet or dump that contradicts itself is refused, and never guessed at.
 
 ## Other rules that a user would notice
 - A row whose server, input or sound isn't in the dump is reported like any other, and doesn't stop the run. A missing server is always a fault. An input with no cable is silent, which is correct if silence was promised.
 - A loop is always a fault, even where silence was promised.
 - A channel gets one fault. Its timing is only judged once its sound and side are right. Mono in place of one side is a wrong sound, and commentary in the wrong language is unwanted commentary.
-- A suggestion doesn't make a wrong channel worse either: one that's only out of step keeps its sound, and one that's only swapped keeps its source.
+- "No worse" means that a channel that's only out of step keeps its sound, and one that's only swapped keeps its source. It's judged once all the changes that the channel is listed under are made. Part of the way there, a wrong channel may be worse.
 - Advice is judged for the truck as a whole. Putting more channels right comes first, and then fewer changes in all. Between equals, the settings nearest to the server are blamed, counting the settings between each change and its nearest server.
 - When wrong channels really need one setting set differently, the worse fault gets it, and then the earlier row. Promised silence comes last.
 - A change that brings the right sound is suggested even if nothing can bring it into step, and the report says what's left.

@@ -113,13 +113,13 @@ pub fn Draft.preview(edit self, changes: Settings, row: Row) -> Trace {
 }
 
 // A change spoils a row if it leaves it further from its promise, whether or not it was correct. An
-// open row is only spoiled if it's left further away than in the dump.
+// open row is only displaced, since it can be repaired again.
 pub fn Draft.effect_of(edit self, changes: Settings) -> Effect {
   undo = @swap_in(changes)
   var effect = Effect {}
   for row in @rows_touched_by(changes) {
     (before, after) = (faults.distance(@fault(row)), faults.distance(@judge(row)))
-    if after > before and @is_open(row) and after <= faults.distance(@statuses[row].dump_fault) {
+    if after > before and @is_open(row) {
       if before == 0 { effect.displaced_count += 1 }
     } else if after > before or (@was_correct(row) and not @stays_correct(row)) {
       effect.spoiled.push(row)

@@ -163,6 +163,11 @@ test "the right sound is suggested even if nothing can bring it into step" {
   expect suggested("route RTR.a from booth", "VT,a,1,cam1,left,40,0") == ["route RTR.a from one"]
 }
 
+test "a wrong channel isn't left worse for the sake of another" {
+  expect suggested("route RTR.a from one", "VT,a,1,english,,0,0; VT,a,2,cam1,right,40,0")
+    == ["row 0: route RTR.a spoils [1]"]
+}
+
 test "a repair doesn't borrow the shuffler that another wrong channel needs" {
   spare = "shuffler OWN; cable RTR.own to OWN.in; cable OWN.out to VT.d; cable DOWN.b to RTR.down"
   settings = "route RTR.own from booth; shuffle OWN.out:1 from in:1; route RTR.up from two; "
