@@ -1,5 +1,5 @@
 // Improves a draft for the truck as a whole, since the repair that's best for one channel can be in
-// the way of others. Each trial blames one setting for one row, and repairs whatever that disturbs.
+// the way of others. Each trial repairs one row anew, and then whatever that disturbs.
 import ./draft { Draft, Row }
 import ./reach { Layout }
 import ./search
@@ -42,36 +42,67 @@ fn score(draft: Draft, rows: [Row]) -> Score {
   }
 }
 
+// The score to beat, and the work that's left for trying.
+type Progress { best: Score, work_left: Int = work_allowed }
+
 // The rows are those that are wrong in the dump, in order of precedence. Returns true if the draft
 // was improved.
 pub fn improve(edit draft: Draft, layout: Layout, rows: [Row]) -> Bool {
-  var work_left = work_allowed, has_improved = false
-  while try_suspects(edit draft, edit work_left, layout, rows) { has_improved = true }
-  has_improved
-}
-
-// Makes a trial for each suspect, and returns true if any was better than the draft.
-fn try_suspects(edit draft: Draft, edit work_left: Int, layout: Layout, rows: [Row]) -> Bool {
-  var best = score(draft, rows), has_improved = false
-  for (row, blamed) in trial_order(edit draft, rows) {
-    if work_left <= 0 { break }
-    withdrawn = suspects(edit draft, row).get(blamed) else continue  // The path may have changed.
-    var trial = copy draft
-    trial.reopen(rows)
-    trial.withdraw(withdrawn)
-    repair_disturbed(edit trial, layout, rows, row, blamed)
-    trial.settle()
-    work_left -= trial.work - draft.work
-    if rows.any(other => trial.is_worse_than_in_dump(other)) { continue }
-    trial_score = score(trial, rows)
-    if trial_score < best {
-      draft = trial
-      best = trial_score
-      has_improved = true
+  original = score(draft, rows)
+  start_over_if_better(edit draft, layout, rows)
+  var progress = Progress { best: score(draft, rows) }, has_improved = true
+  while replace(edit has_improved, false) {
+    for (row, blamed) in trial_order(edit draft, rows) {
+      if make_trial(edit draft, edit progress, layout, rows, row, blamed) { has_improved = true }
     }
   }
 
-  has_improved
+  progress.best < original
+}
+
+// Repairs that may displace no row can take long detours around each other. When a large truck is
+// full of those, a new draft is much less work than undoing them one by one.
+fn start_over_if_better(edit draft: Draft, layout: Layout, rows: [Row]) {
+  var fresh = Draft(draft.dump, draft.requests)
+  var progress = Progress { best: score(fresh, rows) }
+  for row in rows {
+    if fresh.fault(row) is none { continue }
+    _ = make_trial(edit fresh, edit progress, layout, rows, row, none)
+  }
+
+  if progress.best < score(draft, rows) {
+    draft.withdraw(draft.changes())
+    draft.accept(fresh.settings)
+  }
+}
+
+// Repairs a row on a copy of the draft, and keeps the copy if it's better. Returns true if it did.
+fn make_trial(
+  edit draft: Draft,
+  edit progress: Progress,
+  layout: Layout,
+  rows: [Row],
+  row: Row,
+  blamed: Setting?,
+) -> Bool {
+  if progress.work_left <= 0 { return false }
+  var trial = copy draft
+  trial.reopen(rows)
+  if blamed is some(setting) {
+    // An earlier trial may have taken the row away from this setting.
+    withdrawn = suspects(edit trial, row).get(setting) else return false
+    trial.withdraw(withdrawn)
+  }
+
+  repair_disturbed(edit trial, layout, rows, row, blamed)
+  trial.settle()
+  progress.work_left -= trial.work - draft.work
+  if rows.any(other => trial.is_worse_than_in_dump(other)) { return false }
+  trial_score = score(trial, rows)
+  if trial_score >= progress.best { return false }
+  draft = trial
+  progress.best = trial_score
+  true
 }
 
 // Returns the settings that might be to blame for a row, each with the changes to withdraw before
@@ -108,7 +139,7 @@ fn trial_order(edit draft: Draft, rows: [Row]) -> List<(Row, Setting)> {
 
 // A repair may displace rows that are still open, and they're repaired in turn. This ends because
 // a row is closed after its turn.
-fn repair_disturbed(edit trial: Draft, layout: Layout, rows: [Row], first: Row, blamed: Setting) {
+fn repair_disturbed(edit trial: Draft, layout: Layout, rows: [Row], first: Row, blamed: Setting?) {
   if not take_turn(edit trial, layout, first, blamed) { return }
   while rows.first_where(row => trial.needs_turn(row)) is some(row) {
     _ = take_turn(edit trial, layout, row, none)

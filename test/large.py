@@ -71,6 +71,12 @@ def expect_undone(slips):
 expect_undone({f"route R.v{n}": f"from h{n ^ 1}" for n in range(CAMERAS)})
 expect_undone({f"route R.v{n}": f"from h{(n + 1) % CAMERAS}" for n in range(CAMERAS)})
 
+# Every shuffler is bypassed, and has its first two channels swapped.
+expect_undone(
+    {f"route R.v{n}": f"from c{n}" for n in range(CAMERAS)}
+    | {f"shuffle H{n}.out:{c}": f"from in:{3 - c} delay 39" for n in range(CAMERAS) for c in (1, 2)}
+)
+
 # Half of the channels want another camera than their neighbours, so their searches come to nothing.
 torn = sheet(lambda n, c: n if c <= 8 else (n + 1) % CAMERAS)
 run(truck(intended), torn, 1, "Checked 1,536 channels: 768 wrong, of which the suggested changes fix 0.")
