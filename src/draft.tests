@@ -33,6 +33,16 @@ test "trying a change says what it fixes and spoils, and leaves the draft as it 
   expect draft.settings == job.settings and draft.fault(0) == :wrong_sound
 }
 
+test "an open row is displaced and not spoiled, until it's closed" {
+  (job, requests) = read_job(equipment, "VT,a,1,cam2,,0,0")
+  var draft = Draft(job, requests)
+  draft.accept(selecting("two"))
+  draft.reopen([0])
+  expect draft.effect_of(selecting("one")) == Effect { displaced_count: 1 }
+  draft.close(0)
+  expect draft.effect_of(selecting("one")) == Effect { spoiled: [0] }
+}
+
 test "a row that the plan has fixed is protected from then on" {
   (job, requests) = read_job(equipment, "VT,a,1,cam2,,0,0")
   var draft = Draft(job, requests)

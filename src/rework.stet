@@ -5,7 +5,7 @@ import ./reach { Layout }
 import ./search
 import ./truck { Setting }
 
-// No trial is begun after this much work, which takes a few seconds. See `Draft.work`.
+// No trial is begun after this much work, which takes a second or two. See `Draft.work`.
 const work_allowed = 40_000_000
 
 // Lower is better, and each field outranks those below it. The lists have the rows in order of
