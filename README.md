@@ -19,7 +19,8 @@ channels that it found no safe fix for, with the reason. A suggestion looks like
 
 You can make any of the changes, in any order, without spoiling a channel that was correct. **Only
 channels on the sheet are protected,** so to protect a feed to air or a monitor, declare it as a
-server and give it rows.
+server and give it rows. A channel that was wrong ends up as the report says, and no worse, once you've
+made all the changes that it's listed under. Part of the way there, it may be worse.
 
 The exit code is 0 if every channel is correct, 1 if any is wrong, 2 for bad input, and 3 if the
 report couldn't be written.
@@ -71,7 +72,22 @@ would stop without a report.
   the names of the other faults, and printing the report, with every channel in it. On generated trucks,
   the printed paths and verdicts are compared with a separate model, which also carries out every
   subset of the printed suggestions.
-- Which setting is blamed, and that the suggestions fix what they say. In those tests one wrong setting
-  is always put right by one change. With several faults the search is greedy, so it can miss a fix.
-- Speed. With 1,536 channels that each have three faults, a run took 2 seconds. With 768 that can't be
+- Which setting is blamed, and that a wrong channel ends up as the report says and no worse. In those
+  tests one wrong setting is always put right by one change. With two ordinary slips on a truck of up
+  to a dozen cameras, the advice is at least as good as undoing them, whenever that would be safe.
+- Speed. With 1,536 channels that each have three faults, a run took 4 seconds. With 768 that can't be
   fixed, it took 8.
+
+## Where the search can miss the best advice
+[NOTES.md](NOTES.md) says which advice is best. The search repairs one channel at a time, and then tries
+blaming each setting on a wrong channel's path instead, keeping whatever is better for the whole truck.
+That isn't every combination. So it can leave a fixable channel under "no safe fix found", or suggest
+more changes than are needed, or ones further from the server, and the advice can then depend on the
+order of the rows and lines. It's still safe to follow. This can happen:
+- **When several slips meet on the same channels,** and the better plan needs two channels at once to
+  pass up the repair that looks best for each.
+- **When a sound has several ways to one place.** Only the first of those with the fewest changes is
+  tried, though another might have the right delay or spoil nothing. A shuffler that's fed from another
+  camera's shuffler by mistake can hide its fix like this.
+- **When about a hundred or more channels are wrong,** or a wrong one's path has hundreds of hops. The
+  trials stop after a fixed amount of work, a few seconds' worth, and the report doesn't say so.
