@@ -41,8 +41,52 @@ pub type Upstream = from(Point) | end(End)
 // One step towards the source. Delays are added as i128s, so that no sum of them can overflow.
 pub data Hop { upstream: Upstream, delay: i128 = 0 }
 
+pub spec fn Hop.leads_to(self, port: PortId, channel: Int, delay: Int) -> Bool {
+  @upstream is :from(point) and point.port == port and point.channel == channel and @delay == delay
+}
+
+pub spec fn Hop.ends_in(self, end: End, delay: Int) -> Bool {
+  @upstream == :end(end) and @delay == delay
+}
+
 // Says where a point gets its sound, and how long the sound takes to reach it from there.
 pub fn Wiring.hop(self, settings: Settings, point: Point) -> Hop {
+  // An input with no cable is silent, and a server that isn't there records nothing.
+  claim if not @feeds.has(point.port) { result.ends_in(:no_cable, 0) }
+  claim if @feeds.get(point.port)?.supply == :missing_server { result.ends_in(:missing_server, 0) }
+
+  // A cable keeps the channel, and adds its own delay.
+  claim if @feeds.get(point.port) is some(Feed { supply: :cable(output), delay }) {
+    result.leads_to(output, point.channel, delay)
+  }
+
+  // A source gives the sound that's on that very channel, after its latency.
+  claim if @feeds.get(point.port) is some(Feed { supply: :source, delay: latency }) {
+    match @sounds.get(point) {
+      some(sound) => result.ends_in(:sound(sound), latency)
+      none => result.ends_in(:unused_channel, 0)
+    }
+  }
+
+  // A router takes the same channel of the input that's selected, and adds its latency.
+  claim if @feeds.get(point.port) is some(Feed { supply: :router, delay: latency }) {
+    match settings.get(:route(point.port)) {
+      none | some(:off) => result.ends_in(:switched_off, 0)
+      some(:whole_port(input)) => result.leads_to(input, point.channel, latency)
+      some(:one_channel(_, _)) => true  // A dump can't say this.
+    }
+  }
+
+  // A shuffler takes the channel that's selected, and adds its latency and the shuffle's delay.
+  claim if @feeds.get(point.port) is some(Feed { supply: :shuffler, delay: latency }) {
+    match settings.get(:shuffle(point)) {
+      none | some(:off) => result.ends_in(:switched_off, 0)
+      some(:one_channel(input, delay)) =>
+        result.leads_to(input.port, input.channel, latency + delay)
+      some(:whole_port(_)) => true  // A dump can't say this.
+    }
+  }
+
   feed = @feeds.get(point.port) else return Hop { upstream: :end(:no_cable) }
   match feed.supply {
     :cable(output) => Hop { upstream: :from(Point { ..point, port: output }), delay: feed.delay }
