@@ -1,5 +1,7 @@
 // Follows a recorded channel back to its source.
-import ./truck { End, Point, Setting, Settings, Wiring }
+import ./truck { Channel, End, Point, Setting, Settings, Wiring }
+
+part proofs/tracing
 
 // A point on a path, and the delay that's added on the way into it.
 pub data Step { point: Point, delay: i128 }
@@ -37,7 +39,9 @@ pub spec fn are_linked(wiring: Wiring, settings: Settings, steps: [Step]) -> Boo
 
 pub fn follow(wiring: Wiring, settings: Settings, start: Point) -> Trace {
   claim is_path(wiring, settings, start, result)
+  claim terminates
 
+  spec candidates = possible_points(wiring, settings, start)
   var steps = List<Step>(), seen = Set<Point>(), point = start, delay: i128 = 0
   while not seen.has(point) {
     invariant are_linked(wiring, settings, steps)
@@ -53,6 +57,10 @@ pub fn follow(wiring: Wiring, settings: Settings, start: Point) -> Trace {
       point == start
     }
 
+    invariant possible_channels(settings, start).has(point.channel)
+    decreases candidates.count(candidate => not seen.has(candidate))
+
+    proof stays_possible(wiring, settings, start, point)
     seen.add(point)
     hop = wiring.hop(settings, point)
     steps.push(Step { point, delay: hop.delay })
