@@ -27,6 +27,17 @@ pub spec fn is_correct(promise: Promise, trace: Trace) -> Bool {
   trace.outcome is :ends(end) and keeps(promise, end, trace.delay)
 }
 
+pub spec fn has_its_sound(promise: Promise, trace: Trace) -> Bool {
+  promise is :sound(promised, _) and trace.outcome == :ends(:sound(promised))
+}
+
+pub spec fn has_the_other_side(promise: Promise, trace: Trace) -> Bool {
+  promise is :sound(promised, _)
+    and trace.outcome is :ends(:sound(heard))
+    and heard.name == promised.name
+    and (heard.side, promised.side) is (:left, :right) | (:right, :left)
+}
+
 // Returns none if the channel is correct.
 pub fn find(dump: Dump, promise: Promise, trace: Trace) -> Fault? {
   claim (result is none) == is_correct(promise, trace)
@@ -34,6 +45,21 @@ pub fn find(dump: Dump, promise: Promise, trace: Trace) -> Fault? {
   // Whatever else is wrong with a channel, stray commentary is never reported as a lesser fault.
   claim if trace.outcome is :ends(:sound(heard)) and dump.is_commentary(heard) {
     result == :unwanted_commentary or (promise is :sound(asked, _) and asked.name == heard.name)
+  }
+
+  // Each fault has one meaning. A wrong sound is whatever is left.
+  claim (result == :feedback) == (trace.outcome is :loops_to(_))
+  claim (result == :missing_server) == (trace.outcome == :ends(:missing_server))
+  claim (result == :silence)
+    == (promise is :sound(_, _)
+      and trace.outcome is :ends(:no_cable | :switched_off | :unused_channel))
+  claim (result == :out_of_step)
+    == (has_its_sound(promise, trace) and not is_correct(promise, trace))
+  claim (result == :swapped_sides) == has_the_other_side(promise, trace)
+  claim if result == :unwanted_commentary {
+    trace.outcome is :ends(:sound(heard))
+      and dump.is_commentary(heard)
+      and not (promise is :sound(asked, _) and asked.name == heard.name)
   }
 
   :ends(end) = trace.outcome else return :feedback
