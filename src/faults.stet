@@ -38,6 +38,16 @@ pub spec fn has_the_other_side(promise: Promise, trace: Trace) -> Bool {
     and (heard.side, promised.side) is (:left, :right) | (:right, :left)
 }
 
+// A correct channel stays correct, one that's only out of step keeps its sound, and one that's only
+// swapped keeps its source.
+pub spec fn is_no_worse(promise: Promise, before: Trace, after: Trace) -> Bool {
+  if is_correct(promise, before) { return is_correct(promise, after) }
+  if has_its_sound(promise, before) { return has_its_sound(promise, after) }
+  not has_the_other_side(promise, before)
+    or has_the_other_side(promise, after)
+    or has_its_sound(promise, after)
+}
+
 // Returns none if the channel is correct.
 pub fn find(dump: Dump, promise: Promise, trace: Trace) -> Fault? {
   claim (result is none) == is_correct(promise, trace)

@@ -1,7 +1,7 @@
 // Chooses the changes to suggest, first for one wrong channel at a time, and then for them all.
 import ./draft { Draft, Row }
 import ./dump { Dump }
-import ./faults { is_correct }
+import ./faults { is_correct, is_no_worse }
 import ./reach { Layout }
 import ./rework
 import ./safety { is_always_correct }
@@ -26,9 +26,22 @@ pub fn make(dump: Dump, requests: [Request]) -> Plan {
     }
   }
 
+  // No channel is worse once all the changes are made.
+  claim every request in requests {
+    is_no_worse(
+      request.promise,
+      follow(dump.wiring, dump.settings, request.point),
+      follow(dump.wiring, result.settings, request.point),
+    )
+  }
+
   plan = propose(dump, requests)
   if not safety.spoils_nothing(dump, requests, plan.settings) {
     panic("the search accepts no change that spoils a correct channel")
+  }
+
+  if not safety.worsens_nothing(dump, requests, plan.settings) {
+    panic("the search keeps no plan that leaves a channel worse")
   }
 
   plan

@@ -1,7 +1,7 @@
 // Decides whether changes are safe. An engineer may make only some of them, in any order, so a
 // correct channel has to stay correct under every mixture of the old settings and the new.
 import ./dump { Dump }
-import ./faults { is_correct, is_kept, keeps }
+import ./faults { is_correct, is_kept, is_no_worse, keeps }
 import ./sheet { Promise, Request }
 import ./tracing { Trace, follow, is_path }
 import ./truck { End, Hop, Point, Setting, Settings, Wiring }
@@ -50,6 +50,23 @@ pub fn spoils_nothing(dump: Dump, requests: [Request], after: Settings) -> Bool 
   }
 
   true
+}
+
+// True if no channel is worse with these settings than with the dump's.
+pub fn worsens_nothing(dump: Dump, requests: [Request], after: Settings) -> Bool {
+  claim result == every request in requests {
+    is_no_worse(
+      request.promise,
+      follow(dump.wiring, dump.settings, request.point),
+      follow(dump.wiring, after, request.point),
+    )
+  }
+
+  requests.all(request => distance(dump, after, request) <= distance(dump, dump.settings, request))
+}
+
+fn distance(dump: Dump, settings: Settings, request: Request) -> Int {
+  faults.distance(faults.find(dump, request.promise, follow(dump.wiring, settings, request.point)))
 }
 
 // Follows all the paths that the channel could take, side by side, one hop in each round. Only a

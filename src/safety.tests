@@ -69,3 +69,36 @@ test "a route that's passed twice is changed for both passes, or for neither" {
   (truck, requests) = read_job("{reentry}\nroute R.out from back", "VT,a,1,silence,,,")
   expect spoils_nothing(truck, requests, dump.read("{reentry}\nroute R.out from crowd").settings)
 }
+
+// The server is promised the left side at 0 ms. Each of the router's inputs is named for what it
+// has.
+fn is_no_worse_on(before: Str, after: Str) -> Bool {
+  choices = """
+    source S
+    router R
+    server VT
+    sound S.left:1 camera cam1 left
+    sound S.right:1 camera cam1 right
+    sound S.mono:1 camera cam1 mono
+    sound S.other:1 camera cam2 left
+    cable S.left to R.correct
+    cable S.left to R.late delay 5
+    cable S.right to R.swapped
+    cable S.mono to R.mono
+    cable S.other to R.other
+    cable S.unused to R.silent
+    cable R.out to R.loop
+    cable R.out to VT.a
+    """
+
+  (truck, requests) = read_job("{choices}\nroute R.out from {before}", "VT,a,1,cam1,left,0,0")
+  worsens_nothing(truck, requests, dump.read("{choices}\nroute R.out from {after}").settings)
+}
+
+test "a late channel has to keep its sound, and a swapped one its source" {
+  lost = each("mono", "other", "silent", "loop")
+  expect not is_no_worse_on(each("correct", "late", "swapped"), lost)
+  expect not is_no_worse_on("late", "swapped") and not is_no_worse_on("correct", "late")
+  expect is_no_worse_on("swapped", "late") and is_no_worse_on("late", "correct")
+  expect is_no_worse_on(lost, each("correct", "late", "swapped", "silent"))
+}
