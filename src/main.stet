@@ -2,10 +2,11 @@
 import cli
 import io
 import system
+import ./advice { Advice }
 import ./dump
 import ./names { BadLine }
 import ./plan
-import ./report { Report }
+import ./report
 import ./sheet
 
 // Traces each channel of a recording sheet through a truck's equipment, to find where the wrong
@@ -18,6 +19,7 @@ data Options {
 Options is cli.Cli { sheet as "SHEET", dump as "DUMP" }
 
 type BadFile { path: Path, problem: BadLine }
+type Report { text: Text, is_all_correct: Bool }
 
 fn check_truck(sheet_path: Path, dump_path: Path) -> Report {
   sheet_text = io.read_text(sheet_path)
@@ -27,7 +29,8 @@ fn check_truck(sheet_path: Path, dump_path: Path) -> Report {
     fail BadFile { path: sheet_path, problem }
   }
 
-  report.write(truck, requests, plan.make(truck, requests))
+  found = Advice(truck, requests, plan.make(truck, requests))
+  Report { text: report.write(truck, found), is_all_correct: found.problems.is_empty() }
 }
 
 fn report_error(exit_code: u8, message: Str) -> u8 {
@@ -47,5 +50,5 @@ fn main() -> u8 {
     return report_error(3, "the report is incomplete: {e.text()}")
   }
 
-  if checked.faulty_count == 0 { 0 } else { 1 }
+  if checked.is_all_correct { 0 } else { 1 }
 }

@@ -1,94 +1,77 @@
 // Words the report. The paths come first, so that what needs doing is left on the screen.
-import ./draft { Row }
+import ./advice { Advice, Change, Finding, Problem }
 import ./dump { Dump }
 import ./faults { Fault }
-import ./plan { Plan }
-import ./sheet { Promise, Request }
+import ./sheet { Promise }
 import ./tracing { Trace }
-import ./truck { Setting, Settings, Wiring, choice_for }
+import ./truck { Setting, Wiring, choice_for }
 import ./wording { point_name, port_name, setting_line, setting_name, sound_name }
 
-pub data Report { text: Text, faulty_count: Int }
-
-// What one row of the sheet records.
-type Finding { request: Request, trace: Trace, fault: Fault? }
-
-// A wrong channel, now and after the changes that it needs.
-type Problem { row: Row, now: Finding, planned: Finding, needs: List<Setting> }
-
-pub fn write(dump: Dump, requests: [Request], plan: Plan) -> Report {
-  var text = "PATHS\n", problems = List<Problem>()
-  for row, request in requests {
-    now = examine(dump, dump.settings, request)
-    text.add("{verdict(dump.wiring, now)}\n    {path(dump.wiring, now.trace)}\n")
-    if now.fault is none { continue }
-    planned = examine(dump, plan.settings, request)
-    var needs = planned.trace.settings(dump.wiring)
-    needs.retain(
-      setting => choice_for(plan.settings, setting) != choice_for(dump.settings, setting)
-    )
-    problems.push(Problem { row, now, planned, needs: Set.of(needs).keys() })
-  }
-
-  text.add(changes_section(dump, plan, problems))
-  text.add(unfixed_section(dump, requests, plan, problems))
-  text.add(summary(requests.size, problems))
-  Report { text, faulty_count: problems.size }
+pub fn write(dump: Dump, advice: Advice) -> Text {
+  paths_section(dump.wiring, advice.findings)
+    + changes_section(dump, advice)
+    + unfixed_section(dump, advice)
+    + summary(advice.findings.size, advice.problems)
 }
 
-fn examine(dump: Dump, settings: Settings, request: Request) -> Finding {
-  trace = tracing.follow(dump.wiring, settings, request.point)
-  Finding { request, trace, fault: faults.find(dump, request.promise, trace) }
-}
-
-// Lists each change with the channels that need it, starting with the one that most of them need.
-fn changes_section(dump: Dump, plan: Plan, problems: [Problem]) -> Text {
-  var groups = Map<Setting, List<Int>>()
-  for index, problem in problems {
-    for setting in problem.needs { groups.get_or_insert(setting, []).push(index) }
-  }
-
-  if groups.is_empty() { return "" }
-  var numbers = Map<Setting, Int>()
-  for index, setting in groups.keys().sorted_by(setting => -groups[setting].size) {
-    numbers[setting] = index + 1
-  }
-
-  wiring = dump.wiring
-  var text = "\nSUGGESTED CHANGES\n"
-  for setting, number in numbers {
-    text.add("{number}. {setting_title(dump, setting)}\n")
-    text.add("    now:     {setting_line(wiring, setting, choice_for(dump.settings, setting))}\n")
-    text.add("    make it: {setting_line(wiring, setting, choice_for(plan.settings, setting))}\n")
-    for index in groups[setting] {
-      problem = problems[index]
-      others = problem.needs.filter(other => other != setting).map(other => numbers[other]).sorted()
-      text.add("    {verdict(wiring, problem.now)}\n")
-      if not others.is_empty() {
-        text.add("        also needs change {others.map(other => "{other}").join(" and ")}\n")
-      }
-
-      text.add(what_remains(problem))
-    }
+fn paths_section(wiring: Wiring, findings: [Finding]) -> Text {
+  var text = "PATHS\n"
+  for finding in findings {
+    text.add("{verdict(wiring, finding)}\n    {path(wiring, finding.trace)}\n")
   }
 
   text
 }
 
-fn unfixed_section(dump: Dump, requests: [Request], plan: Plan, problems: [Problem]) -> Text {
+fn changes_section(dump: Dump, advice: Advice) -> Text {
+  if advice.changes.is_empty() { return "" }
+  var text = "\nSUGGESTED CHANGES\n"
+  for index in 0..advice.changes.size { text.add(change_entry(dump, advice, index)) }
+  text
+}
+
+// Words a change, and lists the channels that need it.
+fn change_entry(dump: Dump, advice: Advice, index: Size) -> Text {
+  Change { setting, choice } = advice.changes[index]
+  wiring = dump.wiring
+  var text = "{index + 1}. {setting_title(dump, setting)}\n"
+  text.add("    now:     {setting_line(wiring, setting, choice_for(dump.settings, setting))}\n")
+  text.add("    make it: {setting_line(wiring, setting, choice)}\n")
+  for problem in advice.problems {
+    if not problem.needs.has(setting) { continue }
+    text.add("    {verdict(wiring, problem.now)}\n")
+    text.add(other_needs(advice.changes, problem, setting))
+    text.add(what_remains(problem))
+  }
+
+  text
+}
+
+fn other_needs(changes: [Change], problem: Problem, listed_under: Setting) -> Text {
+  var numbers = List<Text>()
+  for index, change in changes {
+    if change.setting != listed_under and problem.needs.has(change.setting) {
+      numbers.push("{index + 1}")
+    }
+  }
+
+  if numbers.is_empty() { "" } else { "        also needs change {numbers.join(" and ")}\n" }
+}
+
+fn unfixed_section(dump: Dump, advice: Advice) -> Text {
   var groups = Map<Text, Text>()
-  for problem in problems {
+  for problem in advice.problems {
     fault = problem.planned.fault else continue
-    conflict = plan.conflicts.get(problem.row)
-    heading = match conflict {
+    heading = match problem.conflict {
       some(shared) => "{setting_title(dump, shared.setting)} is shared with other channels"
       none => obstacle(dump, problem.planned, fault)
     }
 
     edit lines = groups.get_or_insert(heading, "")
     lines.add("    {verdict(dump.wiring, problem.now)}\n{what_remains(problem)}")
-    if conflict is some(shared) {
-      spoiled = shared.spoiled.map(row => point_name(dump.wiring, requests[row].point))
+    if problem.conflict is some(shared) {
+      spoiled =
+        shared.spoiled.map(row => point_name(dump.wiring, advice.findings[row].request.point))
       lines.add("        fixing it there could spoil {spoiled.join(", ")}\n")
     }
   }

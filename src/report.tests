@@ -1,6 +1,7 @@
 import random
 import ./helpers { read_job }
 import ./model { Truck, Wish }
+import ./plan
 import ./slips
 
 const equipment = """
@@ -19,14 +20,14 @@ const equipment = """
   """
 
 // Returns what follows the paths.
-fn advice(rows: Str) -> Text {
+fn advice_on(rows: Str) -> Text {
   (job, requests) = read_job(equipment, rows)
-  text = write(job, requests, plan.make(job, requests)).text
+  text = write(job, Advice(job, requests, plan.make(job, requests)))
   text.cut_text("\n\n").1 else panic("a blank line ends the paths")
 }
 
 test "a shared setting is named, with the channels that depend on it" {
-  expect advice("VT,a,1,cam2,,0,0\nVT,a,2,crowd,,0,0") == """
+  expect advice_on("VT,a,1,cam2,,0,0\nVT,a,2,crowd,,0,0") == """
     NO SAFE FIX FOUND
     route RTR.out (dump line 1) is shared with other channels
         VT.a:1  WRONG SOUND: cam1 at 0 ms; promised cam2 at 0 ms
@@ -38,7 +39,7 @@ test "a shared setting is named, with the channels that depend on it" {
 }
 
 test "a channel that a change affects but doesn't fix says what it will record" {
-  expect advice("VT,a,1,cam2,,0,0\nVT,a,3,welsh,,0,0") == """
+  expect advice_on("VT,a,1,cam2,,0,0\nVT,a,3,welsh,,0,0") == """
     SUGGESTED CHANGES
     1. route RTR.out (dump line 1)
         now:     route RTR.out from one
@@ -65,7 +66,7 @@ test "a channel that no setting can fix says why" {
     ("VT,direct,1,silence,,,", "No setting is on the path"),
     ("VT,a,1,crowd,,0,0", "No free routes or shuffles were found to bring crowd here"),
   )
-  expect advice(row).starts_with("NO SAFE FIX FOUND\n{heading}\n")
+  expect advice_on(row).starts_with("NO SAFE FIX FOUND\n{heading}\n")
 }
 
 // A suggestion as an engineer reads it: the line to type, and the channels listed under it.
@@ -73,7 +74,7 @@ type Suggestion { setting: Text, choice: Text, channels: List<Text> = [] }
 
 fn report_on(truck: Truck, wishes: [Wish]) -> Text {
   (job, requests) = read_job(truck.dump_text(), wishes.map(wish => wish.row()).join("\n"))
-  write(job, requests, plan.make(job, requests)).text
+  write(job, Advice(job, requests, plan.make(job, requests)))
 }
 
 fn section(text: Str, title: Str) -> Text {
