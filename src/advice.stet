@@ -1,10 +1,13 @@
 // Works out what the report has to say, before it's put into words.
 import ./dump { Dump }
-import ./faults { Fault }
+import ./faults { Fault, is_correct }
 import ./plan { Conflict, Plan }
+import ./safety { is_always_correct, is_mixture }
 import ./sheet { Request }
-import ./tracing { Trace }
+import ./tracing { Trace, is_path }
 import ./truck { Choice, Setting, Settings, choice_for }
+
+part proofs/advice
 
 // What one row of the sheet records.
 pub data Finding { request: Request, trace: Trace, fault: Fault? }
@@ -20,10 +23,55 @@ pub type Advice {
   pub readonly changes: List<Change>,  // starting with the one that most channels need
 }
 
-pub fn Advice.new(dump: Dump, requests: [Request], plan: Plan) -> Advice {
+// True if the finding is what its row records with these settings.
+pub spec fn is_true(finding: Finding, dump: Dump, settings: Settings) -> Bool {
+  is_path(dump.wiring, settings, finding.request.point, finding.trace)
+    and (finding.fault is none) == is_correct(finding.request.promise, finding.trace)
+}
+
+// True if an engineer gets these settings by making some of the changes, or all, or none.
+pub spec fn is_reached_by_some(changes: [Change], dump: Dump, settings: Settings) -> Bool {
+  every setting: Setting {
+    choice_for(settings, setting) == choice_for(dump.settings, setting) or any change in changes {
+      change.setting == setting and change.choice == choice_for(settings, setting)
+    }
+  }
+}
+
+pub spec fn is_never_spoiled(request: Request, dump: Dump, changes: [Change]) -> Bool {
+  every settings: Settings {
+    every trace: Trace {
+      if is_reached_by_some(changes, dump, settings)
+          and is_path(dump.wiring, settings, request.point, trace) {
+        is_correct(request.promise, trace)
+      }
+    }
+  }
+}
+
+pub fn Advice.new(dump: Dump, requests: [Request]) -> Advice {
+  // Every row has a true finding, and every wrong one is a problem.
+  claim result.findings.map(finding => finding.request) == requests
+  claim every finding in result.findings { is_true(finding, dump, dump.settings) }
+  claim result.problems.map(problem => problem.now)
+    == result.findings.filter(finding => finding.fault is not none)
+
+  // A channel that was correct stays correct, whichever of the changes are made.
+  claim every finding in result.findings {
+    if finding.fault is none { is_never_spoiled(finding.request, dump, result.changes) }
+  }
+
+  chosen = plan.make(dump, requests)
   findings = requests.map(request => examine(dump, dump.settings, request))
-  problems = problems_in(dump, plan, findings)
-  Advice { findings, problems, changes: changes_for(plan.settings, problems) }
+  problems = problems_in(dump, chosen, findings)
+  changes = changes_for(chosen.settings, problems)
+  prove every finding in findings {
+    if finding.fault is none { is_never_spoiled(finding.request, dump, changes) }
+  } by {
+    safety_carries_over(finding.request, dump, chosen.settings, changes)
+  }
+
+  Advice { findings, problems, changes }
 }
 
 fn examine(dump: Dump, settings: Settings, request: Request) -> Finding {
@@ -57,6 +105,8 @@ fn changed_on(dump: Dump, settings: Settings, trace: Trace) -> List<Setting> {
 }
 
 fn changes_for(settings: Settings, problems: [Problem]) -> List<Change> {
+  claim are_taken_from(settings, result)
+
   var counts = Map<Setting, Int>()
   for problem in problems {
     for setting in problem.needs { counts.increment(setting) }

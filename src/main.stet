@@ -5,7 +5,6 @@ import system
 import ./advice { Advice }
 import ./dump
 import ./names { BadLine }
-import ./plan
 import ./report
 import ./sheet
 
@@ -29,7 +28,7 @@ fn check_truck(sheet_path: Path, dump_path: Path) -> Report {
     fail BadFile { path: sheet_path, problem }
   }
 
-  found = Advice(truck, requests, plan.make(truck, requests))
+  found = Advice(truck, requests)
   Report { text: report.write(truck, found), is_all_correct: found.problems.is_empty() }
 }
 

@@ -1,7 +1,6 @@
 import random
 import ./helpers { read_job }
 import ./model { Truck, Wish }
-import ./plan
 import ./slips
 
 const equipment = """
@@ -22,7 +21,7 @@ const equipment = """
 // Returns what follows the paths.
 fn advice_on(rows: Str) -> Text {
   (job, requests) = read_job(equipment, rows)
-  text = write(job, Advice(job, requests, plan.make(job, requests)))
+  text = write(job, Advice(job, requests))
   text.cut_text("\n\n").1 else panic("a blank line ends the paths")
 }
 
@@ -74,7 +73,7 @@ type Suggestion { setting: Text, choice: Text, channels: List<Text> = [] }
 
 fn report_on(truck: Truck, wishes: [Wish]) -> Text {
   (job, requests) = read_job(truck.dump_text(), wishes.map(wish => wish.row()).join("\n"))
-  write(job, Advice(job, requests, plan.make(job, requests)))
+  write(job, Advice(job, requests))
 }
 
 fn section(text: Str, title: Str) -> Text {

@@ -4,7 +4,7 @@ import ./dump { Dump }
 import ./faults { is_correct, is_kept, is_no_worse, keeps }
 import ./sheet { Promise, Request }
 import ./tracing { Trace, follow, is_path }
-import ./truck { End, Hop, Point, Setting, Settings, Wiring }
+import ./truck { End, Hop, Point, Setting, Settings, Wiring, choice_for }
 
 part proofs/safety
 
@@ -14,7 +14,8 @@ type Position { point: Point, delay: i128, made: List<Setting> = [], skipped: Li
 
 pub spec fn is_mixture(mixed: Settings, before: Settings, after: Settings) -> Bool {
   every setting: Setting {
-    mixed.get(setting) == before.get(setting) or mixed.get(setting) == after.get(setting)
+    choice_for(mixed, setting) == choice_for(before, setting)
+      or choice_for(mixed, setting) == choice_for(after, setting)
   }
 }
 

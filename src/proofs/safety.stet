@@ -20,8 +20,10 @@ spec fn one_further(hop: Hop, delay: Int) -> Walk {
 
 // True if the mixture makes and skips what the position took it to.
 spec fn agrees(position: Position, before: Settings, mixed: Settings) -> Bool {
-  (every setting in position.made { mixed.get(setting) != before.get(setting) })
-    and (every setting in position.skipped { mixed.get(setting) == before.get(setting) })
+  (every setting in position.made { choice_for(mixed, setting) != choice_for(before, setting) })
+    and (every setting in position.skipped {
+      choice_for(mixed, setting) == choice_for(before, setting)
+    })
 }
 
 spec fn covers(
@@ -131,8 +133,8 @@ proof fn one_stays_covered(
   )
 
   // A hop reads at most one setting.
-  spec is_made =
-    wiring.setting_at(position.point) is some(setting) and mixed.get(setting) != before.get(setting)
+  spec is_made = wiring.setting_at(position.point) is some(setting)
+    and choice_for(mixed, setting) != choice_for(before, setting)
   prove wiring.hop(mixed, position.point)
     == if is_made { wiring.hop(after, position.point) } else { wiring.hop(before, position.point) }
 }
