@@ -1,6 +1,6 @@
 // Works out what the report has to say, before it's put into words.
 import ./dump { Dump }
-import ./faults { Fault, is_correct }
+import ./faults { Fault, is_correct, is_no_worse }
 import ./plan { Conflict, Plan }
 import ./safety { is_always_correct, is_mixture }
 import ./sheet { Request }
@@ -26,6 +26,7 @@ pub type Advice {
 // True if the finding is what its row records with these settings.
 pub spec fn is_true(finding: Finding, dump: Dump, settings: Settings) -> Bool {
   is_path(dump.wiring, settings, finding.request.point, finding.trace)
+    and finding.fault == faults.find(dump, finding.request.promise, finding.trace)
     and (finding.fault is none) == is_correct(finding.request.promise, finding.trace)
 }
 
@@ -49,6 +50,22 @@ pub spec fn is_never_spoiled(request: Request, dump: Dump, changes: [Change]) ->
   }
 }
 
+// True if the channel records what was planned once the changes that it's listed under are made,
+// whichever of the others are.
+pub spec fn ends_up_as_planned(problem: Problem, dump: Dump, changes: [Change]) -> Bool {
+  every settings: Settings {
+    if is_reached_by_some(changes, dump, settings) and has_its_needs(problem, changes, settings) {
+      is_true(problem.planned, dump, settings)
+    }
+  }
+}
+
+pub spec fn has_its_needs(problem: Problem, changes: [Change], settings: Settings) -> Bool {
+  every change in changes {
+    if problem.needs.has(change.setting) { choice_for(settings, change.setting) == change.choice }
+  }
+}
+
 pub fn Advice.new(dump: Dump, requests: [Request]) -> Advice {
   // Every row has a true finding, and every wrong one is a problem.
   claim result.findings.map(finding => finding.request) == requests
@@ -61,6 +78,20 @@ pub fn Advice.new(dump: Dump, requests: [Request]) -> Advice {
     if finding.fault is none { is_never_spoiled(finding.request, dump, result.changes) }
   }
 
+  // A wrong channel ends up as planned, and no worse.
+  claim every problem in result.problems {
+    problem.planned.request == problem.now.request
+      and ends_up_as_planned(problem, dump, result.changes)
+      and is_no_worse(problem.now.request.promise, problem.now.trace, problem.planned.trace)
+  }
+
+  // No setting is changed twice, or to what it already is, or without a wrong channel under it.
+  claim result.changes.all_distinct(change => change.setting)
+  claim every change in result.changes {
+    change.choice != choice_for(dump.settings, change.setting)
+      and any problem in result.problems { problem.needs.has(change.setting) }
+  }
+
   chosen = plan.make(dump, requests)
   findings = requests.map(request => examine(dump, dump.settings, request))
   problems = problems_in(dump, chosen, findings)
@@ -69,6 +100,10 @@ pub fn Advice.new(dump: Dump, requests: [Request]) -> Advice {
     if finding.fault is none { is_never_spoiled(finding.request, dump, changes) }
   } by {
     safety_carries_over(finding.request, dump, chosen.settings, changes)
+  }
+
+  prove every problem in problems { ends_up_as_planned(problem, dump, changes) } by {
+    path_carries_over(problem, dump, chosen.settings, changes)
   }
 
   Advice { findings, problems, changes }
@@ -80,6 +115,14 @@ fn examine(dump: Dump, settings: Settings, request: Request) -> Finding {
 }
 
 fn problems_in(dump: Dump, plan: Plan, findings: [Finding]) -> List<Problem> {
+  claim result.map(problem => problem.now) == findings.filter(finding => finding.fault is not none)
+  claim every problem in result {
+    findings.has(problem.now)
+      and problem.planned == examine(dump, plan.settings, problem.now.request)
+      and is_true(problem.planned, dump, plan.settings)
+      and are_all_changes_on(problem.planned.trace, problem.needs, dump, plan.settings)
+  }
+
   var problems = List<Problem>()
   for row, now in findings {
     if now.fault is none { continue }
@@ -93,6 +136,8 @@ fn problems_in(dump: Dump, plan: Plan, findings: [Finding]) -> List<Problem> {
 
 // Returns the settings on a path that differ from the dump's, each once.
 fn changed_on(dump: Dump, settings: Settings, trace: Trace) -> List<Setting> {
+  claim are_all_changes_on(trace, result, dump, settings)
+
   var changed = List<Setting>()
   for step in trace.steps {
     setting = dump.wiring.setting_at(step.point) else continue
@@ -105,14 +150,30 @@ fn changed_on(dump: Dump, settings: Settings, trace: Trace) -> List<Setting> {
 }
 
 fn changes_for(settings: Settings, problems: [Problem]) -> List<Change> {
-  claim are_taken_from(settings, result)
-
-  var counts = Map<Setting, Int>()
-  for problem in problems {
-    for setting in problem.needs { counts.increment(setting) }
+  claim are_taken_from(settings, result) and result.all_distinct(change => change.setting)
+  claim every problem in problems { are_listed(problem.needs, result) }
+  claim every change in result {
+    any problem in problems { problem.needs.has(change.setting) }
   }
 
-  counts.keys()
-    .sorted_by(setting => -counts[setting])
-    .map(setting => Change { setting, choice: choice_for(settings, setting) })
+  counts = tally(problems.flat_map(problem => problem.needs))
+  ordered = counts.keys().sorted_by(setting => -counts[setting])
+  prove every problem in problems {
+    every setting in problem.needs { ordered.has(setting) }
+  }
+
+  prove every setting in ordered {
+    any problem in problems { problem.needs.has(setting) }
+  }
+
+  ordered.map(setting => Change { setting, choice: choice_for(settings, setting) })
+}
+
+fn tally(settings: [Setting]) -> Map<Setting, Int> {
+  claim every setting in settings { result.has(setting) }
+  claim every setting, _ in result { settings.has(setting) }
+
+  var counts = Map<Setting, Int>()
+  for setting in settings { counts.increment(setting) }
+  counts
 }

@@ -37,6 +37,17 @@ pub spec fn are_linked(wiring: Wiring, settings: Settings, steps: [Step]) -> Boo
     })
 }
 
+// A channel has only one path, so whatever is proved of a path is about the one that it really
+// takes.
+pub proof fn path_is_unique(wiring: Wiring, settings: Settings, start: Point, a: Trace, b: Trace) {
+  require is_path(wiring, settings, start, a), is_path(wiring, settings, start, b)
+  claim a == b
+
+  prove every i in 0..min(a.steps.size, b.steps.size) { a.steps[i] == b.steps[i] }
+  prove a.steps.size == b.steps.size
+  prove a.steps == b.steps
+}
+
 pub fn follow(wiring: Wiring, settings: Settings, start: Point) -> Trace {
   claim is_path(wiring, settings, start, result)
   claim terminates
