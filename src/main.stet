@@ -21,6 +21,18 @@ type BadFile { path: Path, problem: BadLine }
 type Report { text: Text, is_all_correct: Bool }
 
 fn check_truck(sheet_path: Path, dump_path: Path) -> Report {
+  // The report is on the rows that were read, all of them, and the dump that they were read
+  // against.
+  claim if succeeds {
+    any sheet.read returned rows {
+      any Advice.new(equipment, asked) returned given {
+        asked == rows
+          and result.text == report.write(equipment, given)
+          and result.is_all_correct == every finding in given.findings { finding.fault is none }
+      }
+    }
+  }
+
   sheet_text = io.read_text(sheet_path)
   dump_text = io.read_text(dump_path)
   var truck = dump.read(dump_text) catch problem { fail BadFile { path: dump_path, problem } }
@@ -37,6 +49,13 @@ fn report_error(exit_code: u8, message: Str) -> u8 {
 }
 
 fn main() -> u8 {
+  // With 0 or 1, the whole report was printed, and 0 means that every channel is correct.
+  claim if result <= 1 and check_truck called {
+    any check_truck returned made {
+      io.printed() == made.text.bytes and (result == 0) == made.is_all_correct
+    }
+  }
+
   options = cli.read<Options>("audiotrace") catch e { return cli.report(e) }
   checked = check_truck(options.sheet.path(), options.dump.path()) catch e {
     return report_error(2, match e {

@@ -8,6 +8,12 @@ import ./truck { Setting, Wiring, choice_for }
 import ./wording { point_name, port_name, setting_line, setting_name, sound_name }
 
 pub fn write(dump: Dump, advice: Advice) -> Text {
+  claim result.bytes
+    == paths_section(dump.wiring, advice.findings).bytes
+      + changes_section(dump, advice).bytes
+      + unfixed_section(dump, advice).bytes
+      + summary(advice.findings.size, advice.problems).bytes
+
   paths_section(dump.wiring, advice.findings)
     + changes_section(dump, advice)
     + unfixed_section(dump, advice)
@@ -15,6 +21,12 @@ pub fn write(dump: Dump, advice: Advice) -> Text {
 }
 
 fn paths_section(wiring: Wiring, findings: [Finding]) -> Text {
+  // Each row is here once, in the sheet's order, with its own path.
+  claim result.bytes
+    == "PATHS\n".bytes + findings.flat_map(
+      finding => "{verdict(wiring, finding)}\n    {path(wiring, finding.trace)}\n".bytes
+    )
+
   var text = "PATHS\n"
   for finding in findings {
     text.add("{verdict(wiring, finding)}\n    {path(wiring, finding.trace)}\n")
@@ -24,35 +36,60 @@ fn paths_section(wiring: Wiring, findings: [Finding]) -> Text {
 }
 
 fn changes_section(dump: Dump, advice: Advice) -> Text {
+  // Each change is here once, and there's nothing else.
+  spec entries =
+    range_list(0, advice.changes.size).flat_map(index => change_entry(dump, advice, index).bytes)
+  claim result.bytes
+    == if advice.changes.is_empty() { [] } else { "\nSUGGESTED CHANGES\n".bytes + entries }
+
   if advice.changes.is_empty() { return "" }
   var text = "\nSUGGESTED CHANGES\n"
   for index in 0..advice.changes.size { text.add(change_entry(dump, advice, index)) }
   text
 }
 
-// Words a change, and lists the channels that need it.
 fn change_entry(dump: Dump, advice: Advice, index: Size) -> Text {
+  // The line to type is the change's own, and just the channels that need it are listed under it.
+  spec change = advice.changes[index]
+  spec listed = advice.problems.filter(problem => problem.needs.has(change.setting))
+  claim result.bytes
+    == "{index + 1}. {as_it_stands(dump, change.setting)}".bytes
+      + "    make it: {setting_line(dump.wiring, change.setting, change.choice)}\n".bytes
+      + listed.flat_map(
+        problem => listing(dump.wiring, advice.changes, problem, change.setting).bytes
+      )
+
   Change { setting, choice } = advice.changes[index]
-  wiring = dump.wiring
-  var text = "{index + 1}. {setting_title(dump, setting)}\n"
-  text.add("    now:     {setting_line(wiring, setting, choice_for(dump.settings, setting))}\n")
-  text.add("    make it: {setting_line(wiring, setting, choice)}\n")
+  var text = "{index + 1}. {as_it_stands(dump, setting)}"
+  text.add("    make it: {setting_line(dump.wiring, setting, choice)}\n")
   for problem in advice.problems {
-    if not problem.needs.has(setting) { continue }
-    text.add("    {verdict(wiring, problem.now)}\n")
-    text.add(other_needs(advice.changes, problem, setting))
-    text.add(what_remains(problem))
+    if problem.needs.has(setting) {
+      text.add(listing(dump.wiring, advice.changes, problem, setting))
+    }
   }
 
   text
 }
 
-fn other_needs(changes: [Change], problem: Problem, listed_under: Setting) -> Text {
+fn as_it_stands(dump: Dump, setting: Setting) -> Text {
+  line = setting_line(dump.wiring, setting, choice_for(dump.settings, setting))
+  "{setting_title(dump, setting)}\n    now:     {line}\n"
+}
+
+fn listing(wiring: Wiring, changes: [Change], problem: Problem, under: Setting) -> Text {
+  // It names the channel, and ends with whatever will still be wrong with it.
+  claim result.starts_with("    {verdict(wiring, problem.now)}\n")
+  claim if problem.needs.has(under) and problem.planned.fault is some(fault) {
+    result.ends_with("        after the changes, {complaint(fault, problem.planned)}\n")
+  }
+
+  "    {verdict(wiring, problem.now)}\n{other_needs(changes, problem, under)}{what_remains(problem)}"
+}
+
+fn other_needs(changes: [Change], problem: Problem, under: Setting) -> Text {
   var numbers = List<Text>()
   for index, change in changes {
-    if change.setting != listed_under and problem.needs.has(change.setting) {
-      numbers.push("{index + 1}")
-    }
+    if change.setting != under and problem.needs.has(change.setting) { numbers.push("{index + 1}") }
   }
 
   if numbers.is_empty() { "" } else { "        also needs change {numbers.join(" and ")}\n" }
@@ -121,6 +158,11 @@ fn setting_title(dump: Dump, setting: Setting) -> Text {
 }
 
 fn verdict(wiring: Wiring, finding: Finding) -> Text {
+  // It starts with the channel's name, and only a correct channel is called ok.
+  spec name = point_name(wiring, finding.request.point)
+  claim result.starts_with("{name}  ")
+  claim result.starts_with("{name}  ok") == (finding.fault is none)
+
   channel = point_name(wiring, finding.request.point)
   fault = finding.fault else return "{channel}  ok: {recorded(finding.trace)}"
   "{channel}  {complaint(fault, finding)}"
