@@ -5,7 +5,7 @@ import ./plan { Conflict, Plan }
 import ./safety { is_always_correct, is_mixture }
 import ./sheet { Request }
 import ./tracing { Trace, is_path }
-import ./truck { Choice, Setting, Settings, choice_for }
+import ./truck { Change, Setting, Settings, choice_for }
 
 part proofs/advice
 
@@ -14,8 +14,6 @@ pub data Finding { request: Request, trace: Trace, fault: Fault? }
 
 // A wrong channel, now and after the changes that it needs, which are those that it's listed under.
 pub data Problem { now: Finding, planned: Finding, needs: List<Setting>, conflict: Conflict? }
-
-pub data Change { setting: Setting, choice: Choice }
 
 pub type Advice {
   pub readonly findings: List<Finding>,  // one for each row

@@ -3,7 +3,7 @@ import ./names {
   BadLine, Mistake, expected, quoted, read_channel, read_milliseconds, read_name, read_side,
 }
 import ./truck {
-  Choice, Feed, Milliseconds, Point, Port, PortId, Setting, Settings, Sound, Supply, Wiring,
+  Change, Choice, Feed, Milliseconds, Point, Port, PortId, Setting, Settings, Sound, Supply, Wiring,
 }
 
 type DeviceKind = source | router | shuffler | server
@@ -59,6 +59,28 @@ pub fn Dump.server_input(edit self, server: Str, input: Str) -> PortId {
   id
 }
 
+// Returns the change that an engineer would make by typing each line, or none if it makes no sense.
+pub fn Dump.changes_made_by(self, lines: [Text]) -> List<Change?> {
+  var scratch = copy self  // Reading a line adds any port that's new.
+  var changes = List<Change?>()
+  for line in lines {
+    words = line.words().list()
+    change: Change? = {
+      match words {
+        ["route", ..] => scratch.read_route(words[1..])
+        ["shuffle", ..] => scratch.read_shuffle(words[1..])
+        _ => none
+      }
+    } catch _ {
+      none
+    }
+
+    changes.push(change)
+  }
+
+  changes
+}
+
 fn Dump.add_device(edit self, kind: DeviceKind, words: [Str]) {
   latency = match words {
     [_] => 0
@@ -79,8 +101,8 @@ fn Dump.add_statement(edit self, keyword: Str, words: [Str], line: Int) {
   match keyword {
     "sound" => @add_sound(words)
     "cable" => @add_cable(words)
-    "route" => @add_route(words, line)
-    "shuffle" => @add_shuffle(words, line)
+    "route" => @set(@read_route(words), line)
+    "shuffle" => @set(@read_shuffle(words), line)
     _ => fail expected("source, router, shuffler, server, sound, cable, route or shuffle", keyword)
   }
 }
@@ -117,7 +139,7 @@ fn Dump.add_cable(edit self, words: [Str]) {
   @wiring.feeds[input] = Feed { supply: :cable(output), delay }
 }
 
-fn Dump.add_route(edit self, words: [Str], line: Int) {
+fn Dump.read_route(edit self, words: [Str]) -> Change {
   form = "route ROUTER.OUTPUT (from INPUT | off)"
   (router, output) = @split_device(words.first() else fail usage(form), :router)
   setting = Setting.route(@add_port(router, output, :output))
@@ -127,10 +149,10 @@ fn Dump.add_route(edit self, words: [Str], line: Int) {
     _ => fail usage(form)
   }
 
-  @set(setting, choice, line)
+  Change { setting, choice }
 }
 
-fn Dump.add_shuffle(edit self, words: [Str], line: Int) {
+fn Dump.read_shuffle(edit self, words: [Str]) -> Change {
   form = "shuffle SHUFFLER.OUTPUT:CHANNEL (from INPUT:CHANNEL [delay MS] | off)"
   (shuffler, output) = @split_device(words.first() else fail usage(form), :shuffler)
   setting = Setting.shuffle(@read_point(shuffler, output, :output))
@@ -143,10 +165,11 @@ fn Dump.add_shuffle(edit self, words: [Str], line: Int) {
     _ => fail usage(form)
   }
 
-  @set(setting, choice, line)
+  Change { setting, choice }
 }
 
-fn Dump.set(edit self, setting: Setting, choice: Choice, line: Int) {
+fn Dump.set(edit self, change: Change, line: Int) {
+  Change { setting, choice } = change
   if @setting_lines.get(setting) is some(earlier) {
     fail Mistake { message: "this output was already set on line {earlier}" }
   }

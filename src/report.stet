@@ -1,10 +1,10 @@
 // Words the report. The paths come first, so that what needs doing is left on the screen.
-import ./advice { Advice, Change, Finding, Problem }
+import ./advice { Advice, Finding, Problem }
 import ./dump { Dump }
 import ./faults { Fault }
 import ./sheet { Promise }
 import ./tracing { Trace }
-import ./truck { Setting, Wiring, choice_for }
+import ./truck { Change, Setting, Wiring, choice_for }
 import ./wording { point_name, port_name, setting_line, setting_name, sound_name }
 
 pub fn write(dump: Dump, advice: Advice) -> Text {
@@ -13,11 +13,23 @@ pub fn write(dump: Dump, advice: Advice) -> Text {
       + changes_section(dump, advice).bytes
       + unfixed_section(dump, advice).bytes
       + summary(advice.findings.size, advice.problems).bytes
+  claim can_be_typed(dump, advice.changes)
+
+  if not can_be_typed(dump, advice.changes) {
+    panic("the search only selects an input of the setting's own device")
+  }
 
   paths_section(dump.wiring, advice.findings)
     + changes_section(dump, advice)
     + unfixed_section(dump, advice)
     + summary(advice.findings.size, advice.problems)
+}
+
+// True if each change's line is read back as that very change. A line names an input without its
+// device, so one on another device would be taken for a different input.
+fn can_be_typed(dump: Dump, changes: [Change]) -> Bool {
+  lines = changes.map(change => setting_line(dump.wiring, change.setting, change.choice))
+  dump.changes_made_by(lines) == changes.map(change => some(change))
 }
 
 fn paths_section(wiring: Wiring, findings: [Finding]) -> Text {

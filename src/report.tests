@@ -68,6 +68,23 @@ test "a channel that no setting can fix says why" {
   expect advice_on(row).starts_with("NO SAFE FIX FOUND\n{heading}\n")
 }
 
+test "a change can't be typed if its line would be read as another, or not at all" {
+  job = dump.read("""
+    router A
+    router B
+    shuffler SH
+    route A.out from in
+    route B.out from in
+    shuffle SH.out:1 from in:2 delay 7
+    """)
+
+  [a, b, shuffle] = job.settings.map((setting, choice) => Change { setting, choice })
+    else panic("the dump has three settings")
+  expect can_be_typed(job, [a, b, shuffle, Change { ..shuffle, choice: :off }])
+  expect not can_be_typed(job, [b, Change { ..a, choice: each(b.choice, shuffle.choice) }])
+  expect not can_be_typed(job, [Change { ..shuffle, choice: a.choice }])
+}
+
 // A suggestion as an engineer reads it: the line to type, and the channels listed under it.
 type Suggestion { setting: Text, choice: Text, channels: List<Text> = [] }
 

@@ -30,6 +30,8 @@ pub type Setting = route(PortId) | shuffle(Point)
 
 pub type Choice = off | whole_port(PortId) | one_channel(input: Point, delay: Milliseconds)
 
+pub data Change { setting: Setting, choice: Choice }
+
 // A setting that isn't listed is off.
 pub type Settings = Map<Setting, Choice>
 
