@@ -1,3 +1,5 @@
+import random
+import ./model
 import ./tracing
 
 const devices = "source MIC latency 1\nrouter RTR latency 20\nshuffler SH latency 300\nserver VT\n"
@@ -64,4 +66,75 @@ test "a malformed line says what was expected" {
     "cable MIC.a to VT.a delay 0.5",
     "expected whole milliseconds from 0 up, but found '0.5'",
   )
+}
+
+// A line that can't be added to a dump, and the index of the first one that it contradicts.
+type Contradiction { line: Text, rival: Int }
+
+// Returns the ports that a line of the model's dump uses.
+fn ports_in(line: Str) -> List<Text> {
+  match line.words().map(word => word.cut(':').0) {
+    ["cable", output, _, input, ..] => [output, input]
+    ["route" | "shuffle", output, "from", input, ..] => [output, "{output.cut('.').0}.{input}"]
+    ["route" | "shuffle" | "sound", output, ..] => [output]
+    _ => []
+  }
+}
+
+// Returns lines that would be fine, were it not for the one at this index.
+fn contradictions(edit rng: random.Rng, lines: [Text], index: Int) -> List<Contradiction> {
+  words = lines[index].words().list()
+  restated: List<Text> = match words[0] {
+    "cable" => ["cable S.spare to {words[3]}", "cable {words[1]} to {words[3]} delay 9"]
+    "route" | "shuffle" => [
+      "{words[0]} {words[1]} {model.pick(edit rng, model.choices(words[0]))}",
+      "{words[0]} {words[1].replace(":", ":0")} off",
+    ]
+    "sound" => ["sound {words[1]} other tone mono"]
+    _ => ["server {words[1]}", "source {words[1]}", "router {words[1]} latency 9"]
+  }
+
+  var found = (restated + [lines[index]]).map(line => Contradiction { line, rival: index })
+  if words[0] == "sound" {
+    rival =
+      first_index(lines, line => line.starts_with("sound") and line.words().get(3) == words[3])
+    found.push(Contradiction { line: "sound S.spare:1 crowd {words[3]} left", rival })
+  }
+
+  // Only routers and shufflers have both inputs and outputs.
+  for port in ports_in(lines[index]).filter(port => port[0] is 'R' | 'H') {
+    line = if port.contains(".o") { "cable S.spare to {port}" } else { "cable {port} to V.spare" }
+    found.push(Contradiction {
+      line,
+      rival: first_index(lines, other => ports_in(other).has(port)),
+    })
+  }
+
+  found
+}
+
+fn first_index(lines: [Text], is_wanted: fn(Text) -> Bool) -> Int {
+  lines.find_where(is_wanted) else panic("the line that's contradicted is one of them")
+}
+
+fn refused_line(lines: [Text]) -> Int? {
+  _ = read(lines.join("\n")) catch bad { return bad.line }
+  none
+}
+
+test "a line that contradicts a good dump is refused, wherever it's put" (seed: u64) {
+  var rng = random.new(seed)
+  var lines = model.random_truck(edit rng).dump_text().lines().map(line => "{line}")
+  rng.shuffle(edit lines)
+  expect refused_line(lines) is none
+  for _ in 0..5 {
+    for Contradiction { line, rival } in contradictions(edit rng, lines, rng.below(lines.size)) {
+      var spoiled = copy lines
+      position = rng.below(lines.size + 1)
+      spoiled.insert(position, line)
+
+      // The later of the two is blamed.
+      expect refused_line(spoiled) == if position > rival { position + 1 } else { rival + 2 }
+    }
+  }
 }

@@ -1,3 +1,5 @@
+import random
+import ./model
 import ./tracing
 
 const header = "server,input,channel,sound,side,delay_ms\n"
@@ -50,4 +52,82 @@ test "a sheet that's unclear is refused" {
   expect promises("") fails BadLine { line: 1, .. }
   expect promises("{header}VT,a,1,cam1") fails BadLine { line: 2, .. }
   expect promises("Sound,{header}cam2,VT,a,1,cam1,left,0") fails BadLine { line: 1, .. }
+}
+
+// The dump has no server named W, whose rows are checked like any others.
+fn good_rows(edit rng: random.Rng) -> List<Text> {
+  var rows = List<Text>()
+  for server in ["V", "W"] {
+    for input in ["a", "b"] {
+      for channel in [1, 2, 12] {
+        rows.push("{server},{input},{channel},{any_promise(edit rng)}")
+      }
+    }
+  }
+
+  rng.shuffle(edit rows)
+  rows.truncate(1 + rng.below(rows.size))
+  rows
+}
+
+fn any_promise(edit rng: random.Rng) -> Text {
+  model.pick(edit rng, ["silence,,", "cam1,left,40", "cam1,right,40", "crowd,,0"])
+}
+
+// Returns the name of each channel that was read.
+fn channels(text: Str) -> List<Text> {
+  var truck = dump.read("server V")
+  read(text, edit truck).map(request => {
+    port = truck.wiring.ports[request.point.port]
+    "{port.device},{port.name},{request.point.channel}"
+  })
+}
+
+fn channel_of(row: Str) -> Text { row.split(',').list()[..3].join(",") }
+
+test "every row of a good sheet is read, in order, past any blank ones" (seed: u64) {
+  var rng = random.new(seed)
+  rows = good_rows(edit rng)
+  var text = copy header
+  for row in rows {
+    text.add(model.pick(edit rng, ["", "", "\n", ",,,,,\n"]) + row + "\n")
+  }
+
+  expect channels(text) == rows.map(row => channel_of(row))
+}
+
+test "a second row for a channel is refused, however it's spelled and wherever it's put" (
+  seed: u64,
+) {
+  var rng = random.new(seed)
+  var rows = good_rows(edit rng)
+  rival = rng.below(rows.size)
+  [server, input, channel, ..] =
+    copy rows[rival].split(',').map(word => "{word}") else panic("a row has six cells")
+  cells = [
+    model.pick(edit rng, [server, " {server} ", "\"{server}\""]),
+    model.pick(edit rng, [input, "{input}\t", "\"{input}\""]),
+    model.pick(edit rng, [channel, "0{channel}", "+{channel}", " {channel}"]),
+    any_promise(edit rng),
+  ]
+
+  position = rng.below(rows.size + 1)
+  rows.insert(position, cells.join(","))
+  (first, second) = if position > rival { (rival, position) } else { (position, rival + 1) }
+  _ = channels(header + rows.join("\n")) catch bad {
+    message = "{server}.{input}:{channel} is already on line {first + 2}"
+    expect bad == BadLine { line: second + 2, message }
+    return
+  }
+
+  panic("the sheet was accepted")
+}
+
+test "a second column of one name is refused, however it's spelled" {
+  name = each("server", "input", "channel", "sound", "side", "delay_ms", "tolerance_ms")
+  spelled = each("{name}", " {name} ", name.upper_ascii())
+  expect promises("{header.trim()},tolerance_ms,{spelled}\nVT,a,1,cam1,left,0,0,0") fails BadLine {
+    line: 1,
+    ..,
+  }
 }
