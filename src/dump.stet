@@ -19,6 +19,23 @@ pub type Dump {
   port_ids: Map<Port, (PortId, Direction)> = Map(),
   sound_kinds: Map<Text, SoundKind> = Map(),
 }
+  claim every setting, _ in @settings { @setting_lines.has(setting) }
+  claim every port, _ in @wiring.feeds { Int(port) < @wiring.ports.size }
+  claim every _, known in @port_ids { Int(known.0) < @wiring.ports.size }
+
+  // Nothing that a line has said is ever replaced or dropped for the sake of a later one.
+  claim every method {
+    keeps_all(old @devices, @devices)
+      and keeps_all(old @port_ids, @port_ids)
+      and keeps_all(old @wiring.feeds, @wiring.feeds)
+      and keeps_all(old @wiring.sounds, @wiring.sounds)
+      and keeps_all(old @sound_kinds, @sound_kinds)
+      and keeps_all(old @settings, @settings)
+  }
+
+spec fn keeps_all<K: Key, V: Equal + Copy>(before: Map<K, V>, after: Map<K, V>) -> Bool {
+  every key, value in before { after.get(key) == value }
+}
 
 pub fn read(text: Str) -> Dump {
   var dump = Dump {}
