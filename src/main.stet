@@ -49,8 +49,8 @@ fn report_error(exit_code: u8, message: Str) -> u8 {
 }
 
 fn main() -> u8 {
-  // With 0 or 1, the whole report was printed, and 0 means that every channel is correct.
-  claim if result <= 1 and check_truck called {
+  // Except after --help, 0 or 1 means that the whole report was printed, and 0 that all is correct.
+  claim if result <= 1 and not cli.report called {
     any check_truck returned made {
       io.printed() == made.text.bytes and (result == 0) == made.is_all_correct
     }
