@@ -105,6 +105,13 @@ test "a delay doesn't settle for the edge of the tolerance just to be nearer to 
     == ["shuffle UP.out:1 from in:1 delay 30"]
 }
 
+test "a route is blamed before a delay behind it, whichever of its inputs is listed first" {
+  (early, late) = ("cable UP.out to RTR.early", "cable SRC.one to RTR.late delay 5")
+  cables = each("{early}; {late}", "{late}; {early}")
+  settings = "route RTR.up from one; shuffle UP.out:1 from in:1; route RTR.a from early"
+  expect suggested("{cables}; {settings}", "VT,a,1,cam1,left,5,0") == ["route RTR.a from late"]
+}
+
 test "a delay that one shuffle can't lose is taken from several" {
   expect suggested(delayed(20, 20), "VT,b,1,cam1,left,5,0")
     == ["shuffle UP.out:1 from in:1 delay 5", "shuffle DOWN.b:1 from in:1"]

@@ -52,7 +52,7 @@ pub fn best_repair(
   steps = draft.follow(row).steps
     .filter(step => blamed is none or layout.wiring.setting_at(step.point) == blamed)
   var best: Repair? = none
-  for changes in blind_changes(layout, steps) {
+  for changes in blind_changes(layout, draft.settings, steps) {
     consider(edit best, edit draft, changes, row, blamed)
   }
 
@@ -79,15 +79,19 @@ pub fn best_repair(
 }
 
 // The changes that are worth trying wherever the sound is: none at all, since the path may only
-// need a delay, switching something on the path off, and each selection of a router on the path.
-fn blind_changes(layout: Layout, steps: [Step]) -> List<Settings> {
+// need a delay, switching something on the path off, and each other selection of a router on the
+// path. Its present selection is left out, or a delay behind it would pass for blaming the router.
+fn blind_changes(layout: Layout, settings: Settings, steps: [Step]) -> List<Settings> {
   var candidates: List<Settings> = [Map()]
   for step in steps {
     setting = layout.wiring.setting_at(step.point) else continue
     candidates.push(Map.of_pairs([(setting, Choice.off)]))
     :route(output) = setting else continue
     for input in layout.panel(output).inputs {
-      candidates.push(Map.of_pairs([(setting, Choice.whole_port(input))]))
+      choice = Choice.whole_port(input)
+      if choice != truck.choice_for(settings, setting) {
+        candidates.push(Map.of_pairs([(setting, choice)]))
+      }
     }
   }
 
