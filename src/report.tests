@@ -261,3 +261,47 @@ test "advice on ordinary slips is at least as good as undoing them" (seed: u64) 
     expect cost(repaired, wishes, suggestions) <= cost(intended, wishes, undo)
   }
 }
+
+// Gives the same truck twice, with its rows and lines in two orders. Expects the same paths and
+// advice that's as good, and returns the settings that each report leads to.
+fn compare_orders(edit rng: random.Rng, truck: Truck, wishes: [Wish]) -> (Truck, Truck) {
+  var lines = truck.dump_text().lines().map(line => "{line}"), reordered = copy wishes
+  rng.shuffle(edit lines)
+  rng.shuffle(edit reordered)
+  (job, requests) = read_job(lines.join("\n"), reordered.map(wish => wish.row()).join("\n"))
+  text = write(job, Advice(job, requests))
+  check_paths(truck, reordered, text)
+  check_advice(truck, reordered, text)
+
+  (first, second) = (suggestions_in(report_on(truck, wishes)), suggestions_in(text))
+  (one, other) = (carried_out(copy truck, first), carried_out(copy truck, second))
+  expect wishes.map(wish => one.verdict(wish)) == wishes.map(wish => other.verdict(wish))
+  expect cost(one, wishes, first) == cost(other, wishes, second)
+  (one, other)
+}
+
+test "ordinary slips get advice that's as good in any order, and one slip the very same" (
+  seed: u64,
+) {
+  var rng = random.new(seed)
+  for slip_count in [1, 2] {
+    camera_count = 2 + rng.below(3)
+    var truck = slips.ordinary_truck(edit rng, camera_count)
+    wishes = slips.ordinary_sheet(edit rng, truck, camera_count)
+    for _ in 0..slip_count { slips.make_slip(edit rng, edit truck, camera_count) }
+    (one, other) = compare_orders(edit rng, truck, wishes)
+
+    // Two slips can leave a tie between plans, which goes by the order.
+    if slip_count == 1 { expect one.settings == other.settings }
+  }
+}
+
+test "one wrong setting on any truck gets advice that's as good in any order" (seed: u64) {
+  var rng = random.new(seed)
+  for _ in 0..5 {
+    intended = model.random_truck(edit rng)
+    wishes = intended.wishes(0)
+    if wishes.is_empty() { continue }
+    _ = compare_orders(edit rng, misset(edit rng, intended, 1), wishes)
+  }
+}
