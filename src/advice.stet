@@ -2,6 +2,7 @@
 import ./dump { Dump }
 import ./faults { Fault, is_correct, is_no_worse }
 import ./plan { Conflict, Plan }
+import ./rework { usual_work }
 import ./safety { is_always_correct, is_mixture }
 import ./sheet { Request }
 import ./tracing { Trace, is_path }
@@ -64,7 +65,7 @@ pub spec fn has_its_needs(problem: Problem, changes: [Change], settings: Setting
   }
 }
 
-pub fn Advice.new(dump: Dump, requests: [Request]) -> Advice {
+pub fn Advice.new(dump: Dump, requests: [Request], work_allowed: Int = usual_work) -> Advice {
   // Every row has a true finding, and every wrong one is a problem.
   claim result.findings.map(finding => finding.request) == requests
   claim every finding in result.findings { is_true(finding, dump, dump.settings) }
@@ -90,7 +91,7 @@ pub fn Advice.new(dump: Dump, requests: [Request]) -> Advice {
       and any problem in result.problems { problem.needs.has(change.setting) }
   }
 
-  chosen = plan.make(dump, requests)
+  chosen = plan.make(dump, requests, work_allowed)
   findings = requests.map(request => examine(dump, dump.settings, request))
   problems = problems_in(dump, chosen, findings)
   changes = changes_for(chosen.settings, problems)

@@ -25,7 +25,7 @@ fn check_truck(sheet_path: Path, dump_path: Path) -> Report {
   // against.
   claim if succeeds {
     any sheet.read returned rows {
-      any Advice.new(equipment, asked) returned given {
+      any Advice.new(equipment, asked, _) returned given {
         asked == rows
           and result.text == report.write(equipment, given)
           and result.is_all_correct == every finding in given.findings { finding.fault is none }

@@ -18,7 +18,7 @@ pub type Plan {
   pub readonly conflicts: Map<Row, Conflict>,
 }
 
-pub fn make(dump: Dump, requests: [Request]) -> Plan {
+pub fn make(dump: Dump, requests: [Request], work_allowed: Int = rework.usual_work) -> Plan {
   // A channel that was correct stays correct, whichever of the changes are made.
   claim every request in requests {
     if is_correct(request.promise, follow(dump.wiring, dump.settings, request.point)) {
@@ -35,7 +35,7 @@ pub fn make(dump: Dump, requests: [Request]) -> Plan {
     )
   }
 
-  plan = propose(dump, requests)
+  plan = propose(dump, requests, work_allowed)
   if not safety.spoils_nothing(dump, requests, plan.settings) {
     panic("the search accepts no change that spoils a correct channel")
   }
@@ -59,12 +59,15 @@ fn Effort.accepts(self, repair: Repair) -> Bool {
   }
 }
 
-fn propose(dump: Dump, requests: [Request]) -> Plan {
+fn propose(dump: Dump, requests: [Request], work_allowed: Int) -> Plan {
   layout = Layout(dump.wiring, dump.settings)
   var draft = Draft(dump, requests), conflicts = Map<Row, Conflict>()
   rows = wrong_rows(draft)
   repair_all(edit draft, edit conflicts, layout)
-  if rework.improve(edit draft, layout, rows) { repair_all(edit draft, edit conflicts, layout) }
+  if rework.improve(edit draft, layout, rows, work_allowed) {
+    repair_all(edit draft, edit conflicts, layout)
+  }
+
   Plan { settings: draft.settings, conflicts }
 }
 

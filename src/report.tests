@@ -1,6 +1,7 @@
 import random
 import ./helpers { read_job }
 import ./model { Truck, Wish }
+import ./rework { usual_work }
 import ./slips
 
 const equipment = """
@@ -88,9 +89,9 @@ test "a change can't be typed if its line would be read as another, or not at al
 // A suggestion as an engineer reads it: the line to type, and the channels listed under it.
 type Suggestion { setting: Text, choice: Text, channels: List<Text> = [] }
 
-fn report_on(truck: Truck, wishes: [Wish]) -> Text {
+fn report_on(truck: Truck, wishes: [Wish], work_allowed: Int = usual_work) -> Text {
   (job, requests) = read_job(truck.dump_text(), wishes.map(wish => wish.row()).join("\n"))
-  write(job, Advice(job, requests))
+  write(job, Advice(job, requests, work_allowed))
 }
 
 fn section(text: Str, title: Str) -> Text {
@@ -304,4 +305,56 @@ test "one wrong setting on any truck gets advice that's as good in any order" (s
     if wishes.is_empty() { continue }
     _ = compare_orders(edit rng, misset(edit rng, intended, 1), wishes)
   }
+}
+
+// Says which channels the advice leaves wrong, starting with the one that has first call on a
+// setting.
+fn left_wrong(truck: Truck, wishes: [Wish], text: Str) -> List<Bool> {
+  repaired = carried_out(copy truck, suggestions_in(text))
+  wishes
+    .sorted_by(wish => (wish.sound == "silence", -severity(truck.verdict(wish))))
+    .map(wish => repaired.verdict(wish) != "ok")
+}
+
+// Compares the advice with the model, and with the first draft, which is what no work at all gives.
+fn check_cut_short(truck: Truck, wishes: [Wish], work_allowed: Int) -> Text {
+  (first_draft, text) = (report_on(truck, wishes, 0), report_on(truck, wishes, work_allowed))
+  check_paths(truck, wishes, text)
+  check_advice(truck, wishes, text)
+  expect left_wrong(truck, wishes, text) <= left_wrong(truck, wishes, first_draft)
+  text
+}
+
+test "advice does what it says, wherever the trials run out of work" (seed: u64) {
+  var rng = random.new(seed)
+  var ordinary = slips.ordinary_truck(edit rng, 3)
+  wishes = slips.ordinary_sheet(edit rng, ordinary, 3)
+  for _ in 0..3 { slips.make_slip(edit rng, edit ordinary, 3) }
+
+  // One trial takes a few hundred units of work on these trucks.
+  _ = check_cut_short(ordinary, wishes, rng.below(1 << rng.below(15)))
+
+  intended = model.random_truck(edit rng)
+  if intended.wishes(0).is_empty() { return }
+  tangled = misset(edit rng, copy intended, rng.below(10))
+  _ = check_cut_short(tangled, intended.wishes(rng.below(4)), rng.below(1 << rng.below(12)))
+}
+
+test "advice on bypassed shufflers does what it says at each stage of the trials" {
+  var rng = random.new(1)
+  var truck = slips.ordinary_truck(edit rng, 3)
+  wishes = slips.ordinary_sheet(edit rng, truck, 3)
+  for n in 1..=3 {
+    truck.settings["route R.to-v{n}"] = "from in-cam{n}"
+    truck.settings["shuffle E{n}.out:1"] = "from in-cam:2 delay 40"
+    truck.settings["shuffle E{n}.out:2"] = "from in-cam:1 delay 40"
+  }
+
+  var reports = List<Text>()
+  for power in 0..20 {
+    reports.push_unique(check_cut_short(truck, wishes, (1 << power) - 1))
+  }
+
+  // The work really did run out partway, and in the end there was enough.
+  expect reports.size > 2 and reports.last() == report_on(truck, wishes)
 }

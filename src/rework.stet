@@ -6,7 +6,7 @@ import ./search
 import ./truck { Setting }
 
 // No trial is begun after this much work, which takes a second or two. See `Draft.work`.
-const work_allowed = 40_000_000
+pub const usual_work = 40_000_000
 
 // Lower is better, and each field outranks those below it. The lists have the rows in order of
 // precedence, so that a row can't lose a setting that it needs to any that come after it.
@@ -43,14 +43,14 @@ fn score(draft: Draft, rows: [Row]) -> Score {
 }
 
 // The score to beat, and the work that's left for trying.
-type Progress { best: Score, work_left: Int = work_allowed }
+type Progress { best: Score, work_left: Int }
 
 // The rows are those that are wrong in the dump, in order of precedence. Returns true if the draft
 // was improved.
-pub fn improve(edit draft: Draft, layout: Layout, rows: [Row]) -> Bool {
+pub fn improve(edit draft: Draft, layout: Layout, rows: [Row], work_allowed: Int) -> Bool {
   original = score(draft, rows)
-  start_over_if_better(edit draft, layout, rows)
-  var progress = Progress { best: score(draft, rows) }, has_improved = true
+  start_over_if_better(edit draft, layout, rows, work_allowed)
+  var progress = Progress { best: score(draft, rows), work_left: work_allowed }, has_improved = true
   while replace(edit has_improved, false) {
     for (row, blamed) in trial_order(edit draft, rows) {
       if make_trial(edit draft, edit progress, layout, rows, row, blamed) { has_improved = true }
@@ -62,9 +62,9 @@ pub fn improve(edit draft: Draft, layout: Layout, rows: [Row]) -> Bool {
 
 // Repairs that may displace no row can take long detours around each other. When a large truck is
 // full of those, a new draft is much less work than undoing them one by one.
-fn start_over_if_better(edit draft: Draft, layout: Layout, rows: [Row]) {
+fn start_over_if_better(edit draft: Draft, layout: Layout, rows: [Row], work_allowed: Int) {
   var fresh = Draft(draft.dump, draft.requests)
-  var progress = Progress { best: score(fresh, rows) }
+  var progress = Progress { best: score(fresh, rows), work_left: work_allowed }
   for row in rows {
     if fresh.fault(row) is none { continue }
     _ = make_trial(edit fresh, edit progress, layout, rows, row, none)
