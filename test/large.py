@@ -1,6 +1,8 @@
 #!/usr/bin/env python3
 # Runs the built program, $PROGRAM, on a truck larger than a real one, and on a very long path.
 import os
+import random
+import re
 import subprocess
 
 CAMERAS = 96  # Each has a shuffler and a server input with 16 channels, and there are 400 routes.
@@ -9,15 +11,20 @@ HEADER = "server,input,channel,sound,side,delay_ms"
 ALL_FIXED = "Checked 1,536 channels: 1,536 wrong, of which the suggested changes fix 1,536."
 
 
-def run(dump, sheet, exit_code, summary):
+def report_on(dump, sheet, exit_code):
     with open("dump", "w") as file:
         file.write("\n".join(dump))
     with open("sheet", "w") as file:
         file.write("\n".join([HEADER] + sheet))
     done = subprocess.run([os.environ["PROGRAM"], "sheet", "dump"], capture_output=True, text=True)
     assert done.returncode == exit_code, (done.returncode, done.stderr)
-    assert done.stdout.splitlines()[-1] == summary, done.stdout.splitlines()[-1]
     return done.stdout
+
+
+def run(dump, sheet, exit_code, summary):
+    report = report_on(dump, sheet, exit_code)
+    assert report.splitlines()[-1] == summary, report.splitlines()[-1]
+    return report
 
 
 def suggestions(report):
@@ -80,6 +87,58 @@ expect_undone(
 # Half of the channels want another camera than their neighbours, so their searches come to nothing.
 torn = sheet(lambda n, c: n if c <= 8 else (n + 1) % CAMERAS)
 run(truck(intended), torn, 1, "Checked 1,536 channels: 768 wrong, of which the suggested changes fix 0.")
+
+CABLES = {words[3]: words[1] for words in map(str.split, wiring()) if words[0] == "cable"}
+
+
+# A plain model of this truck. Returns the sound and its delay, or None for silence or a loop.
+def listen(chosen, point):
+    delay, seen = 0, set()
+    while point not in seen:
+        seen.add(point)
+        port, channel = point.split(":")
+        device = port.split(".")[0]
+        if port in CABLES:
+            point = f"{CABLES[port]}:{channel}"
+        elif device[0] == "C":
+            return f"cam{device[1:]}-{channel}", delay
+        else:
+            words = chosen.get(f"route {port}" if device == "R" else f"shuffle {point}", "off").split()
+            if words == ["off"]:
+                return None
+            point = f"R.{words[1]}:{channel}" if device == "R" else f"{device}.{words[1]}"
+            delay += 0 if device == "R" else 1 + int(words[3] if words[2:] else 0)
+    return None
+
+
+# Two cameras in three have slips, and a few want what can't be had. The trials run out of work.
+rng = random.Random(1)
+slipped = dict(intended)
+for n in range(CAMERAS):
+    if n % 3 > 0:
+        slipped[f"route R.v{n}"] = rng.choice([f"from c{n}", f"from h{rng.randrange(CAMERAS)}"])
+        slipped[f"shuffle H{n}.out:{rng.randint(1, 16)}"] = f"from in:{rng.randint(1, 16)} delay 7"
+mixed = sheet(lambda n, c: (n + 1) % CAMERAS if n % 16 == 0 and c == 16 else n)
+promised = {f"{v}.a:{c}": (sound, 40) for v, _, c, sound, _, _ in (row.split(",") for row in mixed)}
+report = report_on(truck(slipped), mixed, 1)
+_, listed, unfixed, _ = report.split("\n\n")
+changes = suggestions(report)
+
+correct = [point for point in promised if listen(slipped, point) == promised[point]]
+assert re.findall(r"(?m)^(\S+)  ok", report) == correct and len(correct) > 400
+left_wrong = set(re.findall(r"(?m)^    (V\S+)  ", unfixed))
+needs = {point: set() for point in promised if point not in correct}
+for entry, name in zip(re.split(r"(?m)^\d+\. ", listed)[1:], changes):
+    for point in re.findall(r"(?m)^    (V\S+)  ", entry):
+        needs[point].add(name)
+
+for share in [0.2, 0.5, 0.8, 1] * 5:
+    made = {name: choice for name, choice in changes.items() if rng.random() < share}
+    changed = slipped | made
+    assert all(listen(changed, point) == promised[point] for point in correct)
+    for point, names in needs.items():
+        if names <= made.keys():
+            assert (listen(changed, point) != promised[point]) == (point in left_wrong), point
 
 # The delay of 100,000 routers in a row adds up exactly.
 chain = ["source S", "server V", "sound S.out:1 crowd crowd mono", "cable S.out to R0.in"]
