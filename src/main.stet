@@ -21,8 +21,7 @@ type BadFile { path: Path, problem: BadLine }
 type Report { text: Text, is_all_correct: Bool }
 
 fn check_truck(sheet_path: Path, dump_path: Path) -> Report {
-  // The report is on the rows that were read, all of them, and the dump that they were read
-  // against.
+  // The report is on all the rows that were read.
   claim if succeeds {
     any sheet.read returned rows {
       any Advice.new(equipment, asked, _) returned given {

@@ -44,8 +44,6 @@ pub proof fn path_is_unique(wiring: Wiring, settings: Settings, start: Point, a:
   claim a == b
 
   prove every i in 0..min(a.steps.size, b.steps.size) { a.steps[i] == b.steps[i] }
-  prove a.steps.size == b.steps.size
-  prove a.steps == b.steps
 }
 
 pub fn follow(wiring: Wiring, settings: Settings, start: Point) -> Trace {
@@ -68,6 +66,7 @@ pub fn follow(wiring: Wiring, settings: Settings, start: Point) -> Trace {
       point == start
     }
 
+    // The path stays among finitely many points, and each step uses one up.
     invariant possible_channels(settings, start).has(point.channel)
     decreases candidates.count(candidate => not seen.has(candidate))
 

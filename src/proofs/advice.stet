@@ -11,6 +11,7 @@ proof fn safety_carries_over(request: Request, dump: Dump, planned: Settings, ch
   require is_always_correct(dump.wiring, dump.settings, planned, request)
   claim is_never_spoiled(request, dump, changes)
 
+  // The safety check covered every mixture.
   prove every settings: Settings {
     if is_reached_by_some(changes, dump, settings) { is_mixture(settings, dump.settings, planned) }
   }
