@@ -6,6 +6,7 @@
 - **Out of step with what?** Taken to mean the delay that the sheet promises for that channel, which is normally the picture's. Channels aren't compared with each other, so give the two sides of a pair no tolerance if they have to match exactly.
 - **Which setting is responsible,** when any of several could put a channel right? Nothing records what the settings were meant to be, so the one whose change does the most good is blamed.
 - **One wrong channel against several.** Putting more channels right comes first, but a setting that wrong channels really need set differently goes to the worse fault, and then the earlier row. That's taken to hold even if more channels want it the other way.
+- **Is stray commentary worse than silence?** Taken as no. Silence, a loop, a wrong sound and unwanted commentary rank the same, so a fix for one channel may give a silent, wrong one commentary. The report says so when it does.
 
 ## Rules that must always hold
 1. Every channel on my sheet is in the report, with the path that its sound really takes, or the place where that path ends or loops.
@@ -21,6 +22,7 @@
 - A channel gets one fault. Its timing is only judged once its sound and side are right. Mono in place of one side is a wrong sound, and commentary in the wrong language is unwanted commentary.
 - "No worse" means that a channel that's only out of step keeps its sound, and one that's only swapped keeps its source. It's judged once all the changes that the channel is listed under are made. Part of the way there, a wrong channel may be worse.
 - Advice is judged for the truck as a whole. Putting more channels right comes first, and then fewer changes in all. Between equals, the settings nearest to the server are blamed, counting the settings between each change and its nearest server.
+- Between plans that are equal in all of that, the order of the rows and of the dump's lines decides.
 - When wrong channels really need one setting set differently, the worse fault gets it, and then the earlier row. Promised silence comes last.
 - A change that brings the right sound is suggested even if nothing can bring it into step, and the report says what's left.
 - A suggested delay aims at the promised one, and settles for the edge of the tolerance if that suits the other channels better, but not just to be nearer to the server.

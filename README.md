@@ -57,24 +57,47 @@ changes.
 
 ## How far to trust it
 **Proved,** for every truck, once the files have been read:
-- A traced path is unbroken, and stops only where it ends or first comes back on itself. Its delay is
-  the exact sum of its steps' delays.
+- Each cable, source, router and shuffler passes on the channel that its line says, and adds its own
+  latency or delay, and a shuffle's too.
+- Tracing finishes. A channel has just one path, which is unbroken, and stops only where it ends or
+  first comes back on itself. Its delay is the exact sum of its steps' delays.
 - A path is judged correct exactly when it has the promised sound and side within the tolerance, or
-  ends in silence where that was promised. Commentary under any other name than the promised one is
-  always judged unwanted commentary.
+  ends in silence where that was promised. Every other path is given the right fault. Commentary
+  under any other name than the promised one is always judged unwanted commentary.
+- The report has an entry for every row, once and in order, and only a correct one is called `ok`.
+  A check that exits with 0 or 1 has printed the whole report, and 0 means that all is correct.
+- The suggestions that are printed are taken from the plan that was checked, with none added. None
+  repeats a setting or leaves it as it is, and each has a wrong channel listed under it.
+- Once you make the changes that a wrong channel is listed under, it has the path that was planned,
+  whichever others you make. If that's still wrong, the report says so under each of those changes.
 
-**Checked on every run,** by a check that's proved never to pass an unsafe plan: a channel that was
-correct stays correct, whichever of the suggested changes are made. If the check failed, the program
-would stop without a report.
+It's also proved that no line of a dump replaces what another has said about a device, a port, a
+cable, a sound or a setting. That such a line is refused, and not just skipped, is only tested.
+
+The proofs stop at the wording. They say which entries the report has, and not how a name, a path, a
+sound or a delay is spelled out in one. Nor do they say that the search finishes, or finds any fix.
+
+**Checked on every run.** If one of these failed, the program would stop without a report.
+- A channel that was correct stays correct, whichever of the printed changes are made. The check is
+  proved never to pass an unsafe plan.
+- A wrong channel is no worse once the changes that it's listed under are made. The check is proved to
+  mean just what [NOTES.md](NOTES.md) says by "no worse".
+- Each "make it" line, when it's read as a line of the dump, gives the very change that was checked.
 
 **Only tested:**
-- Reading the files, what a single cable, router or shuffler does to a channel, that tracing finishes,
-  the names of the other faults, and printing the report, with every channel in it. On generated trucks,
-  the printed paths and verdicts are compared with a separate model, which also carries out every
-  subset of the printed suggestions.
-- Which setting is blamed, and that a wrong channel ends up as the report says and no worse. In those
-  tests one wrong setting is always put right by one change. With two ordinary slips on a truck of up
-  to a dozen cameras, the advice is at least as good as undoing them, whenever that would be safe.
+- Reading the files, including that every row is read and which sounds are commentary. A contradiction
+  is put anywhere in a generated sheet or dump, and has to be refused at the right line.
+- The wording, the "no safe fix found" section and the closing count. On generated trucks, the printed
+  paths and verdicts are compared with a separate model, which also carries out every subset of the
+  printed suggestions.
+- That the three checks above pass, and which setting is blamed. In those tests one wrong setting is
+  always put right by one change. With two ordinary slips on a truck of up to a dozen cameras, the
+  advice is at least as good as undoing them, whenever that would be safe.
+- The order of the rows and lines. One ordinary slip gets the same changes in any order. Two, or any
+  one wrong setting, get advice that's as good: the same channels are fixed, by as many changes, as
+  near to the server.
+- Advice whose trials ran out of work. It's compared with a model on small trucks, which are given
+  less work, and on one with 1,536 channels, for a sample of the subsets of its suggestions.
 - Speed. With 1,536 channels that each have three faults, a run took 4 seconds. With 768 that can't be
   fixed, it took 8.
 
