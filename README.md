@@ -65,7 +65,7 @@ changes.
   ends in silence where that was promised. Every other path is given the right fault. Commentary
   under any other name than the promised one is always judged unwanted commentary.
 - The report has an entry for every row, once and in order, and only a correct one is called `ok`.
-  A check that exits with 0 or 1 has printed the whole report, and 0 means that all is correct.
+  A run that exits with 0 or 1 has printed the whole report, and 0 means that all is correct.
 - The suggestions that are printed are taken from the plan that was checked, with none added. None
   repeats a setting or leaves it as it is, and each has a wrong channel listed under it.
 - Once you make the changes that a wrong channel is listed under, it has the path that was planned,

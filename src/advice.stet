@@ -78,10 +78,10 @@ pub fn Advice.new(dump: Dump, requests: [Request], work_allowed: Int = usual_wor
   }
 
   // A wrong channel ends up as planned, and no worse.
+  claim every problem in result.problems { problem.planned.request == problem.now.request }
+  claim every problem in result.problems { ends_up_as_planned(problem, dump, result.changes) }
   claim every problem in result.problems {
-    problem.planned.request == problem.now.request
-      and ends_up_as_planned(problem, dump, result.changes)
-      and is_no_worse(problem.now.request.promise, problem.now.trace, problem.planned.trace)
+    is_no_worse(problem.now.request.promise, problem.now.trace, problem.planned.trace)
   }
 
   // No setting is changed twice, or to what it already is, or without a wrong channel under it.
@@ -101,6 +101,14 @@ pub fn Advice.new(dump: Dump, requests: [Request], work_allowed: Int = usual_wor
     safety_carries_over(finding.request, dump, chosen.settings, changes)
   }
 
+  // Each problem is about one of the rows, which were all checked. This step saves a long search.
+  prove every problem in problems {
+    requests.has(problem.now.request)
+      and problem.now.trace == tracing.follow(dump.wiring, dump.settings, problem.now.request.point)
+      and problem.planned.trace
+        == tracing.follow(dump.wiring, chosen.settings, problem.now.request.point)
+  }
+
   prove every problem in problems { ends_up_as_planned(problem, dump, changes) } by {
     path_carries_over(problem, dump, chosen.settings, changes)
   }
@@ -117,6 +125,7 @@ fn problems_in(dump: Dump, plan: Plan, findings: [Finding]) -> List<Problem> {
   claim result.map(problem => problem.now) == findings.filter(finding => finding.fault is not none)
   claim every problem in result {
     findings.has(problem.now)
+      and problem.planned.request == problem.now.request
       and problem.planned == examine(dump, plan.settings, problem.now.request)
       and is_true(problem.planned, dump, plan.settings)
       and are_all_changes_on(problem.planned.trace, problem.needs, dump, plan.settings)
