@@ -52,6 +52,10 @@ test "a bypassed shuffler is put back, though its pair is swapped" with scenario
   expect_report("bypass")
 }
 
+test "a silent channel isn't mended with the shuffler that another camera needs" with scenarios {
+  expect_report(each("wrong-camera-and-silence", "bypass-and-silence"))
+}
+
 test "a truck with nothing wrong exits with 0" with scenarios {
   with_example(() => {
     write_file("sheet", "{header}VT2,a,1,cam1,left,3")
