@@ -246,6 +246,16 @@ fn cost(truck: Truck, wishes: [Wish], suggestions: [Suggestion]) -> (Int, Int) {
   (suggestions.size, depths.sum())
 }
 
+fn check_as_good_as_undoing(truck: Truck, intended: Truck, wishes: [Wish]) {
+  undo = undoing(truck, intended, wishes) else return
+  text = report_on(truck, wishes)
+  check_advice(truck, wishes, text)
+  suggestions = suggestions_in(text)
+  repaired = carried_out(truck, suggestions)
+  expect wishes.filter(wish => repaired.verdict(wish) != "ok") == []
+  expect cost(repaired, wishes, suggestions) <= cost(intended, wishes, undo)
+}
+
 test "advice on ordinary slips is at least as good as undoing them" (seed: u64) {
   var rng = random.new(seed)
   for camera_count in [2, 3, 4, 12] {
@@ -253,13 +263,22 @@ test "advice on ordinary slips is at least as good as undoing them" (seed: u64) 
     wishes = slips.ordinary_sheet(edit rng, intended, camera_count)
     var truck = copy intended
     for _ in 0..2 { slips.make_slip(edit rng, edit truck, camera_count) }
-    undo = undoing(truck, intended, wishes) else continue
-    text = report_on(truck, wishes)
-    check_advice(truck, wishes, text)
-    suggestions = suggestions_in(text)
-    repaired = carried_out(truck, suggestions)
-    expect wishes.filter(wish => repaired.verdict(wish) != "ok") == []
-    expect cost(repaired, wishes, suggestions) <= cost(intended, wishes, undo)
+    check_as_good_as_undoing(truck, intended, wishes)
+  }
+}
+
+// Slips that get in each other's way are too rare to leave to chance, so this tries them all.
+test "no slip in one camera's shuffler costs the other its fix, however that one is routed" {
+  set_time_limit(120s)
+  var rng = random.new(1)
+  intended = slips.ordinary_truck(edit rng, 2)
+  for slipped in slips.every_shuffle_slip(intended, 1) {
+    for fed in slips.every_routing(slipped, "route R.to-e2") {
+      for truck in slips.every_routing(fed, "route R.to-v2") {
+        wishes = slips.sheet_of(edit rng, intended, 2, [1, 2, 3, 4, 5])
+        check_as_good_as_undoing(truck, intended, wishes)
+      }
+    }
   }
 }
 

@@ -42,10 +42,15 @@ const shuffler_inputs: List<Text> = ["in-cam:1", "in-cam:2", "in-bed:1", "in-bed
 
 // Promises the first two to five channels of each input, in any order.
 pub fn ordinary_sheet(edit rng: Rng, truck: Truck, camera_count: Int) -> List<Wish> {
+  channels = List.filled_by(2 + rng.below(4), index => index + 1)
+  sheet_of(edit rng, truck, camera_count, channels)
+}
+
+// Promises what these channels of each input record, in any order.
+pub fn sheet_of(edit rng: Rng, truck: Truck, camera_count: Int, channels: [Int]) -> List<Wish> {
   var wishes = List<Wish>()
-  channel_count = 2 + rng.below(4)
   for n in 1..=camera_count {
-    for channel in 1..=channel_count {
+    for channel in channels {
       heard = truck.listen("V.i{n}", channel)
       wishes.push(Wish {
         input: "V.i{n}",
@@ -91,6 +96,39 @@ pub fn make_slip(edit rng: Rng, edit truck: Truck, camera_count: Int) {
     :crossed_cameras => exchange(edit truck, "route R.to-e{n}", "route R.to-e{other}")
     :bypass => truck.settings["route R.to-v{n}"] = "from in-cam{n}"
   }
+}
+
+// Returns the truck with each selection for this route, including the one that it has.
+pub fn every_routing(truck: Truck, route: Str) -> List<Truck> {
+  inputs = truck.cables.keys().filter_map(input => input.strip_prefix("R.").map(name => "{name}"))
+  (inputs.map(input => "from {input}") + ["off"]).map(choice => misset(truck, [route], choice))
+}
+
+// Returns the truck with each slip that one channel or one pair of a camera's shuffler can have.
+pub fn every_shuffle_slip(truck: Truck, camera: Int) -> List<Truck> {
+  shuffles = List.filled_by(shuffler_inputs.size, index => "shuffle E{camera}.out:{index + 1}")
+  var slipped = List<Truck>()
+  for index, shuffle in shuffles {
+    slipped.push(misset(truck, [shuffle], "off"))
+    for other, input in shuffler_inputs {
+      delay = if other == index { 80 } else { 40 }
+      slipped.push(misset(truck, [shuffle], "from {input} delay {delay}"))
+    }
+  }
+
+  for pair in [shuffles[0..2], shuffles[2..4]] {
+    var swapped = copy truck
+    exchange(edit swapped, pair[0], pair[1])
+    slipped.push(swapped)
+    slipped.push(misset(truck, pair, "off"))
+  }
+
+  slipped
+}
+
+fn misset(take truck: Truck, settings: [Text], choice: Str) -> Truck {
+  for setting in settings { truck.settings[setting] = choice }
+  truck
 }
 
 fn exchange(edit truck: Truck, one: Str, other: Str) {
