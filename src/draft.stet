@@ -14,6 +14,7 @@ pub data Effect {
   fixed_count: Int = 0,
   improved_count: Int = 0,
   displaced_count: Int = 0,  // the open rows that would no longer be right
+  moved_count: Int = 0,      // the rows that are right, and would stay so by another path or delay
   spoiled: List<Row> = [],
 }
 
@@ -126,6 +127,8 @@ pub fn Draft.effect_of(edit self, changes: Settings) -> Effect {
     } else if after < before {
       effect.improved_count += 1
       if after == 0 { effect.fixed_count += 1 }
+    } else if after == 0 {
+      effect.moved_count += 1
     }
   }
 

@@ -21,13 +21,15 @@ fn selecting(input: Str) -> Settings {
 }
 
 test "trying a change says what it fixes and spoils, and leaves the draft as it was" {
-  crowd_delay = each(0, 40)  // A channel that's only late can be spoiled too.
+  // A channel that's only late can be spoiled too, but only one that's right counts as moved.
+  (crowd_delay, moved_count) = each((0, 1), (40, 0))
   (job, requests) = read_job(
     "{equipment}\nroute RTR.out from one",
     "VT,a,1,cam2,,0,0\nVT,a,2,crowd,,{crowd_delay},0",
   )
   var draft = Draft(job, requests)
-  expect draft.effect_of(selecting("two")) == Effect { fixed_count: 1, improved_count: 1 }
+  expect draft.effect_of(selecting("two"))
+    == Effect { fixed_count: 1, improved_count: 1, moved_count }
   expect draft.effect_of(selecting("spare")).spoiled == [1]
   expect draft.preview(selecting("spare"), 1).outcome == :ends(:unused_channel)
   expect draft.settings == job.settings and draft.fault(0) == :wrong_sound

@@ -22,12 +22,13 @@ pub data Repair {
 pub fn Repair.is_safe(self) -> Bool { @effect.spoiled.is_empty() }
 
 // Lower is better. Ties go to the first, which is the nearest to the server and so affects least.
-fn Repair.rank(self) -> (Bool, Bool, Int, Int, Int, Int, Int, i128) {
+fn Repair.rank(self) -> (Bool, Bool, Int, Int, Int, Int, Int, Int, i128) {
   (
     not @is_safe(),
     not @is_in_step,
     @change_count,
     @effect.spoiled.size,
+    @effect.moved_count,  // A row that's right holds on to whatever it's moved onto.
     @effect.displaced_count - @effect.fixed_count,
     @borrowed_count,
     -@effect.improved_count,
