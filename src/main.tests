@@ -56,6 +56,10 @@ test "a silent channel isn't mended with the shuffler that another camera needs"
   expect_report(each("wrong-camera-and-silence", "bypass-and-silence"))
 }
 
+test "a shuffler that's fed from another is put back, though its pair is swapped" with scenarios {
+  expect_report("chained-shufflers")
+}
+
 test "a truck with nothing wrong exits with 0" with scenarios {
   with_example(() => {
     write_file("sheet", "{header}VT2,a,1,cam1,left,3")
