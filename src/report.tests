@@ -282,6 +282,25 @@ test "no slip in one camera's shuffler costs the other its fix, however that one
   }
 }
 
+// Tries every selection for each of a camera's routes, with every slip in its shuffler.
+fn check_slips_on_one_camera(edit rng: random.Rng, intended: Truck, channels: [Int]) {
+  for camera in 1..=2 {
+    for slipped in slips.every_shuffle_slip(intended, camera) {
+      for route in ["route R.to-e{camera}", "route R.to-v{camera}"] {
+        for truck in slips.every_routing(slipped, route) {
+          check_as_good_as_undoing(truck, intended, slips.sheet_of(edit rng, intended, 2, channels))
+        }
+      }
+    }
+  }
+}
+
+test "a wrong route and a slip in the same camera's shuffler are both found" {
+  var rng = random.new(1)
+  intended = slips.ordinary_truck(edit rng, 2)
+  check_slips_on_one_camera(edit rng, intended, [1, 2, 3, 4, 5])
+}
+
 // Gives the same truck twice, with its rows and lines in two orders. Expects the same paths and
 // advice that's as good, and returns the settings that each report leads to.
 fn compare_orders(edit rng: random.Rng, truck: Truck, wishes: [Wish]) -> (Truck, Truck) {
