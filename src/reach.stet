@@ -72,15 +72,18 @@ pub fn Reach.new(layout: Layout, settings: Settings, sound: Sound) -> Reach {
     }
   }
 
+  var sources = Map<Point, Link>()
   for point, made in layout.wiring.sounds {
-    if made == sound { reach.spread(layout, point, :source) }
+    if made == sound { sources[point] = :source }
   }
 
+  reach.spread(layout, sources)
   reach
 }
 
 // Goes one change further.
 pub fn Reach.widen(edit self, layout: Layout, may_change: fn(Setting) -> Bool) {
+  var outputs = Map<Point, Link>()
   for input in replace(edit @newest_inputs, []) {
     settings = layout.panel(input.port).settings
     first = settings.first() else continue
@@ -94,9 +97,11 @@ pub fn Reach.widen(edit self, layout: Layout, may_change: fn(Setting) -> Bool) {
         :shuffle(point) => point
       }
 
-      if may_change(setting) { @spread(layout, output, :switched(input, setting)) }
+      if may_change(setting) { outputs[output] = :switched(input, setting) }
     }
   }
+
+  @spread(layout, outputs)
 }
 
 // Returns the changes that bring the sound to a point that has been reached.
@@ -114,12 +119,13 @@ pub fn Reach.changes_to(self, settings: Settings, target: Point) -> Settings {
   }
 }
 
-// Adds a point, and all that it already feeds.
-fn Reach.spread(edit self, layout: Layout, start: Point, start_link: Link) {
-  var pending: List<(Point, Link)> = [(start, start_link)]
+// Adds these points, and all that they already feed. If one feeds another, that keeps its own link,
+// since a change there is nearer to the server and affects fewer channels.
+fn Reach.spread(edit self, layout: Layout, starts: Map<Point, Link>) {
+  var pending = starts.map((point, link) => (point, link)).reversed()
   while pending.pop() is some((point, link)) {
     if @links.has(point) { continue }
-    @links[point] = link
+    @links[point] = starts.get(point) else link
     if layout.wiring.feeds[point.port].supply is :cable(_) { @newest_inputs.push(point) }
     if (layout.cables.get(point.port) else @routes.get(point.port)) is some(ports) {
       for port in ports { pending.push((Point { ..point, port }, :carried(point))) }
