@@ -60,6 +60,10 @@ test "a shuffler that's fed from another is put back, though its pair is swapped
   expect_report("chained-shufflers")
 }
 
+test "a wrong route is found behind a shuffle that's off, though the crowd uses it" with scenarios {
+  expect_report("embedded-crowd")
+}
+
 test "a truck with nothing wrong exits with 0" with scenarios {
   with_example(() => {
     write_file("sheet", "{header}VT2,a,1,cam1,left,3")
