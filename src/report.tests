@@ -301,6 +301,12 @@ test "a wrong route and a slip in the same camera's shuffler are both found" {
   check_slips_on_one_camera(edit rng, intended, [1, 2, 3, 4, 5])
 }
 
+test "a wrong route and a slip behind it are found though a correct channel uses the route" {
+  var rng = random.new(1)
+  intended = slips.with_common_tone(slips.ordinary_truck(edit rng, 2), 2)
+  check_slips_on_one_camera(edit rng, intended, each([1, 6], [1, 2, 6], [1, 2, 3, 4, 5, 6]))
+}
+
 // Gives the same truck twice, with its rows and lines in two orders. Expects the same paths and
 // advice that's as good, and returns the settings that each report leads to.
 fn compare_orders(edit rng: random.Rng, truck: Truck, wishes: [Wish]) -> (Truck, Truck) {

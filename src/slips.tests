@@ -38,6 +38,17 @@ pub fn ordinary_truck(edit rng: Rng, camera_count: Int) -> Truck {
   truck
 }
 
+// Adds a tone that's the same in every camera's feed, and is recorded on channel 6. It's correct
+// whichever camera is selected.
+pub fn with_common_tone(take truck: Truck, camera_count: Int) -> Truck {
+  for n in 1..=camera_count {
+    truck.sounds["S.cam{n}:3"] = "tone mono"
+    truck.settings["shuffle E{n}.out:6"] = "from in-cam:3 delay 40"
+  }
+
+  truck
+}
+
 const shuffler_inputs: List<Text> = ["in-cam:1", "in-cam:2", "in-bed:1", "in-bed:2", "in-bed:3"]
 
 // Promises the first two to five channels of each input, in any order.
