@@ -89,9 +89,15 @@ pub fn Draft.depends_on(self, row: Row, setting: Setting) -> Bool {
   @statuses[row].depends_on.has(setting)
 }
 
-pub fn Draft.serves_settled_row(self, setting: Setting) -> Bool {
-  @dependents.get(setting) is some(rows)
-    and rows.any(row => @fault(row) is none and not @is_open(row))
+// True if every row that's right, and isn't open, would still be right after this one change.
+pub fn Draft.spares_settled_rows(edit self, setting: Setting, choice: Choice) -> Bool {
+  rows = @dependents.get(setting) else return true
+  settled = rows.filter(row => @fault(row) is none and not @is_open(row))
+  if settled.is_empty() { return true }
+  undo = @swap_in(Map.of_pairs([(setting, choice)]))
+  are_spared = settled.all(row => @judge(row) is none)
+  _ = @swap_in(undo)
+  are_spared
 }
 
 // An open row doesn't count, since it has a turn of its own to come.

@@ -81,8 +81,8 @@ pub fn Reach.new(layout: Layout, settings: Settings, sound: Sound) -> Reach {
   reach
 }
 
-// Goes one change further.
-pub fn Reach.widen(edit self, layout: Layout, may_change: fn(Setting) -> Bool) {
+// Goes one change further, wherever a setting may select an input.
+pub fn Reach.widen(edit self, layout: Layout, may_select: fn(Setting, Point) -> Bool) {
   var outputs = Map<Point, Link>()
   for input in replace(edit @newest_inputs, []) {
     settings = layout.panel(input.port).settings
@@ -97,7 +97,8 @@ pub fn Reach.widen(edit self, layout: Layout, may_change: fn(Setting) -> Bool) {
         :shuffle(point) => point
       }
 
-      if may_change(setting) { outputs[output] = :switched(input, setting) }
+      if @links.has(output) { continue }
+      if may_select(setting, input) { outputs[output] = :switched(input, setting) }
     }
   }
 

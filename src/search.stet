@@ -59,8 +59,8 @@ pub fn best_repair(
 
   :sound(sound, _) = draft.requests[row].promise else return best
 
-  // A detour leaves alone what correct channels use, except on this channel's own path, which is
-  // where its faults are.
+  // Each change on a detour has to leave correct channels correct. Any is tried on this channel's
+  // own path, so that the report can name the setting that's in the way.
   own_settings = Set.of(draft.follow(row).settings(layout.wiring))
   var reach = Reach(layout, draft.settings, sound), change_count = 1
   while not reach.newest_inputs.is_empty() {
@@ -70,10 +70,10 @@ pub fn best_repair(
 
     change_count += 1
     if not allows_detours or (best is some(found) and found.beats_any_with(change_count)) { break }
-    reach.widen(
-      layout,
-      setting => own_settings.has(setting) or not draft.serves_settled_row(setting),
-    )
+    reach.widen(layout, (setting, input) => {
+      own_settings.has(setting)
+        or draft.spares_settled_rows(setting, selecting(draft.settings, setting, input))
+    })
   }
 
   best
