@@ -45,6 +45,10 @@ test "a dump that contradicts itself is refused" {
   )
 }
 
+test "a comment that ends in a lone CR doesn't swallow the next statement" {
+  expect_refusal("# the feed\rcable MIC.a to VT.a", "end each line with LF or CR LF")
+}
+
 test "equipment can't do another kind's job" {
   expect_refusal("cable VT.a to RTR.a", "VT is a server, so it has no outputs")
   expect_refusal("cable RTR.a to MIC.a", "MIC is a source, so it has no inputs")
