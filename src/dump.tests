@@ -142,3 +142,31 @@ test "a line that contradicts a good dump is refused, wherever it's put" (seed: 
     }
   }
 }
+
+test "however a line ends, the dump is read whole or refused" (seed: u64) {
+  var rng = random.new(seed)
+  plain = model.random_truck(edit rng).dump_text()
+  lines = plain.lines().map(line => line + model.pick(edit rng, ["", " # checked", "#"]))
+  at = 1 + rng.below(lines.size - 1)
+  for ending in [
+    "\n",
+    "\r\n",
+    "\r\r\n",
+    "\n\r",
+    "\r",
+    "\u{b}",
+    "\u{c}",
+    "\u{85}",
+    "\u{2028}",
+    "\u{2029}",
+  ] {
+    for text in [lines.join(ending), lines[..at].join("\n") + ending + lines[at..].join("\n")] {
+      found = read(text) catch _ {
+        expect not ending.has('\n')
+        continue
+      }
+
+      expect found == read(plain)
+    }
+  }
+}
