@@ -39,6 +39,7 @@ are ignored.
 
 ## The dump
 It has a statement on each line, in any order, and `#` starts a comment ([example](example/truck.txt)).
+Lines end with LF or CR LF.
 
     source NAME [latency MS]
     router NAME [latency MS]

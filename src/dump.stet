@@ -39,7 +39,12 @@ spec fn keeps_all<K: Key, V: Equal + Copy>(before: Map<K, V>, after: Map<K, V>) 
 
 pub fn read(text: Str) -> Dump {
   var dump = Dump {}
-  lines = text.trim_prefix("\u{feff}").lines().map(line => line.cut('#').0.words().list())
+  raw_lines = text.trim_prefix("\u{feff}").lines()
+  if raw_lines.find_where(has_other_line_break) is some(index) {
+    fail BadLine { line: index + 1, message: "end each line with LF or CR LF" }
+  }
+
+  lines = raw_lines.map(line => line.cut('#').0.words().list())
 
   // Devices are read first, so that the lines can come in any order.
   for is_reading_devices in [true, false] {
@@ -58,6 +63,11 @@ pub fn read(text: Str) -> Dump {
   }
 
   dump
+}
+
+// An editor may show what follows such a break as a statement, though it's inside a comment.
+fn has_other_line_break(line: Str) -> Bool {
+  line.trim().chars.any(c => c is '\r' | '\u{b}' | '\u{c}' | '\u{85}' | '\u{2028}' | '\u{2029}')
 }
 
 pub fn Dump.is_commentary(self, sound: Sound) -> Bool {
