@@ -54,6 +54,17 @@ test "a sheet that's unclear is refused" {
   expect promises("Sound,{header}cam2,VT,a,1,cam1,left,0") fails BadLine { line: 1, .. }
 }
 
+test "a mistake in the header is reported on the header's own line" {
+  blank_count = each(0..3)
+  columns = each("server,input\n", "Sound,{header}", header)
+  _ = promises("\n".repeat(blank_count) + columns) catch bad {
+    expect bad.line == blank_count + 1
+    return
+  }
+
+  panic("the sheet was accepted")
+}
+
 // The dump has no server named W, whose rows are checked like any others.
 fn good_rows(edit rng: random.Rng) -> List<Text> {
   var rows = List<Text>()
