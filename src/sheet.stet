@@ -20,9 +20,10 @@ pub fn read(text: Str, edit dump: Dump) -> List<Request> {
 
 fn read_rows(text: Str, edit dump: Dump) -> List<Request> {
   var rows = csv.named_reader(text, csv.guess_separator(text))
+  header_line = rows.line
   rows.rename_columns(name => name.trim().lower_ascii())
   if required_columns.first_where(name => not rows.names.has(name)) is some(name) {
-    fail BadLine { line: 1, message: "there's no column named {name}" }
+    fail BadLine { line: header_line, message: "there's no column named {name}" }
   }
 
   var requests = List<Request>(), lines = Map<(Text, Text, Channel), Int>()
@@ -46,7 +47,7 @@ fn read_rows(text: Str, edit dump: Dump) -> List<Request> {
 
   // Otherwise an export that lost its rows would pass as a truck with nothing wrong.
   if requests.is_empty() {
-    fail BadLine { line: 1, message: "the sheet lists no channels" }
+    fail BadLine { line: header_line, message: "the sheet lists no channels" }
   }
 
   requests
