@@ -189,6 +189,49 @@ fn check_advice(truck: Truck, wishes: [Wish], text: Str) {
   }
 }
 
+// Checks what the engineer is told of each setting as it stands, and of the other changes to make.
+fn check_references(truck: Truck, text: Str) {
+  suggestions = suggestions_in(text)
+  dump_lines = truck.dump_text().lines().map(line => "{line}")
+  var expected = List<Text>()
+  for index, Suggestion { setting, channels, .. } in suggestions {
+    now = "{setting} {truck.settings[setting]}"
+    position = dump_lines.find(now) else panic("the model lists every setting")
+    expected.push("{index + 1}. {setting} (dump line {position + 1})")
+    expected.push("    now:     {now}")
+    for channel in channels {
+      var others = List<Text>()
+      for number, other in suggestions {
+        if number != index and other.channels.has(channel) { others.push("{number + 1}") }
+      }
+
+      expected.push("    {channel}")
+      if not others.is_empty() {
+        expected.push("        also needs change {others.join(" and ")}")
+      }
+    }
+  }
+
+  printed = section(text, "SUGGESTED CHANGES")
+    .lines()
+    .filter(line => not line.contains("make it: ") and not line.contains("after the changes, "))
+    .map(line => if line.starts_with("    V.") { "    {line.trim().cut(' ').0}" } else { "{line}" })
+  expect printed == expected
+}
+
+fn check_count(truck: Truck, wishes: [Wish], text: Str) {
+  repaired = carried_out(copy truck, suggestions_in(text))
+  wrong = wishes.filter(wish => truck.verdict(wish) != "ok")
+  fixed_count = wrong.count(wish => repaired.verdict(wish) == "ok")
+  tally = if wrong.is_empty() {
+    "all correct"
+  } else {
+    "{wrong.size} wrong, of which the suggested changes fix {fixed_count}"
+  }
+
+  expect text.ends_with("Checked {wishes.size.with_noun("channel", "channels")}: {tally}.\n")
+}
+
 test "paths match the model, and any part of the advice does what it says" (seed: u64) {
   var rng = random.new(seed)
   for _ in 0..5 {
@@ -206,6 +249,8 @@ test "paths match the model, and any part of the advice does what it says" (seed
     text = report_on(truck, wishes)
     check_paths(truck, wishes, text)
     check_advice(truck, wishes, text)
+    check_references(truck, text)
+    check_count(truck, wishes, text)
   }
 }
 
