@@ -6,7 +6,10 @@
 - **Out of step with what?** Taken to mean the delay that the sheet promises for that channel, which is normally the picture's. Channels aren't compared with each other, so give the two sides of a pair no tolerance if they have to match exactly.
 - **Which setting is responsible,** when any of several could put a channel right? Nothing records what the settings were meant to be, so the one whose change does the most good is blamed.
 - **One wrong channel against several.** Putting more channels right comes first, but a setting that wrong channels really need set differently goes to the worse fault, and then the earlier row. That's taken to hold even if more channels want it the other way.
-- **Is stray commentary worse than silence?** Taken as no. Silence, a loop, a wrong sound and unwanted commentary rank the same, so a fix for one channel may give a silent, wrong one commentary. The report says so when it does.
+- **Is stray commentary worse than silence?** Taken as no. Silence, a loop, a wrong sound and unwanted commentary rank the same, so a fix for one channel may give a silent, wrong one commentary. The report says so when it does. The alternative is to withhold such a fix, and leave both channels wrong.
+- **Should silence pass on an input that the dump never mentions?** Taken as yes, since the dump lists no inputs without cables. So a row for `VT1,A,4,silence` is `ok` while `VT1.a:4` records commentary. The alternative is to call it a fault, and have the dump declare its unused inputs.
+- **Does a `#` inside a word start a comment?** Taken as yes, so a port called `in#1` is read as `in`. The alternative is to refuse that line, and with it any comment that has no space before it.
+- **Is advice that may not be the best good enough?** Taken as yes. With several slips, "no safe fix found" can list a channel that could be fixed, and the report doesn't say when the search was cut short. The alternative is a longer search, or a line in the report that says so.
 
 ## Rules that must always hold
 1. Every channel on my sheet is in the report, with the path that its sound really takes, or the place where that path ends or loops.
@@ -26,5 +29,5 @@
 - When wrong channels really need one setting set differently, the worse fault gets it, and then the earlier row. Promised silence comes last.
 - A change that brings the right sound is suggested even if nothing can bring it into step, and the report says what's left.
 - A suggested delay aims at the promised one, and settles for the edge of the tolerance if that suits the other channels better, but not just to be nearer to the server.
-- A sheet with no rows, or with a channel twice, is refused. So is a dump that sets something twice, or uses one port as both an input and an output. Only the first mistake is reported.
+- A sheet with no rows, or with a channel twice, is refused. So is a dump that sets something twice, or uses one port as both an input and an output. Only one mistake is reported.
 - A delay is from 0 to 2^63 - 1 ms.

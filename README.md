@@ -32,10 +32,13 @@ are ignored.
 | Column | Holds |
 |-|-|
 | `server`, `input`, `channel` | where it's recorded. Channels count from 1 |
-| `sound` | a sound's name from the dump, or `silence`, which needs none of the cells below |
+| `sound` | a sound's name from the dump, or `silence`, for which the cells below may be blank |
 | `side` | `left`, `right` or `mono`. Blank is mono |
 | `delay_ms` | the total delay that keeps it in step with the picture |
 | `tolerance_ms` | how far off that may be, either way. Blank, or no such column, is 0 |
+
+An input that the dump doesn't mention has no cable, so **a misspelled input passes as `ok` where
+silence was promised.** Its path then says "which has no cable".
 
 ## The dump
 It has a statement on each line, in any order, and `#` starts a comment ([example](example/truck.txt)).
@@ -76,7 +79,8 @@ It's also proved that no line of a dump replaces what another has said about a d
 cable, a sound or a setting. That such a line is refused, and not just skipped, is only tested.
 
 The proofs stop at the wording. They say which entries the report has, and not how a name, a path, a
-sound or a delay is spelled out in one. Nor do they say that the search finishes, or finds any fix.
+sound or a delay is spelled out in one, or what its "now" and "also needs" lines say. Nor do they say
+that the search finishes, that it finds any fix, or that a suggestion does any good.
 
 **Checked on every run.** If one of these failed, the program would stop without a report.
 - A channel that was correct stays correct, whichever of the printed changes are made. The check is
@@ -89,18 +93,19 @@ sound or a delay is spelled out in one. Nor do they say that the search finishes
 - Reading the files, including that every row is read and which sounds are commentary. A contradiction
   is put anywhere in a generated sheet or dump, and has to be refused at the right line.
 - The wording, the "no safe fix found" section and the closing count. On generated trucks, the printed
-  paths and verdicts are compared with a separate model, which also carries out every subset of the
-  printed suggestions.
+  paths, verdicts, settings and counts are compared with a separate model, which also carries out every
+  subset of the printed suggestions.
 - That the three checks above pass, and which setting is blamed. In those tests one wrong setting is
   always put right by one change. With two ordinary slips on a truck of up to a dozen cameras, the
-  advice is at least as good as undoing them, whenever that would be safe.
+  advice is at least as good as undoing them, whenever that would be safe. On a truck of two cameras,
+  that's tried for every wrong route with every slip in a shuffler.
 - The order of the rows and lines. One ordinary slip gets the same changes in any order. Two, or any
   one wrong setting, get advice that's as good: the same channels are fixed, by as many changes, as
   near to the server.
 - Advice whose trials ran out of work. It's compared with a model on small trucks, which are given
   less work, and on one with 1,536 channels, for a sample of the subsets of its suggestions.
 - Speed. With 1,536 channels that each have three faults, a run took 4 seconds. With 768 that can't be
-  fixed, it took 8.
+  fixed, it took about 10.
 
 ## Where the search can miss the best advice
 [NOTES.md](NOTES.md) says which advice is best. The search repairs one channel at a time, and then tries
@@ -109,9 +114,13 @@ That isn't every combination. So it can leave a fixable channel under "no safe f
 more changes than are needed, or ones further from the server, and the advice can then depend on the
 order of the rows and lines. It's still safe to follow. This can happen:
 - **When several slips meet on the same channels,** and the better plan needs two channels at once to
-  pass up the repair that looks best for each.
-- **When a sound has several ways to one place.** Only the first of those with the fewest changes is
-  tried, though another might have the right delay or spoil nothing. A shuffler that's fed from another
-  camera's shuffler by mistake can hide its fix like this.
+  pass up the repair that looks best for each. A bypassed shuffler with a swapped pair and a wrong
+  delay can get no fix like this, if another camera's pair is swapped too.
+- **When a sound has several ways to one place.** Only one of those with the fewest changes is tried,
+  though another might have the right delay or spoil nothing. A bypassed shuffler that's fed from its
+  own output, and has a swapped pair, can hide its fix like this.
 - **When about a hundred or more channels are wrong,** or a wrong one's path has hundreds of hops. The
   trials stop after a fixed amount of work, a few seconds' worth, and the report doesn't say so.
+
+The first round of repairs has no such limit. It can take minutes if a wrong channel passes many
+hundreds of shufflers, or if a repair needs about twenty changes on one correct channel's path.
