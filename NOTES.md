@@ -29,5 +29,5 @@
 - When wrong channels really need one setting set differently, the worse fault gets it, and then the earlier row. Promised silence comes last.
 - A change that brings the right sound is suggested even if nothing can bring it into step, and the report says what's left.
 - A suggested delay aims at the promised one, and settles for the edge of the tolerance if that suits the other channels better, but not just to be nearer to the server.
-- A sheet with no rows, or with a channel twice, is refused. So is a dump that sets something twice, or uses one port as both an input and an output. Only one mistake is reported.
+- A sheet with no rows, or with a channel twice, is refused. So is a dump that sets something twice, uses one port as both an input and an output, or calls an input spare twice or gives a spare one a cable. The later of the two lines is named. Only one mistake is reported.
 - A delay is from 0 to 2^63 - 1 ms.

@@ -50,14 +50,15 @@ Lines end with LF or CR LF.
     server NAME
     sound SOURCE.OUTPUT:CHANNEL (camera | commentary | crowd | other) NAME (left | right | mono)
     cable DEVICE.OUTPUT to DEVICE.INPUT [delay MS]
+    spare SERVER.INPUT
     route ROUTER.OUTPUT (from INPUT | off)
     shuffle SHUFFLER.OUTPUT:CHANNEL (from INPUT:CHANNEL [delay MS] | off)
 
 Cables and routes carry all of a port's channels together, and a shuffle sets one channel. An output
-may have several cables, and an input one. A route or shuffle that isn't listed is off. List a
-shuffler's spare channels as `off` if suggestions may use them. Names are case-sensitive, and have no
-spaces, `.`, `:` or `#`. Routes and shuffles, with their delays, are the only things that a suggestion
-changes.
+may have several cables, and an input one. `spare` names a server's input that has none, so silence is
+correct there. A route or shuffle that isn't listed is off. List a shuffler's unused channels as `off`
+if suggestions may use them. Names are case-sensitive, and have no spaces, `.`, `:` or `#`. Routes and
+shuffles, with their delays, are the only things that a suggestion changes.
 
 ## How far to trust it
 **Proved,** for every truck, once the files have been read:

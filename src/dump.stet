@@ -128,9 +128,13 @@ fn Dump.add_statement(edit self, keyword: Str, words: [Str], line: Int) {
   match keyword {
     "sound" => @add_sound(words)
     "cable" => @add_cable(words)
+    "spare" => @add_spare(words)
     "route" => @set(@read_route(words), line)
     "shuffle" => @set(@read_shuffle(words), line)
-    _ => fail expected("source, router, shuffler, server, sound, cable, route or shuffle", keyword)
+    _ => fail expected(
+      "source, router, shuffler, server, sound, cable, spare, route or shuffle",
+      keyword,
+    )
   }
 }
 
@@ -161,9 +165,23 @@ fn Dump.add_cable(edit self, words: [Str]) {
   }
 
   output = @read_port(words[0], :output)
-  input = @read_port(words[2], :input)
-  if @wiring.feeds.has(input) { fail Mistake { message: "{words[2]} already has a cable" } }
-  @wiring.feeds[input] = Feed { supply: :cable(output), delay }
+  @feed_input(words[2], Feed { supply: :cable(output), delay })
+}
+
+fn Dump.add_spare(edit self, words: [Str]) {
+  [place] = words else fail usage("spare SERVER.INPUT")
+  _ = @split_device(place, :server)
+  @feed_input(place, Feed { supply: :spare })
+}
+
+fn Dump.feed_input(edit self, place: Str, feed: Feed) {
+  input = @read_port(place, :input)
+  if @wiring.feeds.get(input) is some(earlier) {
+    state = if earlier.supply == :spare { "is already spare" } else { "already has a cable" }
+    fail Mistake { message: "{place} {state}" }
+  }
+
+  @wiring.feeds[input] = feed
 }
 
 fn Dump.read_route(edit self, words: [Str]) -> Change {

@@ -45,6 +45,22 @@ test "a dump that contradicts itself is refused" {
   )
 }
 
+test "an input can't be spare twice, or be spare and have a cable" {
+  expect_refusal("spare VT.a\nspare VT.a", "VT.a is already spare")
+  expect_refusal("spare VT.a\ncable MIC.a to VT.a", "VT.a is already spare")
+  expect_refusal("cable MIC.a to VT.a\nspare VT.a", "VT.a already has a cable")
+}
+
+test "only a declared server's input can be spare" {
+  expect_refusal("spare MIC.a", "MIC is a source, not a server")
+  expect_refusal("spare RTR.a", "RTR is a router, not a server")
+  expect_refusal("spare SH.a", "SH is a shuffler, not a server")
+  expect_refusal("spare EVS.a", "no device is named 'EVS'")
+  expect_refusal("spare VT", "expected DEVICE.PORT, but found 'VT'")
+  expect_refusal("spare VT.a:1", "expected a name without spaces, '.', ':' or '#', but found 'a:1'")
+  expect_refusal(each("spare", "spare VT.a VT.b"), "write this line as: spare SERVER.INPUT")
+}
+
 test "a comment that ends in a lone CR doesn't swallow the next statement" {
   expect_refusal("# the feed\rcable MIC.a to VT.a", "end each line with LF or CR LF")
 }
@@ -90,6 +106,7 @@ fn contradictions(edit rng: random.Rng, lines: [Text], index: Int) -> List<Contr
   words = lines[index].words().list()
   restated: List<Text> = match words[0] {
     "cable" => ["cable S.spare to {words[3]}", "cable {words[1]} to {words[3]} delay 9"]
+    "spare" => ["cable S.spare to {words[1]}"]
     "route" | "shuffle" => [
       "{words[0]} {words[1]} {model.pick(edit rng, model.choices(words[0]))}",
       "{words[0]} {words[1].replace(":", ":0")} off",
@@ -99,6 +116,10 @@ fn contradictions(edit rng: random.Rng, lines: [Text], index: Int) -> List<Contr
   }
 
   var found = (restated + [lines[index]]).map(line => Contradiction { line, rival: index })
+  if words[0] == "cable" and words[3].starts_with("V.") {
+    found.push(Contradiction { line: "spare {words[3]}", rival: index })
+  }
+
   if words[0] == "sound" {
     rival =
       first_index(lines, line => line.starts_with("sound") and line.words().get(3) == words[3])

@@ -27,13 +27,16 @@ fn case_file(name: Str) -> Text {
   contents.utf8_lossy()
 }
 
-fn expect_report(case: Str) {
+fn expect_result(case: Str, expected: CommandResult) {
   scenarios.run(main, autostart: false, () => {
     write_file("sheet", case_file("{case}.csv"))
     write_file("dump", case_file("{case}.dump"))
-    expect run_command("sheet dump")
-      == CommandResult { exit_code: 1, stdout: case_file("{case}.report") }
+    expect run_command("sheet dump") == expected
   })
+}
+
+fn expect_report(case: Str, exit_code: u8 = 1) {
+  expect_result(case, CommandResult { exit_code, stdout: case_file("{case}.report") })
 }
 
 test "a swapped crowd pair is put right at its source, despite another slip" with scenarios {
@@ -62,6 +65,14 @@ test "a shuffler that's fed from another is put back, though its pair is swapped
 
 test "a wrong route is found behind a shuffle that's off, though the crowd uses it" with scenarios {
   expect_report("embedded-crowd")
+}
+
+test "silence is correct on a spare input" with scenarios {
+  expect_report("spare-input", exit_code: 0)
+}
+
+test "an input that has a cable can't be spare" with scenarios {
+  expect_result("spare-with-cable", refusal("dump:6: VT1.a already has a cable"))
 }
 
 test "a truck with nothing wrong exits with 0" with scenarios {

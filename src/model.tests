@@ -7,6 +7,7 @@ pub data Truck {
   settings: Map<Text, Text>,       // such as "route R1.o1" and "from i2"
   latencies: Map<Text, Int>,
   sounds: Map<Text, Text>,
+  spares: List<Text> = [],  // the server inputs that the dump says have no cable
 }
 
 pub data Heard { sound: Text, delay: Int, path: Text }
@@ -56,6 +57,7 @@ pub fn random_truck(edit rng: Rng) -> Truck {
     }
   }
 
+  truck.spares = server_inputs.filter(input => not truck.cables.has(input))
   truck
 }
 
@@ -94,6 +96,7 @@ pub fn Truck.dump_text(self) -> Text {
   }
 
   for input, (output, delay) in @cables { text.add("cable {output} to {input} delay {delay}\n") }
+  for input in @spares { text.add("spare {input}\n") }
   for name, choice in @settings { text.add("{name} {choice}\n") }
   text
 }

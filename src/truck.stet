@@ -13,15 +13,16 @@ pub data Port { device: Text, name: Text }
 // One audio channel of one port.
 pub data Point { port: PortId, channel: Channel }
 
-// Where a port gets its sound. A missing server is one that the sheet names and the dump doesn't.
-pub type Supply = cable(PortId) | source | router | shuffler | missing_server
+// Where a port gets its sound. A spare is a server's input that the dump says has no cable. A
+// missing server is one that the sheet names and the dump doesn't.
+pub type Supply = cable(PortId) | source | router | shuffler | spare | missing_server
 
 // The delay is the cable's for an input, and the device's latency for an output.
 pub data Feed { supply: Supply, delay: Milliseconds = 0 }
 
 pub data Wiring {
   ports: List<Port> = [],
-  feeds: Map<PortId, Feed> = Map(),  // An input with no cable has no feed.
+  feeds: Map<PortId, Feed> = Map(),  // An input with no cable has no feed, unless it's a spare.
   sounds: Map<Point, Sound> = Map(),
 }
 
@@ -55,6 +56,7 @@ pub spec fn Hop.ends_in(self, end: End, delay: Int) -> Bool {
 pub fn Wiring.hop(self, settings: Settings, point: Point) -> Hop {
   // An input with no cable is silent, and a server that isn't there records nothing.
   claim if not @feeds.has(point.port) { result.ends_in(:no_cable, 0) }
+  claim if @feeds.get(point.port)?.supply == :spare { result.ends_in(:no_cable, 0) }
   claim if @feeds.get(point.port)?.supply == :missing_server { result.ends_in(:missing_server, 0) }
 
   // A cable keeps the channel, and adds its own delay.
@@ -96,6 +98,7 @@ pub fn Wiring.hop(self, settings: Settings, point: Point) -> Hop {
       sound = @sounds.get(point) else return Hop { upstream: :end(:unused_channel) }
       Hop { upstream: :end(:sound(sound)), delay: feed.delay }
     }
+    :spare => Hop { upstream: :end(:no_cable) }
     :missing_server => Hop { upstream: :end(:missing_server) }
     :router => switch_hop(choice_for(settings, :route(point.port)), point.channel, feed.delay)
     :shuffler => switch_hop(choice_for(settings, :shuffle(point)), point.channel, feed.delay)
@@ -107,7 +110,7 @@ pub fn Wiring.setting_at(self, point: Point) -> Setting? {
   match (try @feeds.get(point.port)).supply {
     :router => :route(point.port)
     :shuffler => :shuffle(point)
-    :cable(_) | :source | :missing_server => none
+    :cable(_) | :source | :spare | :missing_server => none
   }
 }
 

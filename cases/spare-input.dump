@@ -1,0 +1,7 @@
+#Truck 2
+spare VT1.d	#was cam#4
+source CAM1 latency 2
+sound CAM1.out:1 camera cam1 mono
+sound CAM1.out:4 commentary english mono
+server VT1
+cable CAM1.out to VT1.a # checked
