@@ -67,6 +67,10 @@ test "a wrong route is found behind a shuffle that's off, though the crowd uses 
   expect_report("embedded-crowd")
 }
 
+test "silence isn't correct on an input that the dump never names" with scenarios {
+  expect_report(each("misspelled-input", "inputs-without-cables"))
+}
+
 test "silence is correct on a spare input" with scenarios {
   expect_report("spare-input", exit_code: 0)
 }
