@@ -21,7 +21,7 @@ pub type Dump {
 }
   claim every setting, _ in @settings { @setting_lines.has(setting) }
   claim every port, _ in @wiring.feeds { Int(port) < @wiring.ports.size }
-  claim every _, known in @port_ids { Int(known.0) < @wiring.ports.size }
+  claim every port, known in @port_ids { @wiring.ports.get(Int(known.0)) == port }
 
   // Nothing that a line has said is ever replaced or dropped for the sake of a later one.
   claim every method {
@@ -73,6 +73,9 @@ fn has_other_line_break(line: Str) -> Bool {
 pub fn Dump.is_commentary(self, sound: Sound) -> Bool {
   @sound_kinds.get(sound.name) == :commentary
 }
+
+// True if a line of the dump mentions this port.
+pub spec fn Dump.names(self, port: Port) -> Bool { @port_ids.has(port) }
 
 pub fn Dump.has_sound(self, sound: Sound) -> Bool { @wiring.sounds.any((_, made) => made == sound) }
 

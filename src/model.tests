@@ -151,6 +151,8 @@ pub fn Truck.settings_on_path(self, wish: Wish) -> List<Text> {
 }
 
 pub fn Truck.verdict(self, wish: Wish) -> Text {
+  is_named = @cables.has(wish.input) or @spares.has(wish.input)
+  if wish.sound == "silence" and not is_named { return "NO SUCH INPUT" }
   heard = @listen(wish.input, wish.channel)
   if heard.sound == wish.sound {
     is_in_step = wish.sound == "silence" or (heard.delay - wish.delay).abs() <= wish.tolerance

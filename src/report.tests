@@ -239,13 +239,15 @@ test "paths match the model, and any part of the advice does what it says" (seed
     var wishes = intended.wishes(rng.below(4))
     if wishes.is_empty() { continue }
 
-    // Some sheets ask for what no settings can give.
+    // Some sheets ask for what no settings can give, or misspell an input.
     for edit wish in wishes {
+      if rng.below(8) == 0 { wish.input += "x" }
       if rng.below(8) == 0 { wish.sound = model.pick(edit rng, model.sounds.values()) }
       if rng.below(8) == 0 { wish.delay = rng.below(20) }
     }
 
-    truck = misset(edit rng, intended, rng.below(10))
+    var truck = misset(edit rng, intended, rng.below(10))
+    if rng.below(2) == 0 { truck.spares = [] }
     text = report_on(truck, wishes)
     check_paths(truck, wishes, text)
     check_advice(truck, wishes, text)

@@ -1,8 +1,9 @@
 // Reads the production's recording sheet, which is CSV with a row for each recorded channel.
 import csv
 import ./dump { Dump }
+import ./faults { keeps }
 import ./names { BadLine, Mistake, read_channel, read_milliseconds, read_name, read_side }
-import ./truck { Channel, Milliseconds, Point, Sound }
+import ./truck { Channel, Milliseconds, Point, Port, Settings, Sound, Wiring }
 
 // A sound is in step if its delay is no further from `delay` than `tolerance`.
 pub data Timing { delay: Milliseconds, tolerance: Milliseconds }
@@ -11,14 +12,33 @@ pub data Request { point: Point, promise: Promise }
 
 const required_columns: List<Text> = ["server", "input", "channel", "sound", "side", "delay_ms"]
 
+// True if the dump names the row's input, or else the row's path ends at once and breaks its
+// promise, whatever is set.
+spec fn is_named_or_wrong(dump: Dump, wiring: Wiring, request: Request) -> Bool {
+  port = wiring.ports.get(Int(request.point.port)) else return false
+  dump.names(port) or every settings: Settings {
+    hop = wiring.hop(settings, request.point)
+    hop.upstream is :end(end) and not keeps(request.promise, end, hop.delay)
+  }
+}
+
 // Server inputs that only the sheet names are added to the dump.
 pub fn read(text: Str, edit dump: Dump) -> List<Request> {
+  // A channel is never correct on an input that the dump doesn't name.
+  claim if succeeds {
+    every request in result { is_named_or_wrong(old dump, dump.wiring, request) }
+  }
+
   read_rows(text, edit dump) catch csv.ParseError(e) {
     fail BadLine { line: e.line, message: "{e.kind.message()}" }
   }
 }
 
 fn read_rows(text: Str, edit dump: Dump) -> List<Request> {
+  claim if succeeds {
+    every request in result { is_named_or_wrong(old dump, dump.wiring, request) }
+  }
+
   var rows = csv.named_reader(text, csv.guess_separator(text))
   header_line = rows.line
   rows.rename_columns(name => name.trim().lower_ascii())
@@ -28,6 +48,9 @@ fn read_rows(text: Str, edit dump: Dump) -> List<Request> {
 
   var requests = List<Request>(), lines = Map<(Text, Text, Channel), Int>()
   while rows.next() {
+    invariant every port: Port { dump.names(port) == (old dump).names(port) }
+    invariant every request in requests { is_named_or_wrong(old dump, dump.wiring, request) }
+
     if rows.row.all(entry => entry.is_blank()) { continue }
     {
       server = read_name(cell(rows, "server"))
