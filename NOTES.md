@@ -7,7 +7,6 @@
 - **Which setting is responsible,** when any of several could put a channel right? Nothing records what the settings were meant to be, so the one whose change does the most good is blamed.
 - **One wrong channel against several.** Putting more channels right comes first, but a setting that wrong channels really need set differently goes to the worse fault, and then the earlier row. That's taken to hold even if more channels want it the other way.
 - **Is stray commentary worse than silence?** Taken as no. Silence, a loop, a wrong sound and unwanted commentary rank the same, so a fix for one channel may give a silent, wrong one commentary. The report says so when it does. The alternative is to withhold such a fix, and leave both channels wrong.
-- **Should silence pass on an input that the dump never mentions?** Taken as yes, since the dump lists no inputs without cables. So a row for `VT1,A,4,silence` is `ok` while `VT1.a:4` records commentary. The alternative is to call it a fault, and have the dump declare its unused inputs.
 - **Does a `#` inside a word start a comment?** Taken as yes, so a port called `in#1` is read as `in`. The alternative is to refuse that line, and with it any comment that has no space before it.
 - **Is advice that may not be the best good enough?** Taken as yes. With several slips, "no safe fix found" can list a channel that could be fixed, and the report doesn't say when the search was cut short. The alternative is a longer search, or a line in the report that says so.
 
@@ -18,9 +17,10 @@
 4. A suggested change never spoils a channel that was already correct, whichever of the other suggestions I make or skip.
 5. If I make the changes that a channel is listed under, it ends up as the report says, and no worse than it was.
 6. A sheet or dump that contradicts itself is refused, and never guessed at.
+7. A channel is never called correct on a server input that the dump doesn't name.
 
 ## Other rules that a user would notice
-- A row whose server, input or sound isn't in the dump is reported like any other, and doesn't stop the run. A missing server is always a fault. An input with no cable is silent, which is correct if silence was promised.
+- A row whose server, input or sound isn't in the dump is reported like any other, and doesn't stop the run. A missing server or input is always a fault. A row that promises a sound on an input with no cable gets SILENCE, whether the input is spare or never named.
 - A loop is always a fault, even where silence was promised.
 - A channel gets one fault. Its timing is only judged once its sound and side are right. Mono in place of one side is a wrong sound, and commentary in the wrong language is unwanted commentary.
 - "No worse" means that a channel that's only out of step keeps its sound, and one that's only swapped keeps its source. It's judged once all the changes that the channel is listed under are made. Part of the way there, a wrong channel may be worse.

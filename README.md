@@ -37,8 +37,8 @@ are ignored.
 | `delay_ms` | the total delay that keeps it in step with the picture |
 | `tolerance_ms` | how far off that may be, either way. Blank, or no such column, is 0 |
 
-An input that the dump doesn't mention has no cable, so **a misspelled input passes as `ok` where
-silence was promised.** Its path then says "which has no cable".
+A row is always wrong on an input that the dump never names, since it may be misspelled. If it promises
+silence, its fault is `NO SUCH INPUT`. If the input really has no cable, say so with a `spare` line.
 
 ## The dump
 It has a statement on each line, in any order, and `#` starts a comment ([example](example/truck.txt)).
@@ -69,6 +69,7 @@ shuffles, with their delays, are the only things that a suggestion changes.
 - A path is judged correct exactly when it has the promised sound and side within the tolerance, or
   ends in silence where that was promised. Every other path is given the right fault. Commentary
   under any other name than the promised one is always judged unwanted commentary.
+- A row is never judged correct on an input that isn't among the ports that were read from the dump.
 - The report has an entry for every row, once and in order, and only a correct one is called `ok`.
   A run that exits with 0 or 1 has printed the whole report, and 0 means that all is correct.
 - The suggestions that are printed are taken from the plan that was checked, with none added. None

@@ -79,13 +79,15 @@ pub spec fn Dump.names(self, port: Port) -> Bool { @port_ids.has(port) }
 
 pub fn Dump.has_sound(self, sound: Sound) -> Bool { @wiring.sounds.any((_, made) => made == sound) }
 
-// Returns the input that a row of the sheet names. If the dump doesn't have it, it's added with
-// nothing behind it, so that the row is still traced and reported.
+// Returns the input that a row of the sheet names. If the dump doesn't have it, a port is added
+// that's marked as missing, so that the row is still traced and reported.
 pub fn Dump.server_input(edit self, server: Str, input: Str) -> PortId {
-  if @devices.get(server)?.kind == :server { return @add_port(server, input, :input) }
-  @wiring.ports.push(Port { device: server, name: input })
+  port = Port { device: server, name: input }
+  has_server = @devices.get(server)?.kind == :server
+  if has_server and @port_ids.get(port) is some((known, _)) { return known }
+  @wiring.ports.push(port)
   id = PortId.at(@wiring.ports, @wiring.ports.size - 1)
-  @wiring.feeds[id] = Feed { supply: :missing_server }
+  @wiring.feeds[id] = Feed { supply: if has_server { :missing_input } else { :missing_server } }
   id
 }
 

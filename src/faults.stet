@@ -6,6 +6,7 @@ import ./truck { End, Side }
 
 pub table Fault       | label: Str {
   missing_server      | "no such server"
+  missing_input       | "no such input"
   feedback            | "loop"
   silence             | "silence"
   unwanted_commentary | "unwanted commentary"
@@ -60,9 +61,11 @@ pub fn find(dump: Dump, promise: Promise, trace: Trace) -> Fault? {
   // Each fault has one meaning. A wrong sound is whatever is left.
   claim (result == :feedback) == (trace.outcome is :loops_to(_))
   claim (result == :missing_server) == (trace.outcome == :ends(:missing_server))
+  claim (result == :missing_input)
+    == (promise is :silence and trace.outcome == :ends(:missing_input))
   claim (result == :silence)
     == (promise is :sound(_, _)
-      and trace.outcome is :ends(:no_cable | :switched_off | :unused_channel))
+      and trace.outcome is :ends(:no_cable | :switched_off | :unused_channel | :missing_input))
   claim (result == :out_of_step)
     == (has_its_sound(promise, trace) and not is_correct(promise, trace))
   claim (result == :swapped_sides) == has_the_other_side(promise, trace)
@@ -76,6 +79,7 @@ pub fn find(dump: Dump, promise: Promise, trace: Trace) -> Fault? {
   if is_kept(promise, end, trace.delay) { return none }
   match end {
     :missing_server => :missing_server
+    :missing_input => if promise is :silence { :missing_input } else { :silence }
     :no_cable | :switched_off | :unused_channel => :silence
     :sound(sound) => match promise {
       :sound(promised, _) if sound == promised => :out_of_step
@@ -91,8 +95,7 @@ pub fn is_kept(promise: Promise, end: End, delay: i128) -> Bool {
   claim result == keeps(promise, end, delay)
 
   match (promise, end) {
-    (_, :missing_server) => false
-    (:silence, _) => end is not :sound(_)
+    (:silence, :no_cable | :switched_off | :unused_channel) => true
     (:sound(promised, timing), :sound(heard)) => {
       heard == promised and (delay - timing.delay).abs() <= timing.tolerance
     }

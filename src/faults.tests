@@ -38,3 +38,8 @@ test "silence is a fault unless it was promised" {
   expect fault(:silence, heard("cam1", :left)) == :wrong_sound
   expect fault(:silence, :missing_server) == :missing_server
 }
+
+test "an input that the dump doesn't name is wrong, whatever was promised" {
+  expect fault(:silence, :missing_input) == :missing_input
+  expect fault(promised("cam1", :left), :missing_input) == :silence
+}

@@ -23,7 +23,7 @@ pub fn Layout.new(wiring: Wiring, settings: Settings) -> Layout {
         layout.cables.get_or_insert(output, []).push(port)
       }
       :router => panel.settings.push(:route(port))
-      :source | :shuffler | :spare | :missing_server => {}
+      :source | :shuffler | :spare | :missing_server | :missing_input => {}
     }
   }
 

@@ -136,13 +136,18 @@ fn obstacle(dump: Dump, finding: Finding, fault: Fault) -> Text {
     return "The dump has no server named {wiring.ports[finding.request.point.port].device}"
   }
 
+  if fault == :missing_input {
+    return "The dump has no input named {port_name(wiring, finding.request.point.port)}"
+  }
+
   if fault == :out_of_step {
     return "No delay setting on the path can make up the difference"
   }
 
   :sound(sound, _) = finding.request.promise else return "No setting is on the path"
   if not dump.has_sound(sound) { return "No source in the dump has {sound_name(sound)}" }
-  if finding.trace.outcome == :ends(:no_cable) and finding.trace.steps.last() is some(last) {
+  if finding.trace.outcome is :ends(:no_cable | :missing_input)
+      and finding.trace.steps.last() is some(last) {
     return "{port_name(wiring, last.point.port)} has no cable"
   }
 
@@ -206,7 +211,7 @@ fn path(wiring: Wiring, trace: Trace) -> Text {
 
   steps.join(" <- ") + match trace.outcome {
     :ends(:sound(_)) => ""
-    :ends(:no_cable) => ", which has no cable"
+    :ends(:no_cable | :missing_input) => ", which has no cable"
     :ends(:switched_off) => ", which is switched off"
     :ends(:unused_channel) => ", which carries no sound"
     :ends(:missing_server) => ", which isn't on a server in the dump"

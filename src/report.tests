@@ -62,6 +62,8 @@ test "a channel that no setting can fix says why" {
   (row, heading) = each(
     ("EVS,a,1,cam1,,0,0", "The dump has no server named EVS"),
     ("VT,b,1,cam1,,0,0", "VT.b has no cable"),
+    ("VT,b,1,welsh,,0,0", "No source in the dump has welsh"),
+    ("VT,b,1,silence,,,", "The dump has no input named VT.b"),
     ("VT,direct,1,cam1,,40,0", "No delay setting on the path can make up the difference"),
     ("VT,direct,1,silence,,,", "No setting is on the path"),
     ("VT,a,1,crowd,,0,0", "No free routes or shuffles were found to bring crowd here"),

@@ -29,7 +29,7 @@ test "a row that the dump knows nothing of still has a path" {
   requests = read("{header}VT,a,1,silence,,\nEVS,a,1,silence,,\nRTR,a,1,silence,,", edit truck)
   expect requests.map(
     request => tracing.follow(truck.wiring, truck.settings, request.point).outcome
-  ) == [:ends(:no_cable), :ends(:missing_server), :ends(:missing_server)]
+  ) == [:ends(:missing_input), :ends(:missing_server), :ends(:missing_server)]
 }
 
 test "a sheet that's unclear is refused" {

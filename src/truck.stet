@@ -14,8 +14,15 @@ pub data Port { device: Text, name: Text }
 pub data Point { port: PortId, channel: Channel }
 
 // Where a port gets its sound. A spare is a server's input that the dump says has no cable. A
-// missing server is one that the sheet names and the dump doesn't.
-pub type Supply = cable(PortId) | source | router | shuffler | spare | missing_server
+// missing server or input is one that the sheet names and the dump doesn't.
+pub type Supply =
+  | cable(PortId)
+  | source
+  | router
+  | shuffler
+  | spare
+  | missing_server
+  | missing_input
 
 // The delay is the cable's for an input, and the device's latency for an output.
 pub data Feed { supply: Supply, delay: Milliseconds = 0 }
@@ -37,7 +44,13 @@ pub data Change { setting: Setting, choice: Choice }
 pub type Settings = Map<Setting, Choice>
 
 // Why a path goes no further.
-pub type End = sound(Sound) | no_cable | switched_off | unused_channel | missing_server
+pub type End =
+  | sound(Sound)
+  | no_cable
+  | switched_off
+  | unused_channel
+  | missing_server
+  | missing_input
 
 pub type Upstream = from(Point) | end(End)
 
@@ -54,10 +67,11 @@ pub spec fn Hop.ends_in(self, end: End, delay: Int) -> Bool {
 
 // Says where a point gets its sound, and how long the sound takes to reach it from there.
 pub fn Wiring.hop(self, settings: Settings, point: Point) -> Hop {
-  // An input with no cable is silent, and a server that isn't there records nothing.
+  // An input with no cable is silent, and a server or an input that isn't there records nothing.
   claim if not @feeds.has(point.port) { result.ends_in(:no_cable, 0) }
   claim if @feeds.get(point.port)?.supply == :spare { result.ends_in(:no_cable, 0) }
   claim if @feeds.get(point.port)?.supply == :missing_server { result.ends_in(:missing_server, 0) }
+  claim if @feeds.get(point.port)?.supply == :missing_input { result.ends_in(:missing_input, 0) }
 
   // A cable keeps the channel, and adds its own delay.
   claim if @feeds.get(point.port) is some(Feed { supply: :cable(output), delay }) {
@@ -100,6 +114,7 @@ pub fn Wiring.hop(self, settings: Settings, point: Point) -> Hop {
     }
     :spare => Hop { upstream: :end(:no_cable) }
     :missing_server => Hop { upstream: :end(:missing_server) }
+    :missing_input => Hop { upstream: :end(:missing_input) }
     :router => switch_hop(choice_for(settings, :route(point.port)), point.channel, feed.delay)
     :shuffler => switch_hop(choice_for(settings, :shuffle(point)), point.channel, feed.delay)
   }
@@ -110,7 +125,7 @@ pub fn Wiring.setting_at(self, point: Point) -> Setting? {
   match (try @feeds.get(point.port)).supply {
     :router => :route(point.port)
     :shuffler => :shuffle(point)
-    :cable(_) | :source | :spare | :missing_server => none
+    :cable(_) | :source | :spare | :missing_server | :missing_input => none
   }
 }
 
