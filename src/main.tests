@@ -79,6 +79,13 @@ test "an input that has a cable can't be spare" with scenarios {
   expect_result("spare-with-cable", refusal("dump:6: VT1.a already has a cable"))
 }
 
+test "a # inside a word doesn't hide the cable's delay" with scenarios {
+  expect_result(
+    "hash-in-a-word",
+    refusal("dump:6: 'VT1.b#1' has a '#' in it; a comment needs a space before its '#'"),
+  )
+}
+
 test "a truck with nothing wrong exits with 0" with scenarios {
   with_example(() => {
     write_file("sheet", "{header}VT2,a,1,cam1,left,3")
