@@ -167,7 +167,7 @@ test "a line that contradicts a good dump is refused, wherever it's put" (seed: 
 test "however a line ends, the dump is read whole or refused" (seed: u64) {
   var rng = random.new(seed)
   plain = model.random_truck(edit rng).dump_text()
-  lines = plain.lines().map(line => line + model.pick(edit rng, ["", " # checked", "#"]))
+  lines = plain.lines().map(line => line + model.pick(edit rng, ["", " # checked", " #"]))
   at = 1 + rng.below(lines.size - 1)
   for ending in [
     "\n",
@@ -190,4 +190,32 @@ test "however a line ends, the dump is read whole or refused" (seed: u64) {
       expect found == read(plain)
     }
   }
+}
+
+test "a # that follows white space or starts a line is a comment, and any other is refused" (
+  seed: u64,
+) {
+  var rng = random.new(seed)
+  var lines = model.random_truck(edit rng).dump_text().lines().map(line => "{line}")
+  rng.shuffle(edit lines)
+  index = rng.below(lines.size)
+  line = copy lines[index].replace(" ", model.pick(edit rng, [" ", "\t", "  "]))
+  comment = model.pick(edit rng, ["#", "##", "#1", "# was cam#4 #"])
+  for at in 0..=line.size {
+    lines[index] = "{line[..at]}{comment}{line[at..]}"
+    if at > 0 and not line[at - 1].is_space() {
+      expect refused_line(lines) == index + 1
+      continue
+    }
+
+    // The dump reads just as it would without the comment.
+    commented = reading_of(lines)
+    lines[index] = line[..at]
+    expect commented == reading_of(lines)
+  }
+}
+
+fn reading_of(lines: [Text]) -> (Dump?, BadLine?) {
+  found = read(lines.join("\n")) catch bad { return (none, bad) }
+  (found, none)
 }
