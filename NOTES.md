@@ -7,7 +7,6 @@
 - **Which setting is responsible,** when any of several could put a channel right? Nothing records what the settings were meant to be, so the one whose change does the most good is blamed.
 - **One wrong channel against several.** Putting more channels right comes first, but a setting that wrong channels really need set differently goes to the worse fault, and then the earlier row. That's taken to hold even if more channels want it the other way.
 - **Is stray commentary worse than silence?** Taken as no. Silence, a loop, a wrong sound and unwanted commentary rank the same, so a fix for one channel may give a silent, wrong one commentary. The report says so when it does. The alternative is to withhold such a fix, and leave both channels wrong.
-- **Does a `#` inside a word start a comment?** Taken as yes, so a port called `in#1` is read as `in`. The alternative is to refuse that line, and with it any comment that has no space before it.
 - **Is advice that may not be the best good enough?** Taken as yes. With several slips, "no safe fix found" can list a channel that could be fixed, and the report doesn't say when the search was cut short. The alternative is a longer search, or a line in the report that says so.
 
 ## Rules that must always hold

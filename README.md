@@ -41,8 +41,9 @@ A row is always wrong on an input that the dump never names, since it may be mis
 silence, its fault is `NO SUCH INPUT`. If the input really has no cable, say so with a `spare` line.
 
 ## The dump
-It has a statement on each line, in any order, and `#` starts a comment ([example](example/truck.txt)).
-Lines end with LF or CR LF.
+It has a statement on each line, in any order ([example](example/truck.txt)). Lines end with LF or
+CR LF. `#` starts a comment at the start of a line or after white space. Anywhere else outside a
+comment, it's refused.
 
     source NAME [latency MS]
     router NAME [latency MS]

@@ -44,7 +44,12 @@ pub fn read(text: Str) -> Dump {
     fail BadLine { line: index + 1, message: "end each line with LF or CR LF" }
   }
 
-  lines = raw_lines.map(line => line.cut('#').0.words().list())
+  lines = raw_lines.map(line => words_before_comment(line))
+  for index, words in lines {
+    word = words.first_where(word => word.has('#')) else continue
+    message = "{quoted(word)} has a '#' in it; a comment needs a space before its '#'"
+    fail BadLine { line: index + 1, message }
+  }
 
   // Devices are read first, so that the lines can come in any order.
   for is_reading_devices in [true, false] {
@@ -63,6 +68,12 @@ pub fn read(text: Str) -> Dump {
   }
 
   dump
+}
+
+fn words_before_comment(line: Str) -> List<Str> {
+  var words = line.words().list()
+  if words.find_where(word => word.starts_with("#")) is some(index) { words.truncate(index) }
+  words
 }
 
 // An editor may show what follows such a break as a statement, though it's inside a comment.
