@@ -67,6 +67,10 @@ test "a wrong route is found behind a shuffle that's off, though the crowd uses 
   expect_report("embedded-crowd")
 }
 
+test "crossed servers and crossed cameras are put back, and commentary isn't moved" with scenarios {
+  expect_report(each("two-crossings", "two-crossings-elsewhere"))
+}
+
 test "silence isn't correct on an input that the dump never names" with scenarios {
   expect_report(each("misspelled-input", "inputs-without-cables"))
 }
