@@ -316,6 +316,36 @@ test "advice on ordinary slips is at least as good as undoing them" (seed: u64) 
   }
 }
 
+test "advice on ordinary slips is as good as undoing them, where some feeds are clean" (seed: u64) {
+  var rng = random.new(seed)
+  camera_count = 2 + rng.below(5)
+  intended = slips.with_clean_feeds(
+    slips.ordinary_truck(edit rng, camera_count),
+    camera_count,
+    rng.below(1 << camera_count),
+  )
+  var truck = copy intended
+  for _ in 0..2 { slips.make_slip(edit rng, edit truck, camera_count) }
+  check_as_good_as_undoing(truck, intended, slips.sheet_of(edit rng, intended, camera_count, [
+    1, 2, 3, 4, 5,
+  ]))
+}
+
+test "any two servers and any two cameras can be crossed, whichever feeds are clean" {
+  set_time_limit(120s)
+  var rng = random.new(1)
+  intended = slips.with_clean_feeds(slips.ordinary_truck(edit rng, 4), 4, each(0..16))
+  for crossed in slips.every_crossing(intended, "route R.to-v", 4) {
+    for truck in slips.every_crossing(crossed, "route R.to-e", 4) {
+      wishes = slips.sheet_of(edit rng, intended, 4, [1, 2, 3, 4, 5])
+      check_as_good_as_undoing(truck, intended, wishes)
+
+      // A sheet may leave out the silent channels, and then nothing says that a feed is clean.
+      check_as_good_as_undoing(truck, intended, wishes.filter(wish => wish.sound != "silence"))
+    }
+  }
+}
+
 // Slips that get in each other's way are too rare to leave to chance, so this tries them all.
 test "no slip in one camera's shuffler costs the other its fix, however that one is routed" {
   set_time_limit(120s)

@@ -49,6 +49,16 @@ pub fn with_common_tone(take truck: Truck, camera_count: Int) -> Truck {
   truck
 }
 
+// Takes the commentary off the shufflers whose bits are set, so that they can't stand in for the
+// rest.
+pub fn with_clean_feeds(take truck: Truck, camera_count: Int, bits: Int) -> Truck {
+  for n in 1..=camera_count {
+    if ((bits >> (n - 1)) & 1) == 1 { truck.settings["shuffle E{n}.out:5"] = "off" }
+  }
+
+  truck
+}
+
 const shuffler_inputs: List<Text> = ["in-cam:1", "in-cam:2", "in-bed:1", "in-bed:2", "in-bed:3"]
 
 // Promises the first two to five channels of each input, in any order.
@@ -113,6 +123,21 @@ pub fn make_slip(edit rng: Rng, edit truck: Truck, camera_count: Int) {
 pub fn every_routing(truck: Truck, route: Str) -> List<Truck> {
   inputs = truck.cables.keys().filter_map(input => input.strip_prefix("R.").map(name => "{name}"))
   (inputs.map(input => "from {input}") + ["off"]).map(choice => misset(truck, [route], choice))
+}
+
+// Returns the truck with each two of these routes crossed. A route's name ends in its camera's
+// number.
+pub fn every_crossing(truck: Truck, prefix: Str, camera_count: Int) -> List<Truck> {
+  var crossings = List<Truck>()
+  for one in 1..=camera_count {
+    for other in 1..one {
+      var crossed = copy truck
+      exchange(edit crossed, "{prefix}{one}", "{prefix}{other}")
+      crossings.push(crossed)
+    }
+  }
+
+  crossings
 }
 
 // Returns the truck with each slip that one channel or one pair of a camera's shuffler can have.
