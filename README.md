@@ -101,7 +101,8 @@ that the search finishes, that it finds any fix, or that a suggestion does any g
 - That the three checks above pass, and which setting is blamed. In those tests one wrong setting is
   always put right by one change. With two ordinary slips on a truck of up to a dozen cameras, the
   advice is at least as good as undoing them, whenever that would be safe. On a truck of two cameras,
-  that's tried for every wrong route with every slip in a shuffler.
+  that's tried for every wrong route with every slip in a shuffler. On one of four, it's tried for every
+  two crossed servers with every two crossed cameras, whichever shufflers carry commentary.
 - The order of the rows and lines. One ordinary slip gets the same changes in any order. Two, or any
   one wrong setting, get advice that's as good: the same channels are fixed, by as many changes, as
   near to the server.
@@ -112,17 +113,18 @@ that the search finishes, that it finds any fix, or that a suggestion does any g
 
 ## Where the search can miss the best advice
 [NOTES.md](NOTES.md) says which advice is best. The search repairs one channel at a time, and then tries
-blaming each setting on a wrong channel's path instead, keeping whatever is better for the whole truck.
-That isn't every combination. So it can leave a fixable channel under "no safe fix found", or suggest
-more changes than are needed, or ones further from the server, and the advice can then depend on the
-order of the rows and lines. It's still safe to follow. This can happen:
+blaming each setting on a wrong channel's path instead, and last exchanging two of a router's routes,
+keeping whatever is better for the whole truck. That isn't every combination. So it can leave a fixable
+channel under "no safe fix found", or suggest more changes than are needed, or ones further from the
+server, and the advice can then depend on the order of the rows and lines. It's still safe to follow.
+This can happen:
 - **When several slips meet on the same channels,** and the better plan needs two channels at once to
   pass up the repair that looks best for each. A bypassed shuffler with a swapped pair and a wrong
   delay can get no fix like this, if another camera's pair is swapped too.
 - **When a sound has several ways to one place.** Only one of those with the fewest changes is tried,
   though another might have the right delay or spoil nothing. A bypassed shuffler that's fed from its
   own output, and has a swapped pair, can hide its fix like this.
-- **When about a hundred or more channels are wrong,** or a wrong one's path has hundreds of hops. The
+- **When about eighty or more channels are wrong,** or a wrong one's path has hundreds of hops. The
   trials stop after a fixed amount of work, a few seconds' worth, and the report doesn't say so.
 
 The first round of repairs has no such limit. It can take minutes if a wrong channel passes many

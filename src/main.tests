@@ -71,6 +71,31 @@ test "crossed servers and crossed cameras are put back, and commentary isn't mov
   expect_report(each("two-crossings", "two-crossings-elsewhere"))
 }
 
+const camera_pairs: List<(Int, Int)> = [(0, 1), (0, 2), (0, 3), (1, 2), (1, 3), (2, 3)]
+
+fn partner(camera: Int, crossed: (Int, Int)) -> Int {
+  if camera == crossed.0 { crossed.1 } else if camera == crossed.1 { crossed.0 } else { camera }
+}
+
+test "no two crossings on that truck take more than four changes" with scenarios {
+  (servers, cameras) = (each(camera_pairs), each(camera_pairs))
+  if servers == cameras { return }  // These cancel out, so undoing them would spoil the cameras.
+  var lines = case_file("two-crossings.dump").lines().map(line => "{line}")
+  for n in 0..4 {
+    for edit line in lines {
+      if line.starts_with("route R.s{n} ") { line = "route R.s{n} from e{partner(n, servers)}" }
+      if line.starts_with("route R.e{n}v ") { line = "route R.e{n}v from c{partner(n, cameras)}" }
+    }
+  }
+
+  scenarios.run(main, autostart: false, () => {
+    write_file("sheet", case_file("two-crossings.csv"))
+    write_file("dump", lines.join("\n"))
+    printed = run_command("sheet dump").stdout
+    expect 0 < printed.count("make it:") <= 4 and not printed.contains("NO SAFE FIX FOUND")
+  })
+}
+
 test "silence isn't correct on an input that the dump never names" with scenarios {
   expect_report(each("misspelled-input", "inputs-without-cables"))
 }

@@ -64,7 +64,13 @@ fn propose(dump: Dump, requests: [Request], work_allowed: Int) -> Plan {
   var draft = Draft(dump, requests), conflicts = Map<Row, Conflict>()
   rows = wrong_rows(draft)
   repair_all(edit draft, edit conflicts, layout)
-  if rework.improve(edit draft, layout, rows, work_allowed) {
+  var work_left = work_allowed
+  if rework.improve(edit draft, layout, rows, edit work_left) {
+    repair_all(edit draft, edit conflicts, layout)
+  }
+
+  // This comes last, so that it only ever replaces finished advice with better.
+  while rework.uncross(edit draft, layout, rows, edit work_left) {
     repair_all(edit draft, edit conflicts, layout)
   }
 

@@ -1,9 +1,10 @@
 // Improves a draft for the truck as a whole, since the repair that's best for one channel can be in
-// the way of others. Each trial repairs one row anew, and then whatever that disturbs.
+// the way of others. Each trial repairs one row anew or exchanges two routes, and then repairs
+// whatever that disturbs.
 import ./draft { Draft, Row }
 import ./reach { Layout }
 import ./search
-import ./truck { Setting }
+import ./truck { PortId, Setting, choice_for }
 
 // No trial is begun after this much work, which takes a second or two. See `Draft.work`.
 pub const usual_work = 40_000_000
@@ -47,16 +48,17 @@ type Progress { best: Score, work_left: Int }
 
 // The rows are those that are wrong in the dump, in order of precedence. Returns true if the draft
 // was improved.
-pub fn improve(edit draft: Draft, layout: Layout, rows: [Row], work_allowed: Int) -> Bool {
+pub fn improve(edit draft: Draft, layout: Layout, rows: [Row], edit work_left: Int) -> Bool {
   original = score(draft, rows)
-  start_over_if_better(edit draft, layout, rows, work_allowed)
-  var progress = Progress { best: score(draft, rows), work_left: work_allowed }, has_improved = true
+  start_over_if_better(edit draft, layout, rows, work_left)
+  var progress = Progress { best: score(draft, rows), work_left }, has_improved = true
   while replace(edit has_improved, false) {
     for (row, blamed) in trial_order(edit draft, rows) {
       if make_trial(edit draft, edit progress, layout, rows, row, blamed) { has_improved = true }
     }
   }
 
+  work_left = progress.work_left
   progress.best < original
 }
 
@@ -94,7 +96,17 @@ fn make_trial(
     trial.withdraw(withdrawn)
   }
 
-  repair_disturbed(edit trial, layout, rows, row, blamed)
+  if take_turn(edit trial, layout, row, blamed) { repair_disturbed(edit trial, layout, rows) }
+  keep_if_better(edit draft, edit progress, rows, trial)
+}
+
+// Returns true if the trial has replaced the draft that it was copied from.
+fn keep_if_better(
+  edit draft: Draft,
+  edit progress: Progress,
+  rows: [Row],
+  take trial: Draft,
+) -> Bool {
   trial.settle()
   progress.work_left -= trial.work - draft.work
   if rows.any(other => trial.is_worse_than_in_dump(other)) { return false }
@@ -137,10 +149,74 @@ fn trial_order(edit draft: Draft, rows: [Row]) -> List<(Row, Setting)> {
   trials.sorted_by(trial => trial.0).map(((_, row, setting)) => (row, setting))
 }
 
+// A route carries several rows, and the input that's best for any one of them can be wrong for the
+// rest. So no row's repair may find that two routes are crossed, and this tries them the other way
+// round. Returns true if the draft was improved.
+pub fn uncross(edit draft: Draft, layout: Layout, rows: [Row], edit work_left: Int) -> Bool {
+  var progress = Progress { best: score(draft, rows), work_left }, has_improved = false
+  for (one, other) in suspected_crossings(draft, layout, rows) {
+    if progress.work_left <= 0 { break }
+    var trial = copy draft
+    exchange(edit trial, layout, rows, one, other)
+    if keep_if_better(edit draft, edit progress, rows, trial) { has_improved = true }
+  }
+
+  work_left = progress.work_left
+  has_improved
+}
+
+// Returns the pairs of a router's routes that both carry some of these rows. If neither route's
+// rows need more than one change, an exchange has little to save, so that pair is left out.
+fn suspected_crossings(draft: Draft, layout: Layout, rows: [Row]) -> List<(Setting, Setting)> {
+  var needs = Map<PortId, Set<Setting>>()
+  for row in rows {
+    path = draft.follow(row).settings(layout.wiring)
+    changed = path.filter(setting => draft.is_changed(setting))
+    for setting in path {
+      if setting is :route(output) { needs.get_or_insert(output, Set()).extend(changed) }
+    }
+  }
+
+  outputs = needs.keys()
+  var pairs = List<(Setting, Setting)>()
+  for index, one in outputs {
+    for other in outputs[index + 1..] {
+      if layout.device(one) == layout.device(other)
+          and max(needs[one].size, needs[other].size) > 1 {
+        pairs.push((:route(one), :route(other)))
+      }
+    }
+  }
+
+  pairs
+}
+
+// Withdraws the changes for the rows that two routes carry, gives each route the other's selection
+// if that's safe, and repairs what's still wrong.
+fn exchange(edit trial: Draft, layout: Layout, rows: [Row], one: Setting, other: Setting) {
+  exchanged = Map.of_pairs([
+    (one, choice_for(trial.settings, other)),
+    (other, choice_for(trial.settings, one)),
+  ])
+  carried = rows.filter(row => trial.depends_on(row, one) or trial.depends_on(row, other))
+  trial.reopen(rows)
+  trial.withdraw(
+    trial.changes().filter(setting => carried.any(row => trial.depends_on(row, setting)))
+  )
+  if not trial.effect_of(exchanged).spoiled.is_empty() { return }
+  trial.accept(exchanged)
+
+  // These rows have first call on the settings, or another's repair could undo the exchange.
+  for row in carried {
+    if trial.fault(row) is none { trial.close(row) }
+  }
+
+  repair_disturbed(edit trial, layout, carried + rows)
+}
+
 // A repair may displace rows that are still open, and they're repaired in turn. This ends because
 // a row is closed after its turn.
-fn repair_disturbed(edit trial: Draft, layout: Layout, rows: [Row], first: Row, blamed: Setting?) {
-  if not take_turn(edit trial, layout, first, blamed) { return }
+fn repair_disturbed(edit trial: Draft, layout: Layout, rows: [Row]) {
   while rows.first_where(row => trial.needs_turn(row)) is some(row) {
     _ = take_turn(edit trial, layout, row, none)
   }
