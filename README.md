@@ -70,7 +70,8 @@ shuffles, with their delays, are the only things that a suggestion changes.
 - A path is judged correct exactly when it has the promised sound and side within the tolerance, or
   ends in silence where that was promised. Every other path is given the right fault. Commentary
   under any other name than the promised one is always judged unwanted commentary.
-- A row is never judged correct on an input that isn't among the ports that were read from the dump.
+- A row's input is looked up by its exact spelling. If it isn't among the ports that were read from the
+  dump, the row is never correct, whatever it promises and whatever is set.
 - The report has an entry for every row, once and in order, and only a correct one is called `ok`.
   A run that exits with 0 or 1 has printed the whole report, and 0 means that all is correct.
 - The suggestions that are printed are taken from the plan that was checked, with none added. None
@@ -79,7 +80,7 @@ shuffles, with their delays, are the only things that a suggestion changes.
   whichever others you make. If that's still wrong, the report says so under each of those changes.
 
 It's also proved that no line of a dump replaces what another has said about a device, a port, a
-cable, a sound or a setting. That such a line is refused, and not just skipped, is only tested.
+cable, a spare, a sound or a setting. That such a line is refused, and not just skipped, is only tested.
 
 The proofs stop at the wording. They say which entries the report has, and not how a name, a path, a
 sound or a delay is spelled out in one, or what its "now" and "also needs" lines say. Nor do they say
@@ -93,8 +94,9 @@ that the search finishes, that it finds any fix, or that a suggestion does any g
 - Each "make it" line, when it's read as a line of the dump, gives the very change that was checked.
 
 **Only tested:**
-- Reading the files, including that every row is read and which sounds are commentary. A contradiction
-  is put anywhere in a generated sheet or dump, and has to be refused at the right line.
+- Reading the files, including that every row is read, which inputs the dump names, where a comment
+  starts and which sounds are commentary. A contradiction is put anywhere in a generated sheet or dump,
+  and has to be refused at the right line.
 - The wording, the "no safe fix found" section and the closing count. On generated trucks, the printed
   paths, verdicts, settings and counts are compared with a separate model, which also carries out every
   subset of the printed suggestions.

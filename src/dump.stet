@@ -93,6 +93,9 @@ pub fn Dump.has_sound(self, sound: Sound) -> Bool { @wiring.sounds.any((_, made)
 // Returns the input that a row of the sheet names. If the dump doesn't have it, a port is added
 // that's marked as missing, so that the row is still traced and reported.
 pub fn Dump.server_input(edit self, server: Str, input: Str) -> PortId {
+  // A row is never taken for one on an input that's spelled another way.
+  claim @wiring.ports.get(Int(result)) == Port { device: server, name: input }
+
   port = Port { device: server, name: input }
   has_server = @devices.get(server)?.kind == :server
   if has_server and @port_ids.get(port) is some((known, _)) { return known }
