@@ -1,13 +1,7 @@
 # Notes
 
 ## Open questions about the spec
-- **File formats.** The spec gives none. The sheet is CSV and the dump is a small line format, so a real truck's exports need converting.
-- **Can equipment mix sounds?** The spec names only routers and shufflers, and gives each channel one path. So a channel carries one sound, and a mixing desk's outputs are listed as a source.
-- **Out of step with what?** Taken to mean the delay that the sheet promises for that channel, which is normally the picture's. Channels aren't compared with each other, so give the two sides of a pair no tolerance if they have to match exactly.
-- **Which setting is responsible,** when any of several could put a channel right? Nothing records what the settings were meant to be, so the one whose change does the most good is blamed.
-- **One wrong channel against several.** Putting more channels right comes first, but a setting that wrong channels really need set differently goes to the worse fault, and then the earlier row. That's taken to hold even if more channels want it the other way.
-- **Is stray commentary worse than silence?** Taken as no. Silence, a loop, a wrong sound and unwanted commentary rank the same, so a fix for one channel may give a silent, wrong one commentary. The report says so when it does. The alternative is to withhold such a fix, and leave both channels wrong.
-- **Is advice that may not be the best good enough?** Taken as yes. With several slips, "no safe fix found" can list a channel that could be fixed, and the report doesn't say when the search was cut short. The alternative is a longer search, or a line in the report that says so.
+None.
 
 ## Rules that must always hold
 1. Every channel on my sheet is in the report, with the path that its sound really takes, or the place where that path ends or loops.
@@ -20,12 +14,16 @@
 
 ## Other rules that a user would notice
 - A row whose server, input or sound isn't in the dump is reported like any other, and doesn't stop the run. A missing server or input is always a fault. A row that promises a sound on an input with no cable gets SILENCE, whether the input is spare or never named.
+- Equipment doesn't mix sounds. A channel carries one, and a mixing desk's outputs are listed as a source.
+- A channel's delay is measured against its own row. Channels aren't compared with each other, so give the two sides of a pair no tolerance if they have to match exactly.
 - A loop is always a fault, even where silence was promised.
 - A channel gets one fault. Its timing is only judged once its sound and side are right. Mono in place of one side is a wrong sound, and commentary in the wrong language is unwanted commentary.
 - "No worse" means that a channel that's only out of step keeps its sound, and one that's only swapped keeps its source. It's judged once all the changes that the channel is listed under are made. Part of the way there, a wrong channel may be worse.
+- Silence, a loop, a wrong sound and unwanted commentary rank the same. So a fix for one channel may put commentary on another that was wrong anyway, and the report then says so.
+- Of several settings that could put a channel right, the one whose change does the most good is blamed.
 - Advice is judged for the truck as a whole. Putting more channels right comes first, and then fewer changes in all. Between equals, the settings nearest to the server are blamed, counting the settings between each change and its nearest server.
 - Between plans that are equal in all of that, the order of the rows and of the dump's lines decides.
-- When wrong channels really need one setting set differently, the worse fault gets it, and then the earlier row. Promised silence comes last.
+- When wrong channels really need one setting set differently, the worse fault gets it, and then the earlier row, even against more channels. Promised silence comes last.
 - A change that brings the right sound is suggested even if nothing can bring it into step, and the report says what's left.
 - A suggested delay aims at the promised one, and settles for the edge of the tolerance if that suits the other channels better, but not just to be nearer to the server.
 - A sheet with no rows, or with a channel twice, is refused. So is a dump that sets something twice, uses one port as both an input and an output, or calls an input spare twice or gives a spare one a cable. The later of the two lines is named. Only one mistake is reported.
