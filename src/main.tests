@@ -96,6 +96,11 @@ test "no two crossings on that truck take more than four changes" with scenarios
   })
 }
 
+test "stray commentary is switched off nearest to the server, though it's delayed there"
+    with scenarios {
+  expect_report("delayed-commentary")
+}
+
 test "silence isn't correct on an input that the dump never names" with scenarios {
   expect_report(each("misspelled-input", "inputs-without-cables"))
 }
