@@ -331,6 +331,12 @@ test "advice on ordinary slips is as good as undoing them, where some feeds are 
   ]))
 }
 
+test "any slip in a shuffler is put right as well as by undoing it, whichever feeds are clean" {
+  var rng = random.new(1)
+  intended = slips.with_clean_feeds(slips.ordinary_truck(edit rng, 2), 2, each(0..4))
+  check_slips_on_one_camera(edit rng, intended, [1, 2, 3, 4, 5])
+}
+
 test "any two servers and any two cameras can be crossed, whichever feeds are clean" {
   set_time_limit(120s)
   var rng = random.new(1)
