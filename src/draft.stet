@@ -69,8 +69,10 @@ pub fn Draft.is_changed(self, setting: Setting) -> Bool {
   @differs_from_dump(setting, truck.choice_for(@settings, setting))
 }
 
+// A shuffle that's switched off has no delay to get right.
 pub fn Draft.is_retimed(self, setting: Setting) -> Bool {
-  truck.choice_for(@settings, setting).delay() != truck.choice_for(@dump.settings, setting).delay()
+  truck.choice_for(@settings, setting) is :one_channel(_, delay)
+    and delay != truck.choice_for(@dump.settings, setting).delay()
 }
 
 pub fn Draft.changes(self) -> List<Setting> {
