@@ -1,9 +1,11 @@
 // Reads a dump of a truck's devices, cables, router selections and channel shuffles.
 import ./names {
-  BadLine, Mistake, expected, quoted, read_channel, read_milliseconds, read_name, read_side,
+  BadLine, Mistake, expected, quoted, read_audio_channel, read_milliseconds, read_name,
+  read_picture_name, read_side,
 }
 import ./truck {
-  Change, Choice, Feed, Milliseconds, Point, Port, PortId, Setting, Settings, Sound, Supply, Wiring,
+  Change, Choice, Feed, Milliseconds, Pass, Picture, Point, Port, PortId, Setting, Settings, Sound,
+  Supply, Wiring,
 }
 
 type DeviceKind = source | router | shuffler | server
@@ -29,6 +31,8 @@ pub type Dump {
       and keeps_all(old @port_ids, @port_ids)
       and keeps_all(old @wiring.feeds, @wiring.feeds)
       and keeps_all(old @wiring.sounds, @wiring.sounds)
+      and keeps_all(old @wiring.pictures, @wiring.pictures)
+      and keeps_all(old @wiring.passes, @wiring.passes)
       and keeps_all(old @sound_kinds, @sound_kinds)
       and keeps_all(old @settings, @settings)
   }
@@ -146,12 +150,14 @@ fn Dump.add_device(edit self, kind: DeviceKind, words: [Str]) {
 fn Dump.add_statement(edit self, keyword: Str, words: [Str], line: Int) {
   match keyword {
     "sound" => @add_sound(words)
+    "picture" => @add_picture(words)
+    "pass" => @add_pass(words)
     "cable" => @add_cable(words)
     "spare" => @add_spare(words)
     "route" => @set(@read_route(words), line)
     "shuffle" => @set(@read_shuffle(words), line)
     _ => fail expected(
-      "source, router, shuffler, server, sound, cable, spare, route or shuffle",
+      "source, router, shuffler, server, sound, picture, pass, cable, spare, route or shuffle",
       keyword,
     )
   }
@@ -174,6 +180,36 @@ fn Dump.add_sound(edit self, words: [Str]) {
 
   @sound_kinds[name] = kind
   @wiring.sounds[point] = Sound { name, side: read_side(side) }
+}
+
+fn Dump.add_picture(edit self, words: [Str]) {
+  delay = match words {
+    [_, _] => 0
+    [_, _, "delay", amount] => read_milliseconds(amount)
+    _ => fail usage("picture SOURCE.OUTPUT NAME [delay MS]")
+  }
+
+  (source, name) = @split_device(words[0], :source)
+  output = @add_port(source, name, :output)
+  if @wiring.pictures.has(output) { fail Mistake { message: "{words[0]} already has a picture" } }
+  @wiring.pictures[output] = Picture { name: read_picture_name(words[1]), delay }
+}
+
+fn Dump.add_pass(edit self, words: [Str]) {
+  delay = match words {
+    [_, "from", _] => 0
+    [_, "from", _, "delay", amount] => read_milliseconds(amount)
+    _ => fail usage("pass SHUFFLER.OUTPUT from INPUT [delay MS]")
+  }
+
+  (shuffler, name) = @split_device(words[0], :shuffler)
+  output = @add_port(shuffler, name, :output)
+  input = @add_port(shuffler, words[2], :input)
+  if @wiring.passes.has(output) {
+    fail Mistake { message: "{words[0]} already passes a picture" }
+  }
+
+  @wiring.passes[output] = Pass { input, delay }
 }
 
 fn Dump.add_cable(edit self, words: [Str]) {
@@ -264,7 +300,7 @@ fn Dump.read_port(edit self, word: Str, direction: Direction) -> PortId {
 
 fn Dump.read_point(edit self, device: Str, word: Str, direction: Direction) -> Point {
   (name, some(channel)) = word.cut(':') else fail expected("PORT:CHANNEL", word)
-  Point { port: @add_port(device, name, direction), channel: read_channel(channel) }
+  Point { port: @add_port(device, name, direction), channel: read_audio_channel(channel) }
 }
 
 // Ports aren't declared. The first line that uses one settles whether it's an input or an output.

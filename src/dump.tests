@@ -12,7 +12,7 @@ test "lines can come in any order, with comments, CR LF and a byte-order mark" {
   )
 
   (input, _) = dump.port_ids[Port { device: "VT", name: "a" }]
-  found = tracing.follow(dump.wiring, dump.settings, Point { port: input, channel: 1 })
+  found = tracing.follow(dump.wiring, dump.settings, Point { port: input, channel: :audio(1) })
   english = Sound { name: "english", side: :mono }
   expect found.outcome == :ends(:sound(english)) and found.delay == 54_321
   expect dump.is_commentary(english) and dump.setting_lines.values() == [3, 5]
@@ -59,6 +59,46 @@ test "only a declared server's input can be spare" {
   expect_refusal("spare VT", "expected DEVICE.PORT, but found 'VT'")
   expect_refusal("spare VT.a:1", "expected a name without spaces, '.', ':' or '#', but found 'a:1'")
   expect_refusal(each("spare", "spare VT.a VT.b"), "write this line as: spare SERVER.INPUT")
+}
+
+test "a picture is named apart from sounds, and several outputs may show it" {
+  dump = read(
+    devices + """
+      picture MIC.a cam1 delay 4000
+      picture MIC.b cam1
+      sound MIC.a:1 commentary cam1 mono
+      cable MIC.a to RTR.in
+      route RTR.out from in
+      cable RTR.out to SH.in
+      pass SH.out from in delay 50000
+      cable SH.out to VT.a
+      """
+  )
+
+  (input, _) = dump.port_ids[Port { device: "VT", name: "a" }]
+  found = tracing.follow(dump.wiring, dump.settings, truck.picture_on(input))
+  expect found.outcome == :ends(:picture("cam1")) and found.delay == 54_321
+}
+
+test "an output has one picture, from the right kind of line" {
+  expect_refusal("picture MIC.a x\npicture MIC.a {each("x", "y")}", "MIC.a already has a picture")
+  expect_refusal(
+    "pass SH.a from b\npass SH.a from {each("b", "c")}",
+    "SH.a already passes a picture",
+  )
+  expect_refusal("picture SH.a x", "SH is a shuffler, not a source")
+  expect_refusal("pass RTR.a from b", "RTR is a router, not a shuffler")
+  expect_refusal("pass SH.a from a", "SH.a is an output, not an input")
+  expect_refusal("picture MIC.a silence", "a picture can't be named silence")
+  expect_refusal("picture MIC.a x 40", "write this line as: picture SOURCE.OUTPUT NAME [delay MS]")
+  expect_refusal("pass SH.a off", "write this line as: pass SHUFFLER.OUTPUT from INPUT [delay MS]")
+}
+
+test "a shuffle can't touch the picture" {
+  expect_refusal(
+    each("shuffle SH.a:picture off", "shuffle SH.a:1 from b:picture"),
+    "expected a channel number from 1 up, but found 'picture'",
+  )
 }
 
 test "a comment that ends in a lone CR doesn't swallow the next statement" {

@@ -80,7 +80,7 @@ pub fn find(dump: Dump, promise: Promise, trace: Trace) -> Fault? {
   match end {
     :missing_server => :missing_server
     :missing_input => if promise is :silence { :missing_input } else { :silence }
-    :no_cable | :switched_off | :unused_channel => :silence
+    :no_cable | :switched_off | :unused_channel | :picture(_) | :no_picture => :silence
     :sound(sound) => match promise {
       :sound(promised, _) if sound == promised => :out_of_step
       :sound(promised, _) if sound.name == promised.name => {

@@ -1,6 +1,6 @@
 // Reads the words that the dump and the sheet have in common.
 import printf
-import ./truck { Channel, Milliseconds, Side }
+import ./truck { Channel, ChannelNumber, Milliseconds, Side }
 
 // What's wrong with a line. The file's reader adds the line's number.
 pub data Mistake { message: Text }
@@ -25,8 +25,19 @@ pub fn read_name(word: Str) -> Text {
   word
 }
 
-pub fn read_channel(word: Str) -> Channel {
-  if word.to_int() is some(number) and Channel.of(number) is some(channel) { return channel }
+pub fn read_picture_name(word: Str) -> Text {
+  if word == silence {
+    fail Mistake { message: "a picture can't be named {silence}" }
+  }
+
+  read_name(word)
+}
+
+pub fn read_audio_channel(word: Str) -> Channel {
+  if word.to_int() is some(number) and ChannelNumber.of(number) is some(channel) {
+    return :audio(channel)
+  }
+
   fail expected("a channel number from 1 up", word)
 }
 
@@ -41,7 +52,7 @@ pub fn read_side(word: Str) -> Side {
 
 expect read_name("Kamera-Süd") == "Kamera-Süd"
 expect read_name(each("", "a.b", "a:b", "a b", "a#", "a\u{1b}[2J")) fails Mistake { .. }
-expect read_channel("16") == 16
-expect read_channel(each("0", "-1", "one", "")) fails Mistake { .. }
+expect read_audio_channel("16") == :audio(16)
+expect read_audio_channel(each("0", "-1", "one", "", "picture")) fails Mistake { .. }
 expect read_milliseconds("0") == 0
 expect read_milliseconds(each("-1", "1.5", "40ms", "9223372036854775808")) fails Mistake { .. }

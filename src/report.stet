@@ -210,10 +210,11 @@ fn path(wiring: Wiring, trace: Trace) -> Text {
   })
 
   steps.join(" <- ") + match trace.outcome {
-    :ends(:sound(_)) => ""
+    :ends(:sound(_) | :picture(_)) => ""
     :ends(:no_cable | :missing_input) => ", which has no cable"
     :ends(:switched_off) => ", which is switched off"
     :ends(:unused_channel) => ", which carries no sound"
+    :ends(:no_picture) => ", which carries no picture"
     :ends(:missing_server) => ", which isn't on a server in the dump"
     :loops_to(point) => " <- loops back to {point_name(wiring, point)}"
   }

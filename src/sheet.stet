@@ -2,8 +2,9 @@
 import csv
 import ./dump { Dump }
 import ./faults { keeps }
-import ./names { BadLine, Mistake, read_channel, read_milliseconds, read_name, read_side }
+import ./names { BadLine, Mistake, read_audio_channel, read_milliseconds, read_name, read_side }
 import ./truck { Channel, Milliseconds, Point, Port, Settings, Sound, Wiring }
+import ./wording { channel_name }
 
 // A sound is in step if its delay is no further from `delay` than `tolerance`.
 pub data Timing { delay: Milliseconds, tolerance: Milliseconds }
@@ -55,9 +56,11 @@ fn read_rows(text: Str, edit dump: Dump) -> List<Request> {
     {
       server = read_name(cell(rows, "server"))
       input = read_name(cell(rows, "input"))
-      channel = read_channel(cell(rows, "channel"))
+      channel = read_audio_channel(cell(rows, "channel"))
       if lines.get((server, input, channel)) is some(earlier) {
-        fail Mistake { message: "{server}.{input}:{channel} is already on line {earlier}" }
+        fail Mistake {
+          message: "{server}.{input}:{channel_name(channel)} is already on line {earlier}",
+        }
       }
 
       lines[(server, input, channel)] = rows.line

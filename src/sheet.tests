@@ -90,7 +90,7 @@ fn channels(text: Str) -> List<Text> {
   var truck = dump.read("server V")
   read(text, edit truck).map(request => {
     port = truck.wiring.ports[request.point.port]
-    "{port.device},{port.name},{request.point.channel}"
+    "{port.device},{port.name},{channel_name(request.point.channel)}"
   })
 }
 

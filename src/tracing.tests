@@ -1,4 +1,4 @@
-import ./truck { Channel, Feed, Port, PortId, Sound }
+import ./truck { ChannelNumber, Feed, Pass, Picture, Port, PortId, Sound }
 
 const crowd = Sound { name: "crowd", side: :mono }
 
@@ -14,9 +14,9 @@ fn unwired() -> Wiring {
   Wiring { ports: Socket.all.map(socket => Port { device: socket.name, name: "a" }) }
 }
 
-fn at(socket: Socket, channel: Channel) -> Point {
+fn at(socket: Socket, number: ChannelNumber) -> Point {
   wiring = unwired()
-  Point { port: PortId.at(wiring.ports, Int(socket)), channel }
+  Point { port: PortId.at(wiring.ports, Int(socket)), channel: :audio(number) }
 }
 
 fn chain() -> Wiring {
@@ -71,4 +71,26 @@ test "a path stops where it first comes back on itself" {
   // Passing the same port again on another channel isn't a loop.
   again = follow(wiring, picking(at(:shuffler_in, 2), 0), at(:server, 1))
   expect again.outcome == :ends(:switched_off)
+}
+
+fn picture_at(socket: Socket) -> Point { truck.picture_on(at(socket, 1).port) }
+
+test "a picture needs its source's line and its shuffler's, whose delays don't apply to sound" {
+  var wiring = chain()
+  settings = picking(at(:shuffler_in, 2), 50_000)
+  unpassed = follow(wiring, settings, picture_at(:server))
+  expect unpassed.outcome == :ends(:no_picture) and unpassed.steps.size == 2
+
+  wiring.passes[at(:shuffler_out, 1).port] = Pass {
+    input: at(:shuffler_in, 1).port,
+    delay: 600_000,
+  }
+
+  unlit = follow(wiring, settings, picture_at(:server))
+  expect unlit.outcome == :ends(:no_picture) and unlit.steps.size == 4
+
+  wiring.pictures[at(:microphone, 1).port] = Picture { name: "wide", delay: 7_000_000 }
+  found = follow(wiring, settings, picture_at(:server))
+  expect found.outcome == :ends(:picture("wide")) and found.delay == 7_604_321
+  expect found.settings(wiring) == [] and follow(wiring, settings, at(:server, 1)).delay == 54_321
 }
