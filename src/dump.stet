@@ -94,6 +94,10 @@ pub spec fn Dump.names(self, port: Port) -> Bool { @port_ids.has(port) }
 
 pub fn Dump.has_sound(self, sound: Sound) -> Bool { @wiring.sounds.any((_, made) => made == sound) }
 
+pub fn Dump.has_picture(self, name: Str) -> Bool {
+  @wiring.pictures.any((_, shown) => shown.name == name)
+}
+
 // Returns the input that a row of the sheet names. If the dump doesn't have it, a port is added
 // that's marked as missing, so that the row is still traced and reported.
 pub fn Dump.server_input(edit self, server: Str, input: Str) -> PortId {

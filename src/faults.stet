@@ -8,6 +8,8 @@ pub table Fault       | label: Str {
   missing_server      | "no such server"
   missing_input       | "no such input"
   feedback            | "loop"
+  no_picture          | "no picture"
+  wrong_picture       | "wrong picture"
   silence             | "silence"
   unwanted_commentary | "unwanted commentary"
   wrong_sound         | "wrong sound"
@@ -21,6 +23,7 @@ pub spec fn keeps(promise: Promise, end: End, delay: Int) -> Bool {
     :silence => end is :no_cable | :switched_off | :unused_channel
     :sound(promised, timing) => end == :sound(promised)
       and timing.delay - timing.tolerance <= delay <= timing.delay + timing.tolerance
+    :picture(name) => end == :picture(name)
   }
 }
 
@@ -66,6 +69,12 @@ pub fn find(dump: Dump, promise: Promise, trace: Trace) -> Fault? {
   claim (result == :silence)
     == (promise is :sound(_, _)
       and trace.outcome is :ends(:no_cable | :switched_off | :unused_channel | :missing_input))
+  claim (result == :wrong_picture)
+    == (trace.outcome is :ends(:picture(shown)) and promise != :picture(shown))
+  claim (result == :no_picture)
+    == (trace.outcome == :ends(:no_picture)
+      or (promise is :picture(_)
+        and trace.outcome is :ends(:no_cable | :switched_off | :unused_channel | :missing_input)))
   claim (result == :out_of_step)
     == (has_its_sound(promise, trace) and not is_correct(promise, trace))
   claim (result == :swapped_sides) == has_the_other_side(promise, trace)
@@ -79,8 +88,14 @@ pub fn find(dump: Dump, promise: Promise, trace: Trace) -> Fault? {
   if is_kept(promise, end, trace.delay) { return none }
   match end {
     :missing_server => :missing_server
-    :missing_input => if promise is :silence { :missing_input } else { :silence }
-    :no_cable | :switched_off | :unused_channel | :picture(_) | :no_picture => :silence
+    :missing_input if promise is :silence => :missing_input
+    :no_cable | :switched_off | :unused_channel | :missing_input => if promise is :picture(_) {
+      :no_picture
+    } else {
+      :silence
+    }
+    :no_picture => :no_picture
+    :picture(_) => :wrong_picture
     :sound(sound) => match promise {
       :sound(promised, _) if sound == promised => :out_of_step
       :sound(promised, _) if sound.name == promised.name => {
@@ -99,6 +114,7 @@ pub fn is_kept(promise: Promise, end: End, delay: i128) -> Bool {
     (:sound(promised, timing), :sound(heard)) => {
       heard == promised and (delay - timing.delay).abs() <= timing.tolerance
     }
+    (:picture(promised), :picture(shown)) => shown == promised
     _ => false
   }
 }

@@ -43,3 +43,16 @@ test "an input that the dump doesn't name is wrong, whatever was promised" {
   expect fault(:silence, :missing_input) == :missing_input
   expect fault(promised("cam1", :left), :missing_input) == :silence
 }
+
+test "a picture is correct at any delay, and its faults rank the same" {
+  expect fault(:picture("cam1"), :picture("cam1"), each(0, 9999)) is none
+  (end, expected) = each(
+    (End.picture("cam2"), Fault.wrong_picture),
+    (End.no_picture, Fault.no_picture),
+    (End.no_cable, Fault.no_picture),
+    (End.switched_off, Fault.no_picture),
+    (End.missing_input, Fault.no_picture),
+    (End.missing_server, Fault.missing_server),
+  )
+  expect fault(:picture("cam1"), end) == expected and distance(expected) == distance(:feedback)
+}

@@ -120,6 +120,44 @@ test "a # inside a word doesn't hide the cable's delay" with scenarios {
   )
 }
 
+test "a picture's path is shown as far as its loop or its end" with scenarios {
+  with_example(() => {
+    rows = ["VT,a", "VT,b", "VT,c", "VT,d", "EVS,a"].map(input => "{input},picture,cam1,,")
+    write_file("sheet", header + rows.join("\n"))
+    write_file(
+      "dump",
+      "server VT\nrouter R\nshuffler SH\nsource CAM\npicture CAM.out cam1\ncable SH.out to VT.a\n"
+        + "cable SH.out to SH.in\npass SH.out from in\ncable CAM.mic to VT.b\ncable R.out to VT.c",
+    )
+    expect run_command("sheet dump").stdout == """
+      PATHS
+      VT.a:picture  LOOP: no source; promised cam1
+          VT.a:picture <- SH.out:picture <- SH.in:picture <- loops back to SH.out:picture
+      VT.b:picture  NO PICTURE: no picture; promised cam1
+          VT.b:picture <- CAM.mic:picture, which carries no picture
+      VT.c:picture  NO PICTURE: no picture; promised cam1
+          VT.c:picture <- R.out:picture, which is switched off
+      VT.d:picture  NO PICTURE: no picture; promised cam1
+          VT.d:picture, which has no cable
+      EVS.a:picture  NO SUCH SERVER: no picture; promised cam1
+          EVS.a:picture, which isn't on a server in the dump
+
+      NO SAFE FIX FOUND
+      No free routes or shuffles were found to bring the picture cam1 here
+          VT.a:picture  LOOP: no source; promised cam1
+          VT.b:picture  NO PICTURE: no picture; promised cam1
+          VT.c:picture  NO PICTURE: no picture; promised cam1
+      VT.d has no cable
+          VT.d:picture  NO PICTURE: no picture; promised cam1
+      The dump has no server named EVS
+          EVS.a:picture  NO SUCH SERVER: no picture; promised cam1
+
+      Checked 5 channels: 5 wrong, of which the suggested changes fix 0.
+
+      """
+  })
+}
+
 test "a truck with nothing wrong exits with 0" with scenarios {
   with_example(() => {
     write_file("sheet", "{header}VT2,a,1,cam1,left,3")

@@ -9,6 +9,9 @@ pub data BadLine { line: Int, message: Text }
 // In the sheet, this stands where a sound's name would.
 pub const silence = "silence"
 
+// In the sheet, this stands where a channel's number would.
+pub const picture = "picture"
+
 pub fn quoted(word: Str) -> Text { "'{printf.replace_control_chars(word)}'" }
 
 pub fn expected(what: Str, found: Str) -> Mistake {

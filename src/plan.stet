@@ -6,7 +6,7 @@ import ./reach { Layout }
 import ./rework
 import ./safety { is_always_correct }
 import ./search { Repair }
-import ./sheet { Request }
+import ./sheet { Promise, Request }
 import ./tracing { follow }
 import ./truck { Setting, Settings }
 
@@ -108,8 +108,8 @@ fn repair_rows(
   has_progressed
 }
 
-// The worst come first, so that no delay is trimmed on a path that's about to be replaced. Channels
-// that should be silent come last, since switching things off would hide the real cause.
+// Pictures come first, and then the worst sounds, so that no delay is trimmed on a path that's
+// about to be replaced.
 fn wrong_rows(draft: Draft) -> List<Row> {
   var rows = List<Row>()
   for row in 0..draft.requests.size {
@@ -117,8 +117,15 @@ fn wrong_rows(draft: Draft) -> List<Row> {
   }
 
   rows.sorted_by(
-    row => (draft.requests[row].promise is :silence, -faults.distance(draft.fault(row)))
+    row => (precedence(draft.requests[row].promise), -faults.distance(draft.fault(row)))
   )
+}
+
+// Channels that should be silent come last, since switching things off would hide the real cause.
+table precedence(promise: Promise) -> Int {
+  :picture(_)  => 0
+  :sound(_, _) => 1
+  :silence     => 2
 }
 
 fn conflict_of(draft: Draft, repair: Repair) -> Conflict {

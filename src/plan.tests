@@ -15,6 +15,8 @@ const equipment = """
   sound SRC.two:2 camera cam2 right
   sound SRC.two:3 crowd crowd mono
   sound SRC.booth:1 commentary english mono
+  picture SRC.one cam1
+  picture SRC.two cam2
   cable SRC.one to RTR.one
   cable SRC.two to RTR.two
   cable SRC.booth to RTR.booth
@@ -186,4 +188,22 @@ test "a repair doesn't borrow the shuffler that another wrong channel needs" {
       "shuffle OWN.out:1 from in:2 delay 40",
       "shuffle UP.out:1 from in:1",
     ]
+}
+
+test "a picture gets a route before a sound on an earlier row" {
+  expect suggested("", "VT,a,1,cam1,left,0,0; VT,a,picture,cam2,,,")
+    == ["route RTR.a from two", "row 0: route RTR.a spoils [1]"]
+}
+
+test "a picture isn't fixed at the cost of a sound that's correct, or only late" {
+  expect suggested("route RTR.a from one", "VT,a,picture,cam2,,,; VT,a,1,cam1,left,{each(0, 9)},0")
+    == ["row 0: route RTR.a spoils [1]"]
+}
+
+test "a picture's detour goes through a pass, and never through a shuffle" {
+  settings = "source FAR; router HUB; picture FAR.out far; cable FAR.out to HUB.far; "
+    + "cable HUB.out to UP.hub; cable UP.hub-out to RTR.hub; shuffle UP.hub-out:1 off"
+  expect suggested(settings, "VT,a,picture,far,,,") == []
+  expect suggested("{settings}; pass UP.hub-out from hub", "VT,a,picture,far,,,").sorted()
+    == ["route HUB.out from far", "route RTR.a from hub"]
 }

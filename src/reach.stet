@@ -1,6 +1,8 @@
-// Works forward from a sound's sources, to find the points that carry it, then those that would
-// after one change, then after two, and so on.
-import ./truck { Channel, Choice, Point, PortId, Setting, Settings, Sound, Wiring, choice_for }
+// Works forward from the sources of a sound or a picture, to find the points that carry it, then
+// those that would after one change, then after two, and so on.
+import ./truck {
+  Channel, Choice, Point, PortId, Setting, Settings, Sound, Wiring, choice_for, picture_on,
+}
 
 // What a router or a shuffler can connect. Only inputs with a cable count, and only outputs that
 // the dump mentions, since nothing says which others exist.
@@ -47,7 +49,7 @@ pub fn selecting(settings: Settings, setting: Setting, input: Point) -> Choice {
   :one_channel(input, choice_for(settings, setting).delay())
 }
 
-// How the sound gets to a point.
+// How the sound or picture gets to a point.
 type Link = source | carried(from: Point) | switched(from: Point, setting: Setting)
 
 pub type Reach {
@@ -55,13 +57,37 @@ pub type Reach {
   pub readonly newest_inputs: List<Point> = [],
   links: Map<Point, Link> = Map(),
   routes: Map<PortId, List<PortId>> = Map(),  // the outputs that select each input
-  shuffles: Map<Point, List<Point>> = Map(),
+  shuffles: Map<Point, List<Point>> = Map(),  // the same for shuffles, and for passed pictures
 
   // A second way into a device leads nowhere new. A router has to be entered on each channel.
   entered: Set<(Text, Channel?)> = Set(),
 }
 
-pub fn Reach.new(layout: Layout, settings: Settings, sound: Sound) -> Reach {
+pub fn Reach.of_sound(layout: Layout, settings: Settings, sound: Sound) -> Reach {
+  var reach = Reach.unstarted(settings), sources = Map<Point, Link>()
+  for point, made in layout.wiring.sounds {
+    if made == sound { sources[point] = :source }
+  }
+
+  reach.spread(layout, sources)
+  reach
+}
+
+pub fn Reach.of_picture(layout: Layout, settings: Settings, name: Str) -> Reach {
+  var reach = Reach.unstarted(settings), sources = Map<Point, Link>()
+  for output, pass in layout.wiring.passes {
+    reach.shuffles.get_or_insert(picture_on(pass.input), []).push(picture_on(output))
+  }
+
+  for output, shown in layout.wiring.pictures {
+    if shown.name == name { sources[picture_on(output)] = :source }
+  }
+
+  reach.spread(layout, sources)
+  reach
+}
+
+fn Reach.unstarted(settings: Settings) -> Reach {
   var reach = Reach {}
   for setting, choice in settings {
     match (setting, choice) {
@@ -72,12 +98,6 @@ pub fn Reach.new(layout: Layout, settings: Settings, sound: Sound) -> Reach {
     }
   }
 
-  var sources = Map<Point, Link>()
-  for point, made in layout.wiring.sounds {
-    if made == sound { sources[point] = :source }
-  }
-
-  reach.spread(layout, sources)
   reach
 }
 
@@ -87,6 +107,7 @@ pub fn Reach.widen(edit self, layout: Layout, may_select: fn(Setting, Point) -> 
   for input in replace(edit @newest_inputs, []) {
     settings = layout.panel(input.port).settings
     first = settings.first() else continue
+    if first is :shuffle(_) and input.channel is :picture { continue }
     entry: (Text, Channel?) =
       (layout.device(input.port), if first is :route(_) { input.channel } else { none })
     if @entered.has(entry) { continue }
@@ -105,7 +126,7 @@ pub fn Reach.widen(edit self, layout: Layout, may_select: fn(Setting, Point) -> 
   @spread(layout, outputs)
 }
 
-// Returns the changes that bring the sound to a point that has been reached.
+// Returns the changes that bring the sound or picture to a point that has been reached.
 pub fn Reach.changes_to(self, settings: Settings, target: Point) -> Settings {
   var changes = Map<Setting, Choice>(), point = target
   loop {

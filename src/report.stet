@@ -144,14 +144,19 @@ fn obstacle(dump: Dump, finding: Finding, fault: Fault) -> Text {
     return "No delay setting on the path can make up the difference"
   }
 
-  :sound(sound, _) = finding.request.promise else return "No setting is on the path"
-  if not dump.has_sound(sound) { return "No source in the dump has {sound_name(sound)}" }
+  (wanted, is_in_dump) = match finding.request.promise {
+    :silence => return "No setting is on the path"
+    :sound(sound, _) => (sound_name(sound), dump.has_sound(sound))
+    :picture(name) => ("the picture {name}", dump.has_picture(name))
+  }
+
+  if not is_in_dump { return "No source in the dump has {wanted}" }
   if finding.trace.outcome is :ends(:no_cable | :missing_input)
       and finding.trace.steps.last() is some(last) {
     return "{port_name(wiring, last.point.port)} has no cable"
   }
 
-  "No free routes or shuffles were found to bring {sound_name(sound)} here"
+  "No free routes or shuffles were found to bring {wanted} here"
 }
 
 fn what_remains(problem: Problem) -> Text {
@@ -181,26 +186,32 @@ fn verdict(wiring: Wiring, finding: Finding) -> Text {
   claim result.starts_with("{name}  ok") == (finding.fault is none)
 
   channel = point_name(wiring, finding.request.point)
-  fault = finding.fault else return "{channel}  ok: {recorded(finding.trace)}"
+  fault = finding.fault else return "{channel}  ok: {recorded(finding)}"
   "{channel}  {complaint(fault, finding)}"
 }
 
 fn complaint(fault: Fault, finding: Finding) -> Text {
-  "{fault.label.upper_ascii()}: {recorded(finding.trace)}; promised {promised(finding.request.promise)}"
+  "{fault.label.upper_ascii()}: {recorded(finding)}; promised {promised(finding.request.promise)}"
 }
 
-fn recorded(trace: Trace) -> Text {
-  match trace.outcome {
-    :ends(:sound(sound)) => "{sound_name(sound)} at {trace.delay} ms"
-    :ends(_) => "no sound"
+fn recorded(finding: Finding) -> Text {
+  match finding.trace.outcome {
+    :ends(:sound(sound)) => "{sound_name(sound)} at {finding.trace.delay} ms"
+    :ends(:picture(name)) => "{name} at {finding.trace.delay} ms"
+    :ends(_) => if finding.request.promise is :picture(_) { "no picture" } else { "no sound" }
     :loops_to(_) => "no source"
   }
 }
 
 fn promised(promise: Promise) -> Text {
-  :sound(sound, timing) = promise else return "silence"
-  margin = if timing.tolerance == 0 { "" } else { " +/- {timing.tolerance}" }
-  "{sound_name(sound)} at {timing.delay}{margin} ms"
+  match promise {
+    :silence => "silence"
+    :picture(name) => name
+    :sound(sound, timing) => {
+      margin = if timing.tolerance == 0 { "" } else { " +/- {timing.tolerance}" }
+      "{sound_name(sound)} at {timing.delay}{margin} ms"
+    }
+  }
 }
 
 fn path(wiring: Wiring, trace: Trace) -> Text {

@@ -57,12 +57,16 @@ pub fn best_repair(
     consider(edit best, edit draft, changes, row, blamed)
   }
 
-  :sound(sound, _) = draft.requests[row].promise else return best
+  var reach = match draft.requests[row].promise {
+    :silence => return best
+    :sound(sound, _) => Reach.of_sound(layout, draft.settings, sound)
+    :picture(name) => Reach.of_picture(layout, draft.settings, name)
+  }
 
   // Each change on a detour has to leave correct channels correct. Any is tried on this channel's
   // own path, so that the report can name the setting that's in the way.
   own_settings = Set.of(draft.follow(row).settings(layout.wiring))
-  var reach = Reach(layout, draft.settings, sound), change_count = 1
+  var change_count = 1
   while not reach.newest_inputs.is_empty() {
     for changes in joining_changes(draft, layout, reach, steps) {
       consider(edit best, edit draft, changes, row, blamed)
@@ -99,7 +103,7 @@ fn blind_changes(layout: Layout, settings: Settings, steps: [Step]) -> List<Sett
   candidates
 }
 
-// Returns each way to switch the path onto an input that the sound has just reached.
+// Returns each way to switch the path onto an input that the sound or picture has just reached.
 fn joining_changes(draft: Draft, layout: Layout, reach: Reach, steps: [Step]) -> List<Settings> {
   var candidates = List<Settings>()
   for step in steps {

@@ -2,13 +2,15 @@
 import csv
 import ./dump { Dump }
 import ./faults { keeps }
-import ./names { BadLine, Mistake, read_audio_channel, read_milliseconds, read_name, read_side }
+import ./names {
+  BadLine, Mistake, read_audio_channel, read_milliseconds, read_name, read_picture_name, read_side,
+}
 import ./truck { Channel, Milliseconds, Point, Port, Settings, Sound, Wiring }
 import ./wording { channel_name }
 
 // A sound is in step if its delay is no further from `delay` than `tolerance`.
 pub data Timing { delay: Milliseconds, tolerance: Milliseconds }
-pub type Promise = silence | sound(Sound, Timing)
+pub type Promise = silence | sound(Sound, Timing) | picture(Text)
 pub data Request { point: Point, promise: Promise }
 
 const required_columns: List<Text> = ["server", "input", "channel", "sound", "side", "delay_ms"]
@@ -56,7 +58,7 @@ fn read_rows(text: Str, edit dump: Dump) -> List<Request> {
     {
       server = read_name(cell(rows, "server"))
       input = read_name(cell(rows, "input"))
-      channel = read_audio_channel(cell(rows, "channel"))
+      channel = read_channel(cell(rows, "channel"))
       if lines.get((server, input, channel)) is some(earlier) {
         fail Mistake {
           message: "{server}.{input}:{channel_name(channel)} is already on line {earlier}",
@@ -65,7 +67,7 @@ fn read_rows(text: Str, edit dump: Dump) -> List<Request> {
 
       lines[(server, input, channel)] = rows.line
       point = Point { port: dump.server_input(server, input), channel }
-      requests.push(Request { point, promise: read_promise(rows) })
+      requests.push(Request { point, promise: read_promise(rows, channel) })
     } catch mistake {
       fail BadLine { line: rows.line, message: mistake.message }
     }
@@ -79,7 +81,12 @@ fn read_rows(text: Str, edit dump: Dump) -> List<Request> {
   requests
 }
 
-fn read_promise(rows: csv.Reader) -> Promise {
+fn read_channel(word: Str) -> Channel {
+  if word == names.picture { :picture } else { read_audio_channel(word) }
+}
+
+fn read_promise(rows: csv.Reader, channel: Channel) -> Promise {
+  if channel is :picture { return :picture(read_picture_name(cell(rows, "sound"))) }
   name = read_name(cell(rows, "sound"))
   if name == names.silence { return :silence }
   side = cell(rows, "side")

@@ -17,6 +17,20 @@ test "a row promises a sound at a time, or silence" {
   ]
 }
 
+test "a picture row promises just a name, and an input has only one" {
+  expect promises(
+    "{header.trim()},tolerance_ms\nVT,a,picture,cam1,up,soon,-1\nVT,b,picture,cam1,,,"
+  ) == [:picture("cam1"), :picture("cam1")]
+  expect promises(
+    "{header}VT,a,picture,cam1,,\nVT,a,1,silence,,\nVT,a,picture,cam1,,"
+  ) fails BadLine { line: 4, message: "VT.a:picture is already on line 2" }
+
+  expect promises("{header}VT,a,picture,silence,,") fails BadLine {
+    line: 2,
+    message: "a picture can't be named silence",
+  }
+}
+
 test "a spreadsheet's export is read as it comes" {
   text = "\u{feff}Notes;Server;Input;Channel;Sound;Side; Delay_ms;Tolerance_ms\r\n"
     + ";;;;;;;\r\n\"wide; high\"; VT ;a;1;cam1;right;40;2\r\n"

@@ -1,4 +1,5 @@
 // Writes sounds, points and settings as the dump does.
+import ./names
 import ./truck { Channel, Choice, Point, PortId, Setting, Sound, Wiring }
 
 pub fn sound_name(sound: Sound) -> Text {
@@ -6,7 +7,7 @@ pub fn sound_name(sound: Sound) -> Text {
 }
 
 pub fn channel_name(channel: Channel) -> Text {
-  if channel is :audio(number) { "{number}" } else { "picture" }
+  if channel is :audio(number) { "{number}" } else { names.picture }
 }
 
 pub fn port_name(wiring: Wiring, id: PortId) -> Text {
