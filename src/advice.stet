@@ -2,16 +2,16 @@
 import ./dump { Dump }
 import ./faults { Fault, is_correct, is_no_worse }
 import ./plan { Conflict, Plan }
+import ./recording { Recording, is_recorded, record }
 import ./rework { usual_work }
 import ./safety { is_always_correct, is_mixture }
 import ./sheet { Request }
-import ./tracing { Trace, is_path }
 import ./truck { Change, Setting, Settings, choice_for }
 
 part proofs/advice
 
 // What one row of the sheet records.
-pub data Finding { request: Request, trace: Trace, fault: Fault? }
+pub data Finding { request: Request, recording: Recording, fault: Fault? }
 
 // A wrong channel, now and after the changes that it needs, which are those that it's listed under.
 pub data Problem { now: Finding, planned: Finding, needs: List<Setting>, conflict: Conflict? }
@@ -24,9 +24,9 @@ pub type Advice {
 
 // True if the finding is what its row records with these settings.
 pub spec fn is_true(finding: Finding, dump: Dump, settings: Settings) -> Bool {
-  is_path(dump.wiring, settings, finding.request.point, finding.trace)
-    and finding.fault == faults.find(dump, finding.request.promise, finding.trace)
-    and (finding.fault is none) == is_correct(finding.request.promise, finding.trace)
+  is_recorded(dump.wiring, settings, finding.request, finding.recording)
+    and finding.fault == faults.find(dump, finding.request.promise, finding.recording)
+    and (finding.fault is none) == is_correct(finding.request.promise, finding.recording)
 }
 
 // True if an engineer gets these settings by making some of the changes, or all, or none.
@@ -40,10 +40,10 @@ pub spec fn is_reached_by_some(changes: [Change], dump: Dump, settings: Settings
 
 pub spec fn is_never_spoiled(request: Request, dump: Dump, changes: [Change]) -> Bool {
   every settings: Settings {
-    every trace: Trace {
+    every recording: Recording {
       if is_reached_by_some(changes, dump, settings)
-          and is_path(dump.wiring, settings, request.point, trace) {
-        is_correct(request.promise, trace)
+          and is_recorded(dump.wiring, settings, request, recording) {
+        is_correct(request.promise, recording)
       }
     }
   }
@@ -81,7 +81,7 @@ pub fn Advice.new(dump: Dump, requests: [Request], work_allowed: Int = usual_wor
   claim every problem in result.problems { problem.planned.request == problem.now.request }
   claim every problem in result.problems { ends_up_as_planned(problem, dump, result.changes) }
   claim every problem in result.problems {
-    is_no_worse(problem.now.request.promise, problem.now.trace, problem.planned.trace)
+    is_no_worse(problem.now.request.promise, problem.now.recording, problem.planned.recording)
   }
 
   // No setting is changed twice, or to what it already is, or without a wrong channel under it.
@@ -104,9 +104,8 @@ pub fn Advice.new(dump: Dump, requests: [Request], work_allowed: Int = usual_wor
   // Each problem is about one of the rows, which were all checked. This step saves a long search.
   prove every problem in problems {
     requests.has(problem.now.request)
-      and problem.now.trace == tracing.follow(dump.wiring, dump.settings, problem.now.request.point)
-      and problem.planned.trace
-        == tracing.follow(dump.wiring, chosen.settings, problem.now.request.point)
+      and problem.now.recording == record(dump.wiring, dump.settings, problem.now.request)
+      and problem.planned.recording == record(dump.wiring, chosen.settings, problem.now.request)
   }
 
   prove every problem in problems { ends_up_as_planned(problem, dump, changes) } by {
@@ -117,8 +116,8 @@ pub fn Advice.new(dump: Dump, requests: [Request], work_allowed: Int = usual_wor
 }
 
 fn examine(dump: Dump, settings: Settings, request: Request) -> Finding {
-  trace = tracing.follow(dump.wiring, settings, request.point)
-  Finding { request, trace, fault: faults.find(dump, request.promise, trace) }
+  recording = record(dump.wiring, settings, request)
+  Finding { request, recording, fault: faults.find(dump, request.promise, recording) }
 }
 
 fn problems_in(dump: Dump, plan: Plan, findings: [Finding]) -> List<Problem> {
@@ -128,26 +127,27 @@ fn problems_in(dump: Dump, plan: Plan, findings: [Finding]) -> List<Problem> {
       and problem.planned.request == problem.now.request
       and problem.planned == examine(dump, plan.settings, problem.now.request)
       and is_true(problem.planned, dump, plan.settings)
-      and are_all_changes_on(problem.planned.trace, problem.needs, dump, plan.settings)
+      and are_all_changes_on(problem.planned.recording, problem.needs, dump, plan.settings)
   }
 
   var problems = List<Problem>()
   for row, now in findings {
     if now.fault is none { continue }
     planned = examine(dump, plan.settings, now.request)
-    needs = changed_on(dump, plan.settings, planned.trace)
+    needs = changed_on(dump, plan.settings, planned.recording)
     problems.push(Problem { now, planned, needs, conflict: plan.conflicts.get(row) })
   }
 
   problems
 }
 
-// Returns the settings on a path that differ from the dump's, each once.
-fn changed_on(dump: Dump, settings: Settings, trace: Trace) -> List<Setting> {
-  claim are_all_changes_on(trace, result, dump, settings)
+// Returns the settings that differ from the dump's, on a row's path and then on its picture's, each
+// once.
+fn changed_on(dump: Dump, settings: Settings, recording: Recording) -> List<Setting> {
+  claim are_all_changes_on(recording, result, dump, settings)
 
   var changed = List<Setting>()
-  for step in trace.steps {
+  for step in recording.steps() {
     setting = dump.wiring.setting_at(step.point) else continue
     if choice_for(settings, setting) != choice_for(dump.settings, setting) {
       changed.push_unique(setting)

@@ -2,10 +2,10 @@
 import graph
 import ./dump { Dump }
 import ./faults { Fault }
+import ./recording { Recording, record }
 import ./safety
 import ./sheet { Request }
-import ./tracing { Trace }
-import ./truck { Choice, Point, Setting, Settings }
+import ./truck { Choice, Point, Setting, Settings, picture_on }
 
 // A row's position in the sheet's requests.
 pub type Row = Int
@@ -49,7 +49,9 @@ pub fn Draft.new(dump: Dump, requests: [Request]) -> Draft {
 
 pub fn Draft.fault(self, row: Row) -> Fault? { @statuses[row].fault }
 
-pub fn Draft.has_its_sound(self, row: Row) -> Bool { @fault(row) is none | some(:out_of_step) }
+pub fn Draft.has_its_sound(self, row: Row) -> Bool {
+  @fault(row) is none | some(:out_of_step | :not_timed)
+}
 
 pub fn Draft.is_worse_than_in_dump(self, row: Row) -> Bool {
   faults.distance(@fault(row)) > faults.distance(@statuses[row].dump_fault)
@@ -108,17 +110,15 @@ pub fn Draft.serves_wrong_row(self, setting: Setting) -> Bool {
     and rows.any(row => @fault(row) is not none and not @is_open(row))
 }
 
-pub fn Draft.follow(self, row: Row) -> Trace {
-  tracing.follow(@dump.wiring, @settings, @requests[row].point)
-}
+pub fn Draft.follow(self, row: Row) -> Recording { record(@dump.wiring, @settings, @requests[row]) }
 
-// Returns the path that a row would have after these changes.
-pub fn Draft.preview(edit self, changes: Settings, row: Row) -> Trace {
+// Returns what a row would record after these changes.
+pub fn Draft.preview(edit self, changes: Settings, row: Row) -> Recording {
   undo = @swap_in(changes)
-  trace = @follow(row)
-  @work += trace.steps.size
+  recording = @follow(row)
+  @work += recording.step_count()
   _ = @swap_in(undo)
-  trace
+  recording
 }
 
 // A change spoils a row if it leaves it further from its promise, whether or not it was correct. An
@@ -198,9 +198,9 @@ fn Draft.swap_in(edit self, changes: Settings) -> Settings {
 fn Draft.was_correct(self, row: Row) -> Bool { @statuses[row].dump_fault is none }
 
 fn Draft.judge(edit self, row: Row) -> Fault? {
-  trace = @follow(row)
-  @work += trace.steps.size
-  faults.find(@dump, @requests[row].promise, trace)
+  recording = @follow(row)
+  @work += recording.step_count()
+  faults.find(@dump, @requests[row].promise, recording)
 }
 
 fn Draft.stays_correct(self, row: Row) -> Bool {
@@ -227,7 +227,9 @@ fn Draft.refresh(edit self, row: Row) {
 // A row that was correct also has to survive a plan that's only partly carried out, so it uses
 // every point that some mixture of the old and new settings would lead it to.
 fn Draft.points_in_use(self, row: Row) -> Set<Point> {
-  graph.reachable([@requests[row].point], point => {
+  var starts: List<Point> = [@requests[row].point]
+  if @requests[row].promise.timed_by() is not none { starts.push(picture_on(starts[0].port)) }
+  graph.reachable(starts, point => {
     var upstream = List<Point>()
     if @dump.wiring.hop(@settings, point).upstream is :from(next) { upstream.push(next) }
     if @was_correct(row) and @dump.wiring.hop(@dump.settings, point).upstream is :from(next) {

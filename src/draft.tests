@@ -31,7 +31,7 @@ test "trying a change says what it fixes and spoils, and leaves the draft as it 
   expect draft.effect_of(selecting("two"))
     == Effect { fixed_count: 1, improved_count: 1, moved_count }
   expect draft.effect_of(selecting("spare")).spoiled == [1]
-  expect draft.preview(selecting("spare"), 1).outcome == :ends(:unused_channel)
+  expect draft.preview(selecting("spare"), 1).trace.outcome == :ends(:unused_channel)
   expect draft.settings == job.settings and draft.fault(0) == :wrong_sound
 }
 

@@ -1,15 +1,18 @@
 import ./sheet { Timing }
+import ./tracing { Trace }
 import ./truck { Sound }
 
-fn fault(promise: Promise, end: End, delay: Int = 40) -> Fault? {
+fn fault(promise: Promise, end: End, delay: Int = 40, picture: Trace? = none) -> Fault? {
   booth = dump.read(
     "source BOX\nsound BOX.a:1 commentary english mono\nsound BOX.a:2 commentary welsh mono"
   )
-  find(booth, promise, Trace { steps: [], outcome: :ends(end), delay })
+  find(booth, promise, Recording { trace: ending(end, delay), picture })
 }
 
+fn ending(end: End, delay: Int) -> Trace { Trace { steps: [], outcome: :ends(end), delay } }
+
 fn promised(name: Str, side: Side) -> Promise {
-  :sound(Sound { name, side }, Timing { delay: 40, tolerance: 2 })
+  :sound(Sound { name, side }, Timing { due: :at(40), tolerance: 2 })
 }
 
 fn heard(name: Str, side: Side) -> End { :sound(Sound { name, side }) }
@@ -55,4 +58,17 @@ test "a picture is correct at any delay, and its faults rank the same" {
     (End.missing_server, Fault.missing_server),
   )
   expect fault(:picture("cam1"), end) == expected and distance(expected) == distance(:feedback)
+}
+
+test "a sound is measured against the promised picture, and no other" {
+  crowd = Sound { name: "crowd", side: :left }
+  promise = Promise.sound(crowd, Timing { due: :with_picture("cam1"), tolerance: 2 })
+  right = ending(:picture("cam1"), 80)
+  expect fault(promise, :sound(crowd), each(78..=82), right) is none
+  expect fault(promise, :sound(crowd), each(77, 83), right) == :out_of_step
+
+  wrong = ending(each(End.picture("cam2"), End.no_picture), 80)
+  expect fault(promise, :sound(crowd), 80, wrong) == :not_timed
+  expect fault(promise, heard("crowd", :right), 80, wrong) == :swapped_sides
+  expect distance(:not_timed) == distance(:out_of_step)
 }

@@ -120,6 +120,33 @@ test "a # inside a word doesn't hide the cable's delay" with scenarios {
   )
 }
 
+test "sound is in step with a picture that's delayed on its way" with scenarios {
+  expect_report("pictures-correct", exit_code: 0)
+}
+
+test "the wrong camera is found, and delays aim at the right one's picture" with scenarios {
+  expect_report(each("wrong-picture", "slower-camera"))
+}
+
+test "a picture isn't moved from under a sound that's in step with it" with scenarios {
+  expect_report("synchronizer-in-use")
+}
+
+test "a right picture isn't taken away to fetch the crowd" with scenarios {
+  expect_report("picture-or-crowd")
+}
+
+test "a sound that's left not timed goes under its picture's heading" with scenarios {
+  expect_report("pictures-without-fixes")
+}
+
+test "a sound can't be timed by a picture that has no row" with scenarios {
+  expect_result(
+    "no-picture-row",
+    refusal("sheet:6: this row is timed by the picture, but VT.b has no picture row"),
+  )
+}
+
 test "a picture's path is shown as far as its loop or its end" with scenarios {
   with_example(() => {
     rows = ["VT,a", "VT,b", "VT,c", "VT,d", "EVS,a"].map(input => "{input},picture,cam1,,")

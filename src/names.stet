@@ -9,7 +9,7 @@ pub data BadLine { line: Int, message: Text }
 // In the sheet, this stands where a sound's name would.
 pub const silence = "silence"
 
-// In the sheet, this stands where a channel's number would.
+// In the sheet, this stands where a channel's number or a delay would.
 pub const picture = "picture"
 
 pub fn quoted(word: Str) -> Text { "'{printf.replace_control_chars(word)}'" }

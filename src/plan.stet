@@ -3,11 +3,11 @@ import ./draft { Draft, Row }
 import ./dump { Dump }
 import ./faults { is_correct, is_no_worse }
 import ./reach { Layout }
+import ./recording { record }
 import ./rework
 import ./safety { is_always_correct }
 import ./search { Repair }
 import ./sheet { Promise, Request }
-import ./tracing { follow }
 import ./truck { Setting, Settings }
 
 // The setting that would fix a channel, and the rows that changing it would spoil.
@@ -21,7 +21,7 @@ pub type Plan {
 pub fn make(dump: Dump, requests: [Request], work_allowed: Int = rework.usual_work) -> Plan {
   // A channel that was correct stays correct, whichever of the changes are made.
   claim every request in requests {
-    if is_correct(request.promise, follow(dump.wiring, dump.settings, request.point)) {
+    if is_correct(request.promise, record(dump.wiring, dump.settings, request)) {
       is_always_correct(dump.wiring, dump.settings, result.settings, request)
     }
   }
@@ -30,8 +30,8 @@ pub fn make(dump: Dump, requests: [Request], work_allowed: Int = rework.usual_wo
   claim every request in requests {
     is_no_worse(
       request.promise,
-      follow(dump.wiring, dump.settings, request.point),
-      follow(dump.wiring, result.settings, request.point),
+      record(dump.wiring, dump.settings, request),
+      record(dump.wiring, result.settings, request),
     )
   }
 

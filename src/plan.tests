@@ -207,3 +207,22 @@ test "a picture's detour goes through a pass, and never through a shuffle" {
   expect suggested("{settings}; pass UP.hub-out from hub", "VT,a,picture,far,,,").sorted()
     == ["route HUB.out from far", "route RTR.a from hub"]
 }
+
+// Input b gets the router's picture through both shufflers, with these delays.
+fn passed(up: Int, down: Int) -> Text {
+  "pass UP.out from in delay {up}; pass DOWN.b from in delay {down}"
+}
+
+test "a picture that's later than the largest delay is met by several shuffles" {
+  most = Int.max_value()
+  rows = "VT,b,picture,cam1,,,; VT,b,1,cam1,left,picture,0"
+  expect suggested("{delayed(0, 0)}; {passed(most, 7)}", rows)
+    == ["shuffle UP.out:1 from in:1 delay 7", "shuffle DOWN.b:1 from in:1 delay {most}"]
+}
+
+test "the right sound is suggested, with its delay left alone, though its picture can't be fixed" {
+  expect suggested(
+    "{both_servers.replace("DOWN.b:1 from in:1", "DOWN.b:1 from in:1 delay 9")}; {passed(40, 0)}",
+    "VT,b,picture,cam9,,,; VT,b,1,cam1,left,picture,0",
+  ) == ["shuffle DOWN.b:1 from in:2 delay 9"]
+}

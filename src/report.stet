@@ -2,9 +2,8 @@
 import ./advice { Advice, Finding, Problem }
 import ./dump { Dump }
 import ./faults { Fault }
-import ./sheet { Promise }
 import ./tracing { Trace }
-import ./truck { Change, Setting, Wiring, choice_for }
+import ./truck { Change, Setting, Wiring, choice_for, picture_on }
 import ./wording { point_name, port_name, setting_line, setting_name, sound_name }
 
 pub fn write(dump: Dump, advice: Advice) -> Text {
@@ -36,12 +35,12 @@ fn paths_section(wiring: Wiring, findings: [Finding]) -> Text {
   // Each row is here once, in the sheet's order, with its own path.
   claim result.bytes
     == "PATHS\n".bytes + findings.flat_map(
-      finding => "{verdict(wiring, finding)}\n    {path(wiring, finding.trace)}\n".bytes
+      finding => "{verdict(wiring, finding)}\n    {path(wiring, finding.recording.trace)}\n".bytes
     )
 
   var text = "PATHS\n"
   for finding in findings {
-    text.add("{verdict(wiring, finding)}\n    {path(wiring, finding.trace)}\n")
+    text.add("{verdict(wiring, finding)}\n    {path(wiring, finding.recording.trace)}\n")
   }
 
   text
@@ -111,14 +110,10 @@ fn unfixed_section(dump: Dump, advice: Advice) -> Text {
   var groups = Map<Text, Text>()
   for problem in advice.problems {
     fault = problem.planned.fault else continue
-    heading = match problem.conflict {
-      some(shared) => "{setting_title(dump, shared.setting)} is shared with other channels"
-      none => obstacle(dump, problem.planned, fault)
-    }
-
-    edit lines = groups.get_or_insert(heading, "")
+    cause = if fault == :not_timed { picture_problem(advice, problem) } else { problem }
+    edit lines = groups.get_or_insert(unfixed_heading(dump, cause), "")
     lines.add("    {verdict(dump.wiring, problem.now)}\n{what_remains(problem)}")
-    if problem.conflict is some(shared) {
+    if fault != :not_timed and problem.conflict is some(shared) {
       spoiled =
         shared.spoiled.map(row => point_name(dump.wiring, advice.findings[row].request.point))
       lines.add("        fixing it there could spoil {spoiled.join(", ")}\n")
@@ -129,9 +124,22 @@ fn unfixed_section(dump: Dump, advice: Advice) -> Text {
   "\nNO SAFE FIX FOUND\n" + groups.map((heading, lines) => "{heading}\n{lines}").join("")
 }
 
+fn picture_problem(advice: Advice, sound: Problem) -> read Problem {
+  picture = picture_on(sound.now.request.point.port)
+  advice.problems.first_where(problem => problem.now.request.point == picture)
+    else panic("a sound is only left not timed if its picture row is wrong")
+}
+
+fn unfixed_heading(dump: Dump, problem: Problem) -> Text {
+  match problem.conflict {
+    some(shared) => "{setting_title(dump, shared.setting)} is shared with other channels"
+    none => obstacle(dump, problem.planned)
+  }
+}
+
 // Says why a channel is left wrong, when no other channel stands in its way.
-fn obstacle(dump: Dump, finding: Finding, fault: Fault) -> Text {
-  wiring = dump.wiring
+fn obstacle(dump: Dump, finding: Finding) -> Text {
+  (wiring, fault) = (dump.wiring, finding.fault)
   if fault == :missing_server {
     return "The dump has no server named {wiring.ports[finding.request.point.port].device}"
   }
@@ -151,8 +159,8 @@ fn obstacle(dump: Dump, finding: Finding, fault: Fault) -> Text {
   }
 
   if not is_in_dump { return "No source in the dump has {wanted}" }
-  if finding.trace.outcome is :ends(:no_cable | :missing_input)
-      and finding.trace.steps.last() is some(last) {
+  if finding.recording.trace.outcome is :ends(:no_cable | :missing_input)
+      and finding.recording.trace.steps.last() is some(last) {
     return "{port_name(wiring, last.point.port)} has no cable"
   }
 
@@ -191,25 +199,29 @@ fn verdict(wiring: Wiring, finding: Finding) -> Text {
 }
 
 fn complaint(fault: Fault, finding: Finding) -> Text {
-  "{fault.label.upper_ascii()}: {recorded(finding)}; promised {promised(finding.request.promise)}"
+  "{fault.label.upper_ascii()}: {recorded(finding)}; promised {promised(finding)}"
 }
 
 fn recorded(finding: Finding) -> Text {
-  match finding.trace.outcome {
-    :ends(:sound(sound)) => "{sound_name(sound)} at {finding.trace.delay} ms"
-    :ends(:picture(name)) => "{name} at {finding.trace.delay} ms"
+  match finding.recording.trace.outcome {
+    :ends(:sound(sound)) => "{sound_name(sound)} at {finding.recording.trace.delay} ms"
+    :ends(:picture(name)) => "{name} at {finding.recording.trace.delay} ms"
     :ends(_) => if finding.request.promise is :picture(_) { "no picture" } else { "no sound" }
     :loops_to(_) => "no source"
   }
 }
 
-fn promised(promise: Promise) -> Text {
+fn promised(finding: Finding) -> Text {
+  promise = finding.request.promise
   match promise {
     :silence => "silence"
     :picture(name) => name
     :sound(sound, timing) => {
       margin = if timing.tolerance == 0 { "" } else { " +/- {timing.tolerance}" }
-      "{sound_name(sound)} at {timing.delay}{margin} ms"
+      name = sound_name(sound)
+        + if timing.due is :with_picture(_) { " with the picture" } else { "" }
+      due = faults.due_delay(promise, finding.recording) else return name
+      "{name} at {due}{margin} ms"
     }
   }
 }

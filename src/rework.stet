@@ -2,6 +2,7 @@
 // the way of others. Each trial repairs one row anew or exchanges two routes, and then repairs
 // whatever that disturbs.
 import ./draft { Draft, Row }
+import ./faults
 import ./reach { Layout }
 import ./search
 import ./truck { PortId, Setting, choice_for }
@@ -24,9 +25,9 @@ Score is Ordered
 fn score(draft: Draft, rows: [Row]) -> Score {
   var depths = Map<Setting, Int>(), exact = Set<Setting>()
   for row in rows {
-    trace = draft.follow(row)
-    is_exact = draft.requests[row].promise is :sound(_, due) and trace.delay == due.delay
-    for depth, setting in trace.settings(draft.dump.wiring) {
+    recording = draft.follow(row)
+    is_exact = faults.due_delay(draft.requests[row].promise, recording) == recording.trace.delay
+    for depth, setting in recording.trace.settings(draft.dump.wiring) {
       if not draft.is_changed(setting) { continue }
       depths[setting] = min(depth, depths.get(setting) else depth)
       if is_exact { exact.add(setting) }
@@ -123,7 +124,7 @@ fn keep_if_better(
 fn suspects(edit draft: Draft, row: Row) -> Map<Setting, List<Setting>> {
   var found = Map<Setting, List<Setting>>(), withdrawn = List<Setting>()
   loop {
-    path = draft.preview(draft.as_in_dump(withdrawn), row).settings(draft.dump.wiring)
+    path = draft.preview(draft.as_in_dump(withdrawn), row).trace.settings(draft.dump.wiring)
     furthest =
       path.find_last_where(setting => draft.is_changed(setting) and not withdrawn.has(setting))
     first = if furthest is some(index) { index + 1 } else { 0 }

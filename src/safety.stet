@@ -2,15 +2,24 @@
 // correct channel has to stay correct under every mixture of the old settings and the new.
 import ./dump { Dump }
 import ./faults { is_correct, is_kept, is_no_worse, keeps }
+import ./recording { Recording, is_recorded, record }
 import ./sheet { Promise, Request }
-import ./tracing { Trace, follow, is_path }
-import ./truck { End, Hop, Point, Setting, Settings, Wiring, choice_for }
+import ./tracing { Trace, is_path }
+import ./truck { End, Hop, Point, Setting, Settings, Wiring, choice_for, picture_on }
 
 part proofs/safety
 
 // How far a path has been followed, and which changes it took to be made or skipped on the way. It
 // has to keep to those, since it can come back to a route on another channel.
-type Position { point: Point, delay: i128, made: List<Setting> = [], skipped: List<Setting> = [] }
+type Position {
+  point: Point?,  // none once the path has ended
+  delay: i128 = 0,
+  made: List<Setting> = [],
+  skipped: List<Setting> = [],
+}
+
+// What every path has to end in.
+type Goal { promise: Promise, picture_delay: i128? = none }
 
 pub spec fn is_mixture(mixed: Settings, before: Settings, after: Settings) -> Bool {
   every setting: Setting {
@@ -26,9 +35,9 @@ pub spec fn is_always_correct(
   request: Request,
 ) -> Bool {
   every mixed: Settings {
-    every trace: Trace {
-      if is_mixture(mixed, before, after) and is_path(wiring, mixed, request.point, trace) {
-        is_correct(request.promise, trace)
+    every recording: Recording {
+      if is_mixture(mixed, before, after) and is_recorded(wiring, mixed, request, recording) {
+        is_correct(request.promise, recording)
       }
     }
   }
@@ -38,15 +47,15 @@ pub spec fn is_always_correct(
 pub fn spoils_nothing(dump: Dump, requests: [Request], after: Settings) -> Bool {
   claim if result {
     every request in requests {
-      if is_correct(request.promise, follow(dump.wiring, dump.settings, request.point)) {
+      if is_correct(request.promise, record(dump.wiring, dump.settings, request)) {
         is_always_correct(dump.wiring, dump.settings, after, request)
       }
     }
   }
 
   for request in requests {
-    trace = follow(dump.wiring, dump.settings, request.point)
-    if faults.find(dump, request.promise, trace) is not none { continue }
+    recording = record(dump.wiring, dump.settings, request)
+    if faults.find(dump, request.promise, recording) is not none { continue }
     if not stays_correct(dump.wiring, dump.settings, after, request) { return false }
   }
 
@@ -58,8 +67,8 @@ pub fn worsens_nothing(dump: Dump, requests: [Request], after: Settings) -> Bool
   claim result == every request in requests {
     is_no_worse(
       request.promise,
-      follow(dump.wiring, dump.settings, request.point),
-      follow(dump.wiring, after, request.point),
+      record(dump.wiring, dump.settings, request),
+      record(dump.wiring, after, request),
     )
   }
 
@@ -67,45 +76,76 @@ pub fn worsens_nothing(dump: Dump, requests: [Request], after: Settings) -> Bool
 }
 
 fn distance(dump: Dump, settings: Settings, request: Request) -> Int {
-  faults.distance(faults.find(dump, request.promise, follow(dump.wiring, settings, request.point)))
+  faults.distance(faults.find(dump, request.promise, record(dump.wiring, settings, request)))
 }
 
-// Follows all the paths that the channel could take, side by side, one hop in each round. Only a
-// change on the way forks a path, so there are few.
 pub fn stays_correct(wiring: Wiring, before: Settings, after: Settings, request: Request) -> Bool {
   claim if result { is_always_correct(wiring, before, after, request) }
 
-  var positions = Set<Position>(), points = Set<Point>(), rounds = 0
-  positions.add(Position { point: request.point, delay: 0 })
-  while not positions.is_empty() {
-    // Every mixture's path is at one of these positions, or has already kept the promise.
-    invariant rounds >= 0 and covers_all(wiring, before, after, request, rounds, positions)
+  Request { point, promise } = request
+  name = promise.timed_by()
+    else return follow_all(wiring, before, after, Goal { promise }, Position { point }) is not none
 
-    for position in positions { points.add(position.point) }
-    if rounds >= points.size { return false }  // Some path has come to a point twice, so it loops.
-    next = advance(wiring, before, after, request.promise, positions) else return false
-    proof all_stay_covered(wiring, before, after, request, rounds, positions, next)
+  // The sound goes by the changes that its picture took to be made or skipped, so a route that
+  // delays them both is safe.
+  start = Position { point: picture_on(point.port) }
+  pictures =
+    follow_all(wiring, before, after, Goal { promise: :picture(name) }, start) else return false
+  for picture in take pictures {
+    goal = Goal { promise, picture_delay: picture.delay }
+    sound = Position { ..picture, point, delay: 0 }
+    if follow_all(wiring, before, after, goal, sound) is none { return false }
+  }
+
+  true
+}
+
+// Follows all the paths that a channel could take, side by side, one hop in each round. Only a
+// change on the way forks a path, so there are few. Returns their ends, if they all meet the goal.
+fn follow_all(
+  wiring: Wiring,
+  before: Settings,
+  after: Settings,
+  goal: Goal,
+  start: Position,
+) -> Set<Position>? {
+  require start.point is not none and start.delay == 0
+  claim if result is some(ends) { are_all_ends(wiring, before, after, goal, start, ends) }
+
+  var positions = Set<Position>(), points = Set<Point>(), rounds = 0
+  positions.add(start)
+  while positions.any(position => position.point is not none) {
+    // Every mixture's path is at one of these positions.
+    invariant rounds >= 0 and covers_all(wiring, before, after, goal, start, rounds, positions)
+
+    for position in positions {
+      if position.point is some(point) { points.add(point) }
+    }
+
+    if rounds >= points.size { return none }  // Some path has come to a point twice, so it loops.
+    next = try advance(wiring, before, after, goal, positions)
+    proof all_stay_covered(wiring, before, after, goal, start, rounds, positions, next)
     positions = next
     rounds += 1
   }
 
-  proof all_have_ended(wiring, before, after, request, rounds, positions)
-  true
+  proof all_have_ended(wiring, before, after, goal, start, rounds, positions)
+  positions
 }
 
-// Returns none if a path ends in this round without keeping the promise.
+// Returns none if a path ends in this round without meeting the goal.
 fn advance(
   wiring: Wiring,
   before: Settings,
   after: Settings,
-  promise: Promise,
+  goal: Goal,
   positions: Set<Position>,
 ) -> Set<Position>? {
-  claim if result is some(reached) { leads_to(wiring, before, after, promise, positions, reached) }
+  claim if result is some(reached) { leads_to(wiring, before, after, goal, positions, reached) }
 
   var next = Set<Position>()
   for position in positions {
-    if not branch(edit next, wiring, before, after, promise, position) { return none }
+    if not branch(edit next, wiring, before, after, goal, position) { return none }
   }
 
   next
@@ -117,32 +157,40 @@ fn branch(
   wiring: Wiring,
   before: Settings,
   after: Settings,
-  promise: Promise,
+  goal: Goal,
   position: Position,
 ) -> Bool {
   claim every earlier in old next { next.has(earlier) }
-  claim if result { is_advanced(wiring, before, after, promise, position, next) }
+  claim if result { is_advanced(wiring, before, after, goal, position, next) }
 
-  (old_hop, new_hop) = (wiring.hop(before, position.point), wiring.hop(after, position.point))
-  if old_hop == new_hop { return take_hop(edit next, promise, position, old_hop) }
-  setting = wiring.setting_at(position.point) else panic("only a setting can change a hop")
-  if position.made.has(setting) { return take_hop(edit next, promise, position, new_hop) }
-  if position.skipped.has(setting) { return take_hop(edit next, promise, position, old_hop) }
+  point = position.point else {
+    next.add(position)
+    return true
+  }
+
+  (old_hop, new_hop) = (wiring.hop(before, point), wiring.hop(after, point))
+  if old_hop == new_hop { return take_hop(edit next, goal, position, old_hop) }
+  setting = wiring.setting_at(point) else panic("only a setting can change a hop")
+  if position.made.has(setting) { return take_hop(edit next, goal, position, new_hop) }
+  if position.skipped.has(setting) { return take_hop(edit next, goal, position, old_hop) }
   made = Position { ..position, made: position.made + [setting] }
   skipped = Position { ..position, skipped: position.skipped + [setting] }
-  take_hop(edit next, promise, made, new_hop) and take_hop(edit next, promise, skipped, old_hop)
+  take_hop(edit next, goal, made, new_hop) and take_hop(edit next, goal, skipped, old_hop)
 }
 
-fn take_hop(edit next: Set<Position>, promise: Promise, position: Position, hop: Hop) -> Bool {
+fn take_hop(edit next: Set<Position>, goal: Goal, position: Position, hop: Hop) -> Bool {
   claim every earlier in old next { next.has(earlier) }
   claim if result {
-    lands(next, promise, position, position.made, position.skipped, hop)
+    lands(next, goal, position, position.made, position.skipped, hop)
   }
 
   delay = position.delay + hop.delay
   match hop.upstream {
     :from(point) => next.add(Position { ..position, point, delay })
-    :end(end) => return is_kept(promise, end, delay)
+    :end(end) => {
+      if not is_kept(goal.promise, end, delay, goal.picture_delay) { return false }
+      next.add(Position { ..position, point: none, delay })
+    }
   }
 
   true

@@ -8,6 +8,7 @@ const equipment = """
   router B
   server VT
   sound MIC.out:1 crowd crowd mono
+  picture MIC.out wide
   cable MIC.out to A.direct
   cable MIC.out to A.late delay 5
   cable MIC.out to A.later delay 10
@@ -49,6 +50,46 @@ test "a loop spoils a channel, even a silent one, and even if it's only there ha
 
 test "a channel that's already wrong isn't protected" {
   expect is_safe("VT,a,1,crowd,,77,0", ("direct", "direct"), ("back", "direct"))
+}
+
+test "a sound stays with its picture if they're delayed alike, however many changes they pass" {
+  rows = "VT,a,picture,wide,,,\nVT,a,1,crowd,,picture,0"
+  expect is_safe(rows, ("direct", "direct"), ("later", "late"))
+  expect not is_safe(rows, ("direct", "direct"), ("back", "mic"))
+}
+
+// The picture and the sound each have their own route into a shuffler, and can be 5 ms late.
+fn stay_together(tolerance: Int, picture: Str, sound: Str) -> Bool {
+  apart = """
+    source S
+    router R
+    shuffler SH
+    server VT
+    picture S.out wide
+    picture S.other close
+    sound S.out:1 crowd crowd mono
+    cable S.out to R.direct
+    cable S.out to R.late delay 5
+    cable S.other to R.other
+    cable R.picture to SH.picture
+    cable R.sound to SH.sound
+    cable SH.out to VT.a
+    pass SH.out from picture
+    shuffle SH.out:1 from sound:1
+    """
+
+  (truck, requests) = read_job(
+    "{apart}\nroute R.picture from direct\nroute R.sound from direct",
+    "VT,a,1,crowd,,picture,{tolerance}\nVT,a,picture,wide,,,",
+  )
+  changed = dump.read("{apart}\nroute R.picture from {picture}\nroute R.sound from {sound}")
+  stays_correct(truck.wiring, truck.settings, changed.settings, requests[0])
+}
+
+test "a sound is spoiled by moving its picture, even if another change would move it as well" {
+  sound = each("direct", "late")
+  expect not stay_together(4, "late", sound) and stay_together(5, "late", sound)
+  expect not stay_together(99, "other", sound)
 }
 
 test "a route that's passed twice is changed for both passes, or for neither" {

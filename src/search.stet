@@ -3,6 +3,7 @@
 import ./draft { Draft, Effect, Row }
 import ./faults
 import ./reach { Layout, Reach, selecting }
+import ./sheet { Timing }
 import ./timing
 import ./tracing { Step }
 import ./truck { Choice, Point, Setting, Settings }
@@ -50,7 +51,8 @@ pub fn best_repair(
   allows_detours: Bool,
   blamed: Setting? = none,
 ) -> Repair? {
-  steps = draft.follow(row).steps
+  if draft.fault(row) == :not_timed { return none }  // It's the picture that needs a repair.
+  steps = draft.follow(row).trace.steps
     .filter(step => blamed is none or layout.wiring.setting_at(step.point) == blamed)
   var best: Repair? = none
   for changes in blind_changes(layout, draft.settings, steps) {
@@ -128,11 +130,15 @@ fn can_select(layout: Layout, output: Point, setting: Setting, input: Point) -> 
 // Replaces `best` if these changes, with any delays that they need, make a better repair.
 fn consider(edit best: Repair?, edit draft: Draft, changes: Settings, row: Row, blamed: Setting?) {
   promise = draft.requests[row].promise
-  trace = draft.preview(changes, row)
-  candidates: List<Settings> = match (faults.find(draft.dump, promise, trace), promise) {
+  recording = draft.preview(changes, row)
+  candidates: List<Settings> = match (faults.find(draft.dump, promise, recording), promise) {
     (none, _) => [changes]
-    (some(:out_of_step), :sound(_, due)) => {
-      var adjusted = timing.adjustments(draft.dump.wiring, draft.settings, changes, trace, due)
+    (some(:not_timed), _) if not draft.has_its_sound(row) => [changes]
+    (some(:out_of_step), :sound(_, Timing { tolerance, .. })) => {
+      due = faults.due_delay(promise, recording) else panic("a sound is out of step with something")
+      var adjusted = timing.adjustments(
+        draft.dump.wiring, draft.settings, changes, recording.trace, due, tolerance,
+      )
       if draft.fault(row) != :out_of_step { adjusted.push(changes) }
       adjusted
     }
@@ -145,7 +151,8 @@ fn consider(edit best: Repair?, edit draft: Draft, changes: Settings, row: Row, 
     repair = Repair {
       effect: draft.effect_of(candidate),
       is_in_step: faults.find(draft.dump, promise, repaired) is none,
-      offset: if promise is :sound(_, due) { (repaired.delay - due.delay).abs() } else { 0 },
+      offset: faults.due_delay(promise, repaired).map(due => (repaired.trace.delay - due).abs())
+        else 0,
       borrowed_count: repaired.settings(draft.dump.wiring).count(setting => {
         not draft.depends_on(row, setting) and draft.serves_wrong_row(setting)
       }),

@@ -8,10 +8,18 @@ import ./names {
 import ./truck { Channel, Milliseconds, Point, Port, Settings, Sound, Wiring }
 import ./wording { channel_name }
 
-// A sound is in step if its delay is no further from `delay` than `tolerance`.
-pub data Timing { delay: Milliseconds, tolerance: Milliseconds }
+// A sound is due after a fixed delay, or with the picture that's promised on its input.
+pub type Due = at(Milliseconds) | with_picture(Text)
+
+// A sound is in step if it's no further from when it's due than `tolerance`.
+pub data Timing { due: Due, tolerance: Milliseconds }
 pub type Promise = silence | sound(Sound, Timing) | picture(Text)
 pub data Request { point: Point, promise: Promise }
+
+// Returns the name of the picture that a sound is timed by, if it is.
+pub fn Promise.timed_by(self) -> Str? {
+  if self is :sound(_, Timing { due: :with_picture(name), .. }) { name } else { none }
+}
 
 const required_columns: List<Text> = ["server", "input", "channel", "sound", "side", "delay_ms"]
 
@@ -21,7 +29,8 @@ spec fn is_named_or_wrong(dump: Dump, wiring: Wiring, request: Request) -> Bool 
   port = wiring.ports.get(Int(request.point.port)) else return false
   dump.names(port) or every settings: Settings {
     hop = wiring.hop(settings, request.point)
-    hop.upstream is :end(end) and not keeps(request.promise, end, hop.delay)
+    hop.upstream is :end(end)
+      and every picture_delay: i128? { not keeps(request.promise, end, hop.delay, picture_delay) }
   }
 }
 
@@ -78,6 +87,33 @@ fn read_rows(text: Str, edit dump: Dump) -> List<Request> {
     fail BadLine { line: header_line, message: "the sheet lists no channels" }
   }
 
+  with_pictures_named(requests, dump.wiring, lines)
+}
+
+// An input's picture row may come after the sounds that it times, so they learn its name last.
+fn with_pictures_named(
+  take requests: List<Request>,
+  wiring: Wiring,
+  lines: Map<(Text, Text, Channel), Int>,
+) -> List<Request> {
+  // Ports are compared by name, since each row has its own port for an input that isn't in the
+  // dump.
+  var pictures = Map<Port, Text>()
+  for Request { point, promise } in requests {
+    if promise is :picture(name) { pictures[wiring.ports[point.port]] = name }
+  }
+
+  for edit request in requests {
+    :sound(sound, Timing { due: :with_picture(_), tolerance }) = request.promise else continue
+    port = wiring.ports[request.point.port]
+    name = pictures.get(port) else fail BadLine {
+      line: lines[(port.device, port.name, request.point.channel)],
+      message: "this row is timed by the picture, but {port.device}.{port.name} has no picture row",
+    }
+
+    request.promise = :sound(sound, Timing { due: :with_picture(name), tolerance })
+  }
+
   requests
 }
 
@@ -90,11 +126,12 @@ fn read_promise(rows: csv.Reader, channel: Channel) -> Promise {
   name = read_name(cell(rows, "sound"))
   if name == names.silence { return :silence }
   side = cell(rows, "side")
+  delay = cell(rows, "delay_ms")
   tolerance = cell(rows, "tolerance_ms")
   :sound(
     Sound { name, side: if side.is_empty() { :mono } else { read_side(side) } },
     Timing {
-      delay: read_milliseconds(cell(rows, "delay_ms")),
+      due: if delay == names.picture { :with_picture("") } else { :at(read_milliseconds(delay)) },
       tolerance: if tolerance.is_empty() { 0 } else { read_milliseconds(tolerance) },
     },
   )

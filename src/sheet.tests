@@ -11,8 +11,8 @@ fn promises(text: Str) -> List<Promise> {
 
 test "a row promises a sound at a time, or silence" {
   expect promises("{header}VT,a,1,cam1,left,40\nVT,a,2,english,,0\nVT,a,3,silence,,\n") == [
-    :sound(Sound { name: "cam1", side: :left }, Timing { delay: 40, tolerance: 0 }),
-    :sound(Sound { name: "english", side: :mono }, Timing { delay: 0, tolerance: 0 }),
+    :sound(Sound { name: "cam1", side: :left }, Timing { due: :at(40), tolerance: 0 }),
+    :sound(Sound { name: "english", side: :mono }, Timing { due: :at(0), tolerance: 0 }),
     :silence,
   ]
 }
@@ -31,11 +31,26 @@ test "a picture row promises just a name, and an input has only one" {
   }
 }
 
+test "a sound is timed by its own input's picture, wherever that row is" {
+  rows = "VT,a,picture,cam1,,\nVT,b,1,crowd,,picture\nVT,a,1,crowd,,picture\nVT,b,picture,cam2,,"
+  expect promises(header + rows).map(promise => "{promise.timed_by() else ""}")
+    == ["", "cam2", "cam1", ""]
+}
+
+test "the first row that's timed by a picture with no row is refused, unless it's silence" {
+  rows =
+    "VT,b,1,silence,,picture\nVT,a,picture,cam1,,\nEVS,a,1,crowd,,picture\nVT,b,2,crowd,,picture"
+  expect promises(header + rows) fails BadLine {
+    line: 4,
+    message: "this row is timed by the picture, but EVS.a has no picture row",
+  }
+}
+
 test "a spreadsheet's export is read as it comes" {
   text = "\u{feff}Notes;Server;Input;Channel;Sound;Side; Delay_ms;Tolerance_ms\r\n"
     + ";;;;;;;\r\n\"wide; high\"; VT ;a;1;cam1;right;40;2\r\n"
   expect promises(text)
-    == [:sound(Sound { name: "cam1", side: :right }, Timing { delay: 40, tolerance: 2 })]
+    == [:sound(Sound { name: "cam1", side: :right }, Timing { due: :at(40), tolerance: 2 })]
 }
 
 test "a row that the dump knows nothing of still has a path" {

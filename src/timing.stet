@@ -1,5 +1,4 @@
 // Proposes shuffle delays that bring a channel into step.
-import ./sheet { Timing }
 import ./tracing { Trace }
 import ./truck { Choice, Milliseconds, Point, Setting, Settings, Wiring }
 
@@ -12,7 +11,8 @@ pub fn adjustments(
   settings: Settings,
   changes: Settings,
   trace: Trace,
-  timing: Timing,
+  due: i128,
+  tolerance: Milliseconds,
 ) -> List<Settings> {
   stages = trace.settings(wiring).filter_map(setting => {
     :one_channel(input, delay) =
@@ -20,10 +20,8 @@ pub fn adjustments(
     Stage { setting, input, delay }
   })
 
-  var shifts: List<i128> = [timing.delay - trace.delay]
-  shifts.push_unique(
-    if shifts[0] > 0 { shifts[0] - timing.tolerance } else { shifts[0] + timing.tolerance }
-  )
+  var shifts: List<i128> = [due - trace.delay]
+  shifts.push_unique(if shifts[0] > 0 { shifts[0] - tolerance } else { shifts[0] + tolerance })
   var adjusted = List<Settings>()
   for shift in shifts {
     for first in 0..stages.size {
@@ -34,11 +32,12 @@ pub fn adjustments(
   adjusted
 }
 
-// Shifts the first stage's delay. That can't go below 0, so what's left is taken from the next.
+// Shifts the first stage's delay. That can't go below 0 or above what a dump can say, so what's
+// left goes to the next.
 fn shifted(take changes: Settings, stages: [Stage], shift: i128) -> Settings? {
   var left = shift
   for stage in stages {
-    delay = Milliseconds(max(stage.delay + left, 0))  // It's at most the promised delay.
+    delay = Milliseconds(min(max(stage.delay + left, 0), Int.max_value()))
     if delay != stage.delay { changes[stage.setting] = :one_channel(stage.input, delay) }
     left -= delay - stage.delay
     if left == 0 { return changes }

@@ -23,24 +23,29 @@ spec fn are_listed(needs: [Setting], changes: [Change]) -> Bool {
   }
 }
 
-// True if the needs are changes, and the path meets no other.
-spec fn are_all_changes_on(trace: Trace, needs: [Setting], dump: Dump, planned: Settings) -> Bool {
+// True if the needs are changes, and the paths meet no other.
+spec fn are_all_changes_on(
+  recording: Recording,
+  needs: [Setting],
+  dump: Dump,
+  planned: Settings,
+) -> Bool {
   (every setting in needs {
     choice_for(planned, setting) != choice_for(dump.settings, setting)
   })
-    and every step in trace.steps {
+    and every step in recording.steps() {
       if dump.wiring.setting_at(step.point) is some(setting) {
         needs.has(setting) or choice_for(planned, setting) == choice_for(dump.settings, setting)
       }
     }
 }
 
-// Each setting on the planned path is either one that the channel needs, or one that no change
+// Each setting on the planned paths is either one that the channel needs, or one that no change
 // touches.
 proof fn path_carries_over(problem: Problem, dump: Dump, planned: Settings, changes: [Change]) {
   require are_taken_from(planned, changes), are_listed(problem.needs, changes)
   require is_true(problem.planned, dump, planned)
-  require are_all_changes_on(problem.planned.trace, problem.needs, dump, planned)
+  require are_all_changes_on(problem.planned.recording, problem.needs, dump, planned)
   claim ends_up_as_planned(problem, dump, changes)
 
   prove every settings: Settings {
@@ -48,7 +53,7 @@ proof fn path_carries_over(problem: Problem, dump: Dump, planned: Settings, chan
       is_true(problem.planned, dump, settings)
     }
   } by {
-    prove every step in problem.planned.trace.steps {
+    prove every step in problem.planned.recording.steps() {
       dump.wiring.hop(settings, step.point) == dump.wiring.hop(planned, step.point)
     }
   }

@@ -1,5 +1,5 @@
-// Under any mixture of the settings, the channel's path after n hops is at one of the positions of
-// round n, or has already ended well. So once no positions are left, every path has ended well.
+// Under any mixture of the settings that agrees with the start, the path after n hops is at one of
+// the positions of round n. It only ends if it meets the goal, so in the end every path has met it.
 part of safety
 
 spec type Walk = at(Point, Int) | ended(End, Int)
@@ -30,14 +30,17 @@ spec fn covers(
   positions: Set<Position>,
   before: Settings,
   mixed: Settings,
-  promise: Promise,
+  goal: Goal,
   walked: Walk,
 ) -> Bool {
   match walked {
     :at(point, delay) => any position in positions {
       position.point == point and position.delay == delay and agrees(position, before, mixed)
     }
-    :ended(end, delay) => keeps(promise, end, delay)
+    :ended(end, delay) => keeps(goal.promise, end, delay, goal.picture_delay)
+      and any position in positions {
+        position.point is none and position.delay == delay and agrees(position, before, mixed)
+      }
   }
 }
 
@@ -45,13 +48,16 @@ spec fn covers_all(
   wiring: Wiring,
   before: Settings,
   after: Settings,
-  request: Request,
+  goal: Goal,
+  start: Position,
   hops: Int,
   positions: Set<Position>,
 ) -> Bool {
   every mixed: Settings {
-    if is_mixture(mixed, before, after) {
-      covers(positions, before, mixed, request.promise, walk(wiring, mixed, request.point, hops))
+    if is_mixture(mixed, before, after)
+        and agrees(start, before, mixed)
+        and start.point is some(first) {
+      covers(positions, before, mixed, goal, walk(wiring, mixed, first, hops))
     }
   }
 }
@@ -60,57 +66,52 @@ spec fn leads_to(
   wiring: Wiring,
   before: Settings,
   after: Settings,
-  promise: Promise,
+  goal: Goal,
   positions: Set<Position>,
   next: Set<Position>,
 ) -> Bool {
-  every position in positions { is_advanced(wiring, before, after, promise, position, next) }
+  every position in positions { is_advanced(wiring, before, after, goal, position, next) }
 }
 
 spec fn is_advanced(
   wiring: Wiring,
   before: Settings,
   after: Settings,
-  promise: Promise,
+  goal: Goal,
   position: Position,
   next: Set<Position>,
 ) -> Bool {
-  (old_hop, new_hop) = (wiring.hop(before, position.point), wiring.hop(after, position.point))
+  point = position.point else return next.has(position)
+  (old_hop, new_hop) = (wiring.hop(before, point), wiring.hop(after, point))
   (made, skipped) = (position.made, position.skipped)
-  if old_hop == new_hop {
-    return lands(next, promise, position, made, skipped, old_hop)
-  }
+  if old_hop == new_hop { return lands(next, goal, position, made, skipped, old_hop) }
 
-  setting = wiring.setting_at(position.point) else return false
-  if made.has(setting) {
-    return lands(next, promise, position, made, skipped, new_hop)
-  }
+  setting = wiring.setting_at(point) else return false
+  if made.has(setting) { return lands(next, goal, position, made, skipped, new_hop) }
 
-  if skipped.has(setting) {
-    return lands(next, promise, position, made, skipped, old_hop)
-  }
+  if skipped.has(setting) { return lands(next, goal, position, made, skipped, old_hop) }
 
-  lands(next, promise, position, made + [setting], skipped, new_hop)
-    and lands(next, promise, position, made, skipped + [setting], old_hop)
+  lands(next, goal, position, made + [setting], skipped, new_hop)
+    and lands(next, goal, position, made, skipped + [setting], old_hop)
 }
 
 spec fn lands(
   next: Set<Position>,
-  promise: Promise,
+  goal: Goal,
   from: Position,
   made: [Setting],
   skipped: [Setting],
   hop: Hop,
 ) -> Bool {
-  match hop.upstream {
-    :from(point) => any landed in next {
+  delay = from.delay + hop.delay
+  point: Point? = if hop.upstream is :from(further) { further } else { none }
+  (if hop.upstream is :end(end) { keeps(goal.promise, end, delay, goal.picture_delay) })
+    and any landed in next {
       landed.point == point
-        and landed.delay == from.delay + hop.delay
+        and landed.delay == delay
         and landed.made == made
         and landed.skipped == skipped
     }
-    :end(end) => keeps(promise, end, from.delay + hop.delay)
-  }
 }
 
 proof fn one_stays_covered(
@@ -118,57 +119,52 @@ proof fn one_stays_covered(
   before: Settings,
   after: Settings,
   mixed: Settings,
-  promise: Promise,
+  goal: Goal,
   position: Position,
+  point: Point,
   next: Set<Position>,
 ) {
+  require position.point == point
   require is_mixture(mixed, before, after), agrees(position, before, mixed)
-  require is_advanced(wiring, before, after, promise, position, next)
-  claim covers(
-    next,
-    before,
-    mixed,
-    promise,
-    one_further(wiring.hop(mixed, position.point), position.delay),
-  )
+  require is_advanced(wiring, before, after, goal, position, next)
+  claim covers(next, before, mixed, goal, one_further(wiring.hop(mixed, point), position.delay))
 
   // A hop reads at most one setting.
-  spec is_made = wiring.setting_at(position.point) is some(setting)
+  spec is_made = wiring.setting_at(point) is some(setting)
     and choice_for(mixed, setting) != choice_for(before, setting)
-  prove wiring.hop(mixed, position.point)
-    == if is_made { wiring.hop(after, position.point) } else { wiring.hop(before, position.point) }
+  prove wiring.hop(mixed, point)
+    == if is_made { wiring.hop(after, point) } else { wiring.hop(before, point) }
 }
 
 proof fn all_stay_covered(
   wiring: Wiring,
   before: Settings,
   after: Settings,
-  request: Request,
+  goal: Goal,
+  start: Position,
   hops: Int,
   positions: Set<Position>,
   next: Set<Position>,
 ) {
-  require hops >= 0, covers_all(wiring, before, after, request, hops, positions)
-  require leads_to(wiring, before, after, request.promise, positions, next)
-  claim covers_all(wiring, before, after, request, hops + 1, next)
+  require hops >= 0, covers_all(wiring, before, after, goal, start, hops, positions)
+  require leads_to(wiring, before, after, goal, positions, next)
+  claim covers_all(wiring, before, after, goal, start, hops + 1, next)
 
   prove every mixed: Settings {
-    if is_mixture(mixed, before, after) {
-      covers(next, before, mixed, request.promise, walk(wiring, mixed, request.point, hops + 1))
+    if is_mixture(mixed, before, after)
+        and agrees(start, before, mixed)
+        and start.point is some(first) {
+      covers(next, before, mixed, goal, walk(wiring, mixed, first, hops + 1))
     }
   } by {
     prove every position in positions {
-      if agrees(position, before, mixed) {
-        covers(
-          next,
-          before,
-          mixed,
-          request.promise,
-          one_further(wiring.hop(mixed, position.point), position.delay),
-        )
+      if agrees(position, before, mixed) and position.point is some(point) {
+        covers(next, before, mixed, goal, one_further(wiring.hop(mixed, point), position.delay))
       }
     } by {
-      one_stays_covered(wiring, before, after, mixed, request.promise, position, next)
+      if position.point is some(point) {
+        one_stays_covered(wiring, before, after, mixed, goal, position, point, next)
+      }
     }
   }
 }
@@ -202,24 +198,51 @@ proof fn walk_follows_trace(
   if hops > 0 { walk_follows_trace(wiring, settings, start, trace, hops - 1) }
 }
 
+// True if every path from the start meets the goal, and has its end among these.
+spec fn are_all_ends(
+  wiring: Wiring,
+  before: Settings,
+  after: Settings,
+  goal: Goal,
+  start: Position,
+  ends: Set<Position>,
+) -> Bool {
+  every mixed: Settings {
+    every trace: Trace {
+      if is_mixture(mixed, before, after)
+          and agrees(start, before, mixed)
+          and start.point is some(first)
+          and is_path(wiring, mixed, first, trace) {
+        trace.outcome is :ends(end) and covers(ends, before, mixed, goal, :ended(end, trace.delay))
+      }
+    }
+  }
+}
+
 proof fn all_have_ended(
   wiring: Wiring,
   before: Settings,
   after: Settings,
-  request: Request,
+  goal: Goal,
+  start: Position,
   hops: Int,
   positions: Set<Position>,
 ) {
-  require positions.is_empty(), covers_all(wiring, before, after, request, hops, positions)
-  claim is_always_correct(wiring, before, after, request)
+  require every position in positions { position.point is none }
+  require covers_all(wiring, before, after, goal, start, hops, positions)
+  claim are_all_ends(wiring, before, after, goal, start, positions)
 
   prove every mixed: Settings {
     every trace: Trace {
-      if is_mixture(mixed, before, after) and is_path(wiring, mixed, request.point, trace) {
-        is_correct(request.promise, trace)
+      if is_mixture(mixed, before, after)
+          and agrees(start, before, mixed)
+          and start.point is some(first)
+          and is_path(wiring, mixed, first, trace) {
+        trace.outcome is :ends(end)
+          and covers(positions, before, mixed, goal, :ended(end, trace.delay))
       }
     }
   } by {
-    walk_follows_trace(wiring, mixed, request.point, trace, hops)
+    if start.point is some(first) { walk_follows_trace(wiring, mixed, first, trace, hops) }
   }
 }
