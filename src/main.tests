@@ -128,6 +128,10 @@ test "the wrong camera is found, and delays aim at the right one's picture" with
   expect_report(each("wrong-picture", "slower-camera"))
 }
 
+test "a route that makes a correct picture late is blamed for its sounds" with scenarios {
+  expect_report("needless-synchronizer")
+}
+
 test "a picture isn't moved from under a sound that's in step with it" with scenarios {
   expect_report("synchronizer-in-use")
 }

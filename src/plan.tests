@@ -226,3 +226,23 @@ test "the right sound is suggested, with its delay left alone, though its pictur
     "VT,b,picture,cam9,,,; VT,b,1,cam1,left,picture,0",
   ) == ["shuffle DOWN.b:1 from in:2 delay 9"]
 }
+
+// The router gives DOWN its picture, and can take it 40 ms late. Commentary gets there in 30.
+const own_picture = "cable SRC.one to RTR.late delay 40; cable RTR.down to DOWN.picture; "
+  + "pass DOWN.b from picture; cable SRC.booth to DOWN.booth delay 30; shuffle DOWN.b:1 from booth:1"
+
+test "a picture is sent a slower way to meet a sound that can't be made earlier" {
+  settings = "{own_picture}; route RTR.down from one"
+  rows = "VT,b,picture,cam1,,,; VT,b,1,english,,picture"
+  expect suggested(settings, "{rows},10") == ["route RTR.down from late"]
+  expect suggested(settings, "{rows},0").sorted()
+    == ["route RTR.down from late", "shuffle DOWN.b:1 from booth:1 delay 10"]
+}
+
+test "a picture isn't sent a slower way if that puts a correct sound out of step" {
+  expect suggested(
+    "{own_picture}; route RTR.down from one; "
+      + "cable SRC.two to DOWN.two; shuffle DOWN.b:3 from two:1",
+    "VT,b,picture,cam1,,,; VT,b,1,english,,picture,10; VT,b,3,cam2,left,picture,0",
+  ) == ["row 1: route RTR.down spoils [2]"]
+}

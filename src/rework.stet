@@ -23,14 +23,17 @@ data Score {
 Score is Ordered
 
 fn score(draft: Draft, rows: [Row]) -> Score {
+  wiring = draft.dump.wiring
   var depths = Map<Setting, Int>(), exact = Set<Setting>()
   for row in rows {
     recording = draft.follow(row)
     is_exact = faults.due_delay(draft.requests[row].promise, recording) == recording.trace.delay
-    for depth, setting in recording.trace.settings(draft.dump.wiring) {
-      if not draft.is_changed(setting) { continue }
-      depths[setting] = min(depth, depths.get(setting) else depth)
-      if is_exact { exact.add(setting) }
+    for path in [recording.trace.settings(wiring), recording.picture_settings(wiring)] {
+      for depth, setting in path {
+        if not draft.is_changed(setting) { continue }
+        depths[setting] = min(depth, depths.get(setting) else depth)
+        if is_exact { exact.add(setting) }
+      }
     }
   }
 
@@ -120,11 +123,16 @@ fn keep_if_better(
 
 // Returns the settings that might be to blame for a row, each with the changes to withdraw before
 // it's tried. They're what the row's path leads to as its changes are withdrawn, the furthest
-// first.
+// first, and the routes of the picture that it's timed by.
 fn suspects(edit draft: Draft, row: Row) -> Map<Setting, List<Setting>> {
   var found = Map<Setting, List<Setting>>(), withdrawn = List<Setting>()
   loop {
-    path = draft.preview(draft.as_in_dump(withdrawn), row).trace.settings(draft.dump.wiring)
+    recording = draft.preview(draft.as_in_dump(withdrawn), row)
+    path = recording.trace.settings(draft.dump.wiring)
+    for route in recording.picture_settings(draft.dump.wiring) {
+      if not found.has(route) { found[route] = withdrawn }
+    }
+
     furthest =
       path.find_last_where(setting => draft.is_changed(setting) and not withdrawn.has(setting))
     first = if furthest is some(index) { index + 1 } else { 0 }

@@ -3,9 +3,10 @@
 import ./draft { Draft, Effect, Row }
 import ./faults
 import ./reach { Layout, Reach, selecting }
+import ./recording { Recording }
 import ./sheet { Timing }
 import ./timing
-import ./tracing { Step }
+import ./tracing { Step, Trace }
 import ./truck { Choice, Point, Setting, Settings }
 
 pub data Repair {
@@ -52,37 +53,70 @@ pub fn best_repair(
   blamed: Setting? = none,
 ) -> Repair? {
   if draft.fault(row) == :not_timed { return none }  // It's the picture that needs a repair.
-  steps = draft.follow(row).trace.steps
-    .filter(step => blamed is none or layout.wiring.setting_at(step.point) == blamed)
+  now = draft.follow(row)
   var best: Repair? = none
-  for changes in blind_changes(layout, draft.settings, steps) {
+  for changes in blind_changes(layout, draft.settings, free_steps(layout, now.trace, blamed)) {
     consider(edit best, edit draft, changes, row, blamed)
   }
 
-  var reach = match draft.requests[row].promise {
-    :silence => return best
-    :sound(sound, _) => Reach.of_sound(layout, draft.settings, sound)
-    :picture(name) => Reach.of_picture(layout, draft.settings, name)
-  }
-
   // Each change on a detour has to leave correct channels correct. Any is tried on this channel's
-  // own path, so that the report can name the setting that's in the way.
-  own_settings = Set.of(draft.follow(row).settings(layout.wiring))
-  var change_count = 1
-  while not reach.newest_inputs.is_empty() {
-    for changes in joining_changes(draft, layout, reach, steps) {
+  // own paths, so that the report can name the setting that's in the way.
+  own_settings = Set.of(now.settings(layout.wiring))
+  var leads = leads_for(draft, layout, row, now, blamed), change_count = 1
+  while leads.any(lead => not lead.reach.newest_inputs.is_empty()) {
+    for changes in leads.flat_map(lead => joining_changes(draft, layout, lead.reach, lead.steps)) {
       consider(edit best, edit draft, changes, row, blamed)
     }
 
     change_count += 1
     if not allows_detours or (best is some(found) and found.beats_any_with(change_count)) { break }
-    reach.widen(layout, (setting, input) => {
-      own_settings.has(setting)
-        or draft.spares_settled_rows(setting, selecting(draft.settings, setting, input))
-    })
+    for edit lead in leads {
+      lead.reach.widen(layout, (setting, input) => {
+        own_settings.has(setting)
+          or draft.spares_settled_rows(setting, selecting(draft.settings, setting, input))
+      })
+    }
   }
 
   best
+}
+
+// Returns the steps at which the search may switch a path.
+fn free_steps(layout: Layout, trace: Trace, blamed: Setting?) -> List<Step> {
+  trace.steps.filter(step => blamed is none or layout.wiring.setting_at(step.point) == blamed)
+}
+
+// Where a sound or a picture has got to, and the steps of a path that could be switched onto it.
+type Lead { reach: Reach, steps: List<Step> }
+
+fn leads_for(
+  draft: Draft,
+  layout: Layout,
+  row: Row,
+  now: Recording,
+  blamed: Setting?,
+) -> List<Lead> {
+  promise = draft.requests[row].promise
+  reach = match promise {
+    :silence => return []
+    :sound(sound, _) => Reach.of_sound(layout, draft.settings, sound)
+    :picture(name) => Reach.of_picture(layout, draft.settings, name)
+  }
+
+  var leads: List<Lead> = [Lead { reach, steps: free_steps(layout, now.trace, blamed) }]
+
+  // A sound can also be brought into step by sending its picture another way.
+  if draft.has_its_sound(row)
+      and promise.timed_by() is some(name)
+      and now.picture is some(picture) {
+    leads.push(Lead {
+      reach: Reach.of_picture(layout, draft.settings, name),
+      steps: free_steps(layout, picture, blamed),
+    })
+  }
+
+  leads.retain(lead => not lead.steps.is_empty())
+  leads
 }
 
 // The changes that are worth trying wherever the sound is: none at all, since the path may only
