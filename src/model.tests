@@ -7,11 +7,24 @@ pub data Truck {
   settings: Map<Text, Text>,       // such as "route R1.o1" and "from i2"
   latencies: Map<Text, Int>,
   sounds: Map<Text, Text>,
-  spares: List<Text> = [],  // the server inputs that the dump says have no cable
+  spares: List<Text> = [],                   // the server inputs that the dump says have no cable
+  pictures: Map<Text, (Text, Int)> = Map(),  // the name and the delay on each source output
+  passes: Map<Text, (Text, Int)> = Map(),    // the input and the delay behind each shuffler output
 }
 
+// The picture is channel 0 here, and what it shows is written as "picture NAME".
+pub const picture = 0
+
 pub data Heard { sound: Text, delay: Int, path: Text }
-pub data Wish { input: Text, channel: Int, sound: Text, delay: Int, tolerance: Int }
+
+pub data Wish {
+  input: Text,
+  channel: Int,
+  sound: Text,
+  delay: Int,
+  tolerance: Int,
+  timed_by: Text? = none,
+}
 
 const latencies = Map<Text, Int>.of_pairs([("S", 2), ("R1", 0), ("R2", 1), ("H1", 0), ("H2", 3)])
 const switches: List<Text> = ["R1", "H1", "R2", "H2"]
@@ -61,6 +74,21 @@ pub fn random_truck(edit rng: Rng) -> Truck {
   truck
 }
 
+// One picture has a sound's name and is shown twice, and a few outputs have none.
+pub fn with_pictures(edit rng: Rng, take truck: Truck) -> Truck {
+  for (output, name) in [("S.o1", "cam"), ("S.o2", "wide"), ("S.o3", "cam")] {
+    if rng.below(12) > 0 { truck.pictures[output] = (name, rng.below(2) * rng.below(6)) }
+  }
+
+  for output in ["H1.o1", "H1.o2", "H2.o1", "H2.o2"] {
+    if rng.below(12) > 0 {
+      truck.passes[output] = ("i{1 + rng.below(3)}", rng.below(2) * rng.below(6))
+    }
+  }
+
+  truck
+}
+
 pub fn choices(setting: Str) -> List<Text> {
   var all: List<Text> = ["off"]
   for input in 1..=3 {
@@ -96,6 +124,8 @@ pub fn Truck.dump_text(self) -> Text {
   }
 
   for input, (output, delay) in @cables { text.add("cable {output} to {input} delay {delay}\n") }
+  for output, (name, delay) in @pictures { text.add("picture {output} {name} delay {delay}\n") }
+  for output, (input, delay) in @passes { text.add("pass {output} from {input} delay {delay}\n") }
   for input in @spares { text.add("spare {input}\n") }
   for name, choice in @settings { text.add("{name} {choice}\n") }
   text
@@ -105,9 +135,13 @@ fn number(word: Str?) -> Int {
   (word else "0").to_int() else panic("the model wrote a number")
 }
 
+fn channel_word(channel: Int) -> Text {
+  if channel == picture { "picture" } else { "{channel}" }
+}
+
 // The sound is "silence" or "loop" if the path reaches no source.
 pub fn Truck.listen(self, port: Str, channel: Int, seen: [Text] = []) -> Heard {
-  here = "{port}:{channel}"
+  here = "{port}:{channel_word(channel)}"
   if seen.has(here) {
     return Heard { sound: "loop", delay: 0, path: "loops back to {here}" }
   }
@@ -120,6 +154,15 @@ pub fn Truck.listen(self, port: Str, channel: Int, seen: [Text] = []) -> Heard {
       else return Heard { ..silent, path: "{here}, which has no cable" }
     from = output
     delay = cable_delay
+  } else if channel == picture and not device.starts_with("R") {
+    (word, own_delay) = (@pictures.get(port) else @passes.get(port))
+      else return Heard { ..silent, path: "{here}, which carries no picture" }
+    delay = @latencies[device] + own_delay
+    if device == "S" {
+      return Heard { sound: "picture {word}", delay, path: "{here} (+{delay} ms)" }
+    }
+
+    from = "{device}.{word}"
   } else if device == "S" {
     sound = @sounds.get(here) else return Heard { ..silent, path: "{here}, which carries no sound" }
     return Heard { sound, delay: 2, path: "{here} (+2 ms)" }
@@ -150,13 +193,25 @@ pub fn Truck.settings_on_path(self, wish: Wish) -> List<Text> {
     )
 }
 
+// Returns the delay that a sound is promised at, or none if it's timed by a picture that's wrong.
+pub fn Truck.due(self, wish: Wish) -> Int? {
+  promised = wish.timed_by else return wish.delay
+  seen = @listen(wish.input, picture)
+  if seen.sound == promised { seen.delay } else { none }
+}
+
 pub fn Truck.verdict(self, wish: Wish) -> Text {
   is_named = @cables.has(wish.input) or @spares.has(wish.input)
   if wish.sound == "silence" and not is_named { return "NO SUCH INPUT" }
   heard = @listen(wish.input, wish.channel)
   if heard.sound == wish.sound {
-    is_in_step = wish.sound == "silence" or (heard.delay - wish.delay).abs() <= wish.tolerance
-    return if is_in_step { "ok" } else { "OUT OF STEP" }
+    if wish.sound == "silence" or wish.channel == picture { return "ok" }
+    due = @due(wish) else return "NOT TIMED"
+    return if (heard.delay - due).abs() <= wish.tolerance { "ok" } else { "OUT OF STEP" }
+  }
+
+  if wish.channel == picture and heard.sound != "loop" {
+    return if heard.sound == "silence" { "NO PICTURE" } else { "WRONG PICTURE" }
   }
 
   match heard.sound {
@@ -182,9 +237,32 @@ pub fn Truck.wishes(self, tolerance: Int) -> List<Wish> {
   wishes
 }
 
-pub fn Wish.name(self) -> Text { "{@input}:{@channel}" }
+// Adds a row for each picture that this truck records, and times most of that input's sounds by it.
+// Their tolerance grows until they're in step.
+pub fn Truck.with_picture_rows(self, edit rng: Rng, take wishes: List<Wish>) -> List<Wish> {
+  for input in Set.of(wishes.map(wish => copy wish.input)) {
+    seen = @listen(input, picture)
+    if not seen.sound.starts_with("picture ") { continue }
+    for edit wish in wishes {
+      if wish.input != input or rng.below(4) == 0 { continue }
+      wish.timed_by = seen.sound
+      wish.tolerance = max(wish.tolerance, (wish.delay - seen.delay).abs())
+    }
+
+    row = Wish { input, channel: picture, sound: seen.sound, delay: 0, tolerance: 0 }
+    wishes.insert(rng.below(wishes.size + 1), row)
+  }
+
+  wishes
+}
+
+pub fn Wish.name(self) -> Text { "{@input}:{channel_word(@channel)}" }
+
+pub fn Wish.its_picture(self) -> Wish { Wish { ..self, channel: picture } }
 
 pub fn Wish.row(self) -> Text {
+  place = "{@input.replace(".", ",")},{channel_word(@channel)}"
+  if @channel == picture { return "{place},{@sound.trim_prefix("picture ")},,," }
   sound = if @sound == "silence" { "silence," } else { @sound.replace(" ", ",") }
-  "{@input.replace(".", ",")},{@channel},{sound},{@delay},{@tolerance}"
+  "{place},{sound},{if @timed_by is none { "{@delay}" } else { "picture" }},{@tolerance}"
 }

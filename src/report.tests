@@ -132,8 +132,8 @@ fn outcome(truck: Truck, wish: Wish) -> Text {
   heard = truck.listen(wish.input, wish.channel)
   sound = match heard.sound {
     "loop" => "no source"
-    "silence" => "no sound"
-    _ => "{heard.sound.replace(" mono", "")} at {heard.delay} ms"
+    "silence" => if wish.channel == model.picture { "no picture" } else { "no sound" }
+    _ => "{heard.sound.trim_prefix("picture ").replace(" mono", "")} at {heard.delay} ms"
   }
 
   "{truck.verdict(wish)}: {sound}"
@@ -149,6 +149,7 @@ fn foretold(text: Str, wish: Wish) -> Text? {
 table severity(verdict: Str) -> Int {
   "ok"            => 0
   "OUT OF STEP"   => 1
+  "NOT TIMED"     => 1
   "SWAPPED SIDES" => 2
   else            => 3
 }
@@ -258,17 +259,109 @@ test "paths match the model, and any part of the advice does what it says" (seed
   }
 }
 
+// A wrong row is listed under just the changes on its planned path, and on its picture's.
+fn check_listing(truck: Truck, wishes: [Wish], text: Str) {
+  suggestions = suggestions_in(text)
+  repaired = carried_out(copy truck, suggestions)
+  for wish in wishes {
+    path = paths_of(repaired, wish).join([])
+    for Suggestion { setting, channels, .. } in suggestions {
+      expect channels.has(wish.name()) == (truck.verdict(wish) != "ok" and path.has(setting))
+    }
+
+    if repaired.verdict(wish) == "NOT TIMED" {
+      expect heading_over(text, wish) == heading_over(text, wish.its_picture())
+    }
+  }
+}
+
+// Returns the settings on a row's own path, and on that of any picture that it's timed by.
+fn paths_of(truck: Truck, wish: Wish) -> List<List<Text>> {
+  own = truck.settings_on_path(wish)
+  if wish.timed_by is none or wish.sound == "silence" { return [own] }
+  [own, truck.settings_on_path(wish.its_picture())]
+}
+
+fn heading_over(text: Str, wish: Wish) -> Text {
+  (above, some(_)) = section(text, "NO SAFE FIX FOUND").cut_text("    {wish.name()}  ")
+    else panic("the row is left wrong")
+  above.lines().last_where(line => not line.starts_with(" ")) else panic("a heading comes first")
+}
+
+// A sound that's timed by the picture is promised at that picture's delay, if it's the right one.
+fn check_promises(truck: Truck, wishes: [Wish], text: Str) {
+  lines = section(text, "PATHS").lines()
+  for index, wish in wishes {
+    if wish.timed_by is none or wish.sound == "silence" or truck.verdict(wish) == "ok" { continue }
+    margin = if wish.tolerance == 0 { "" } else { " +/- {wish.tolerance}" }
+    due = truck.due(wish).map(delay => " at {delay}{margin} ms") else ""
+    expect lines[2 * index].ends_with(
+      "; promised {wish.sound.replace(" mono", "")} with the picture{due}"
+    )
+  }
+}
+
+test "with pictures, paths match the model, and any part of the advice does what it says" (
+  seed: u64,
+) {
+  var rng = random.new(seed)
+  for _ in 0..5 {
+    intended = model.with_pictures(edit rng, model.random_truck(edit rng))
+    var wishes = intended.with_picture_rows(edit rng, intended.wishes(rng.below(4)))
+    if wishes.is_empty() { continue }
+
+    // Some sheets ask for what no settings can give, or misspell an input.
+    misspelled = "V.i{rng.below(12)}"
+    for edit wish in wishes {
+      if wish.input == misspelled { wish.input += "x" }
+      if wish.channel == model.picture { continue }
+      if rng.below(8) == 0 { wish.sound = model.pick(edit rng, model.sounds.values()) }
+      if rng.below(4) == 0 { wish.tolerance = 0 }
+    }
+
+    truck = misset(edit rng, intended, rng.below(10))
+    text = report_on(truck, wishes, if rng.below(4) == 0 { rng.below(2000) } else { usual_work })
+    check_paths(truck, wishes, text)
+    check_promises(truck, wishes, text)
+    check_advice(truck, wishes, text)
+    check_listing(truck, wishes, text)
+    check_references(truck, text)
+    check_count(truck, wishes, text)
+  }
+}
+
+test "with pictures, one wrong setting is put right by one change" (seed: u64) {
+  var rng = random.new(seed)
+  for _ in 0..10 {
+    intended = model.with_pictures(edit rng, model.random_truck(edit rng))
+
+    // No row has a tolerance. With or without pictures, the search can miss a delay that only suits
+    // several rows at the edges of theirs.
+    wishes = intended.with_picture_rows(edit rng, intended.wishes(0))
+      .map(wish => if wish.tolerance == 0 {
+        wish
+      } else {
+        Wish { ..wish, tolerance: 0, timed_by: none }
+      })
+
+    check_one_change(misset(edit rng, intended, 1), wishes)
+  }
+}
+
+fn check_one_change(truck: Truck, wishes: [Wish]) {
+  if wishes.all(wish => truck.verdict(wish) == "ok") { return }
+  suggestions = suggestions_in(report_on(truck, wishes))
+  expect suggestions.size == 1
+  repaired = carried_out(truck, suggestions)
+  expect wishes.all(wish => repaired.verdict(wish) == "ok")
+}
+
 test "one wrong setting is put right by one change" (seed: u64) {
   var rng = random.new(seed)
   for _ in 0..10 {
     intended = model.random_truck(edit rng)
     wishes = intended.wishes(0)
-    truck = misset(edit rng, intended, 1)
-    if wishes.all(wish => truck.verdict(wish) == "ok") { continue }
-    suggestions = suggestions_in(report_on(truck, wishes))
-    expect suggestions.size == 1
-    repaired = carried_out(truck, suggestions)
-    expect wishes.all(wish => repaired.verdict(wish) == "ok")
+    check_one_change(misset(edit rng, intended, 1), wishes)
   }
 }
 
@@ -288,7 +381,7 @@ fn undoing(truck: Truck, intended: Truck, wishes: [Wish]) -> List<Suggestion>? {
 
 // Returns how many changes led to this truck, and how far from the server they are in all.
 fn cost(truck: Truck, wishes: [Wish], suggestions: [Suggestion]) -> (Int, Int) {
-  paths = wishes.map(wish => truck.settings_on_path(wish))
+  paths = wishes.flat_map(wish => paths_of(truck, wish))
   depths = suggestions.filter_map(
     suggestion => paths.filter_map(path => path.find(suggestion.setting)).min()
   )
