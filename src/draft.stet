@@ -14,7 +14,7 @@ pub data Effect {
   fixed_count: Int = 0,
   improved_count: Int = 0,
   displaced_count: Int = 0,  // the open rows that would no longer be right
-  moved_count: Int = 0,      // the rows that are right, and would stay so by another path or delay
+  moved_count: Int = 0,  // the sounds that are right, and would stay so by another path or delay
   spoiled: List<Row> = [],
 }
 
@@ -30,6 +30,7 @@ pub type Draft {
   // A change may displace an open row, which is then repaired again. None was correct in the dump.
   open_rows: Set<Row> = Set(),
   disturbed_rows: Set<Row> = Set(),  // those whose path has changed since they were opened
+  unfixed_rows: Set<Row> = Set(),    // those that were still wrong when they were opened
 
   // Roughly how many steps have been traced and settings looked at. It stands in for time, so that
   // a truck gets the same advice on any machine.
@@ -48,6 +49,8 @@ pub fn Draft.new(dump: Dump, requests: [Request]) -> Draft {
 }
 
 pub fn Draft.fault(self, row: Row) -> Fault? { @statuses[row].fault }
+
+pub fn Draft.is_picture(self, row: Row) -> Bool { @requests[row].promise is :picture(_) }
 
 pub fn Draft.has_its_sound(self, row: Row) -> Bool {
   @fault(row) is none | some(:out_of_step | :not_timed)
@@ -135,13 +138,35 @@ pub fn Draft.effect_of(edit self, changes: Settings) -> Effect {
     } else if after < before {
       effect.improved_count += 1
       if after == 0 { effect.fixed_count += 1 }
-    } else if after == 0 {
+    } else if after == 0 and not @is_picture(row) {
       effect.moved_count += 1
     }
   }
 
   _ = @swap_in(undo)
   effect
+}
+
+// True if these changes would leave a sound on a picture's input wrong, with no shuffle on its path
+// to put it right. A trial doesn't keep a shuffler for a sound that the draft couldn't fix.
+pub fn Draft.strands_sound(edit self, changes: Settings, picture: Row) -> Bool {
+  port = @requests[picture].point.port
+  undo = @swap_in(changes)
+  is_stranded = @rows_touched_by(changes).any(row => {
+    @requests[row].point.port == port
+      and not @unfixed_rows.has(row)
+      and @judge(row) is not none
+      and not @passes_shuffle(row)
+  })
+
+  _ = @swap_in(undo)
+  is_stranded
+}
+
+fn Draft.passes_shuffle(self, row: Row) -> Bool {
+  @follow(row).trace
+    .settings(@dump.wiring)
+    .any(setting => setting is :shuffle(_) and @dump.settings.has(setting))
 }
 
 pub fn Draft.accept(edit self, changes: Settings) {
@@ -167,6 +192,7 @@ pub fn Draft.withdraw_idle_changes(edit self) {
 pub fn Draft.reopen(edit self, rows: [Row]) {
   @open_rows = Set.of(rows)
   @disturbed_rows = Set()
+  @unfixed_rows = Set.of(rows.filter(row => @fault(row) is not none))
 }
 
 pub fn Draft.close(edit self, row: Row) { _ = @open_rows.swap_remove(row) }

@@ -167,7 +167,8 @@ pub fn Truck.listen(self, port: Str, channel: Int, seen: [Text] = []) -> Heard {
     sound = @sounds.get(here) else return Heard { ..silent, path: "{here}, which carries no sound" }
     return Heard { sound, delay: 2, path: "{here} (+2 ms)" }
   } else {
-    words = (@settings.get("route {port}") else @settings["shuffle {here}"]).words().list()
+    words =
+      (@settings.get("route {port}") else @settings.get("shuffle {here}") else "off").words().list()
     if words[0] == "off" {
       return Heard { ..silent, path: "{here}, which is switched off" }
     }

@@ -48,15 +48,17 @@ pub fn make(dump: Dump, requests: [Request], work_allowed: Int = rework.usual_wo
 }
 
 // Plainer repairs are made first for every channel, so that a detour for one channel doesn't take
-// the route that another needs.
-type Effort = one_change | several_changes | right_sound_only
+// the route that another needs. Pictures go through that before any sound is given a setting.
+table Effort       | is_for_sounds: Bool | allows_detours: Bool | must_be_complete: Bool {
+  plain_pictures   | false               | false                | true
+  other_pictures   | false               | true                 | false
+  one_change       | true                | false                | true
+  several_changes  | true                | true                 | true
+  right_sound_only | true                | true                 | false
+}
 
 fn Effort.accepts(self, repair: Repair) -> Bool {
-  match self {
-    :one_change => repair.is_in_step and repair.changes.size == 1
-    :several_changes => repair.is_in_step
-    :right_sound_only => true
-  }
+  (repair.is_complete or not @must_be_complete) and (repair.changes.size == 1 or @allows_detours)
 }
 
 fn propose(dump: Dump, requests: [Request], work_allowed: Int) -> Plan {
@@ -94,9 +96,8 @@ fn repair_rows(
   conflicts.clear()
   var has_progressed = false
   for row in wrong_rows(draft) {
-    if draft.fault(row) is none { continue }
-    repair = search.best_repair(edit draft, layout, row, allows_detours: effort != :one_change)
-      else continue
+    if draft.fault(row) is none or not (effort.is_for_sounds or draft.is_picture(row)) { continue }
+    repair = search.best_repair(edit draft, layout, row, effort.allows_detours) else continue
     if not repair.is_safe() {
       conflicts[row] = conflict_of(draft, repair)
     } else if effort.accepts(repair) {

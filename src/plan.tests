@@ -28,10 +28,10 @@ const equipment = """
   """
 
 // Returns the changed lines, and then the conflicts. Lines and rows are separated by "; ".
-fn suggested(settings: Str, rows: Str) -> List<Text> {
+fn suggested(settings: Str, rows: Str, work_allowed: Int = rework.usual_work) -> List<Text> {
   (job, requests) =
     read_job("{equipment}\n{settings.replace("; ", "\n")}", rows.replace("; ", "\n"))
-  plan = make(job, requests)
+  plan = make(job, requests, work_allowed)
   changed = plan.settings.filter((setting, choice) => job.settings.get(setting) != choice)
   changed.map((setting, choice) => wording.setting_line(job.wiring, setting, choice))
     + plan.conflicts.map((row, conflict) => {
@@ -245,4 +245,22 @@ test "a picture isn't sent a slower way if that puts a correct sound out of step
       + "cable SRC.two to DOWN.two; shuffle DOWN.b:3 from two:1",
     "VT,b,picture,cam1,,,; VT,b,1,english,,picture,10; VT,b,3,cam2,left,picture,0",
   ) == ["row 1: route RTR.down spoils [2]"]
+}
+
+// The router can send the server a camera directly, or through UP, which has the commentary.
+const embedder = "cable UP.back to RTR.back; pass UP.back from in; cable SRC.booth to UP.booth; "
+  + "shuffle UP.back:1 from booth:1"
+
+test "a picture only takes more changes to pass a shuffler if that fixes a sound" {
+  expect suggested(embedder, "VT,a,picture,cam2,,,; VT,a,1,english,,picture,0").sorted()
+    == ["route RTR.a from back", "route RTR.up from two"]
+  expect suggested(embedder, "VT,a,picture,cam2,,,; VT,a,1,welsh,,picture,0")
+    == ["route RTR.a from two"]
+}
+
+test "a picture that takes two changes gets a route before a sound that takes one" {
+  far = "source FAR; router HUB; picture FAR.out far; cable FAR.out to HUB.far; cable HUB.out to RTR.hub"
+  work_allowed = each(0, rework.usual_work)
+  expect suggested(far, "VT,a,1,english,,0,0; VT,a,picture,far,,,", work_allowed).sorted()
+    == ["route HUB.out from far", "route RTR.a from hub", "row 0: route RTR.a spoils [1]"]
 }

@@ -424,6 +424,79 @@ test "advice on ordinary slips is as good as undoing them, where some feeds are 
   ]))
 }
 
+// The second sheet is for cameras without microphones, which all sound alike.
+const timed_channels: List<List<Int>> = [[1, 2, 3, 4, 5], [3, 4], [1, 2]]
+
+fn truck_with_pictures(edit rng: random.Rng, camera_count: Int) -> Truck {
+  ordinary = slips.ordinary_truck(edit rng, camera_count)
+  slips.with_pictures(ordinary, camera_count, rng.below(1 << camera_count))
+}
+
+test "with pictures, advice on ordinary slips is at least as good as undoing them" (seed: u64) {
+  var rng = random.new(seed)
+  for channels in timed_channels {
+    camera_count = 2 + rng.below(4)
+    intended = truck_with_pictures(edit rng, camera_count)
+    wishes = slips.timed_sheet(edit rng, intended, camera_count, channels)
+    var truck = copy intended
+    for _ in 0..2 { slips.make_slip(edit rng, edit truck, camera_count) }
+    check_as_good_as_undoing(truck, intended, wishes)
+  }
+}
+
+// With a second slip, the search can retime several sounds where a route would have done, so this
+// doesn't count the changes.
+test "a needless synchronizer and an ordinary slip leave no channel wrong" (seed: u64) {
+  var rng = random.new(seed)
+  for channels in timed_channels {
+    camera_count = 2 + rng.below(3)
+    intended = slips.with_synchronizers(truck_with_pictures(edit rng, camera_count), camera_count)
+    wishes = slips.timed_sheet(edit rng, intended, camera_count, channels)
+    var truck = copy intended
+    truck.settings["route R.to-e1"] = "from in-sync1"
+    check_as_good_as_undoing(truck, intended, wishes)
+
+    slips.make_slip(edit rng, edit truck, camera_count)
+    if undoing(truck, intended, wishes) is none { continue }
+    text = report_on(truck, wishes)
+    check_advice(truck, wishes, text)
+    expect not text.contains("NO SAFE FIX FOUND")
+  }
+}
+
+test "pictures leave their sounds a shuffler, even with no work left for trials" {
+  var rng = random.new(1)
+  intended = truck_with_pictures(edit rng, 3)
+  wishes = slips.timed_sheet(edit rng, intended, 3, each(timed_channels))
+  var truck = copy intended
+  for setting in intended.settings.keys().filter(name => name.starts_with("route")) {
+    truck.settings[setting] = "off"
+  }
+
+  expect not check_cut_short(truck, wishes, 0).contains("NO SAFE FIX FOUND")
+}
+
+test "with pictures, any wrong route is found with any slip in the same camera's shuffler" {
+  set_time_limit(120s)
+  var rng = random.new(1)
+  intended = slips.with_synchronizers(
+    slips.with_pictures(slips.ordinary_truck(edit rng, 2), 2, each(0, 2)),
+    2,
+  )
+  channels = each(timed_channels)
+  for slipped in slips.every_shuffle_slip(intended, 1) {
+    for route in ["route R.to-e1", "route R.to-v1"] {
+      for truck in slips.every_routing(slipped, route) {
+        check_as_good_as_undoing(
+          truck,
+          intended,
+          slips.timed_sheet(edit rng, intended, 2, channels),
+        )
+      }
+    }
+  }
+}
+
 test "any slip in a shuffler is put right as well as by undoing it, whichever feeds are clean" {
   var rng = random.new(1)
   intended = slips.with_clean_feeds(slips.ordinary_truck(edit rng, 2), 2, each(0..4))
@@ -534,7 +607,13 @@ test "one wrong setting on any truck gets advice that's as good in any order" (s
 fn left_wrong(truck: Truck, wishes: [Wish], text: Str) -> List<Bool> {
   repaired = carried_out(copy truck, suggestions_in(text))
   wishes
-    .sorted_by(wish => (wish.sound == "silence", -severity(truck.verdict(wish))))
+    .sorted_by(
+      wish => (
+        wish.channel != model.picture,
+        wish.sound == "silence",
+        -severity(truck.verdict(wish)),
+      )
+    )
     .map(wish => repaired.verdict(wish) != "ok")
 }
 

@@ -13,21 +13,26 @@ pub data Repair {
   changes: Settings,
   change_count: Int,  // Putting a setting back as the dump has it doesn't count.
   effect: Effect,
-  is_in_step: Bool,  // If not, it brings the right sound, and no delay setting can finish the job.
-  offset: i128,      // how far the channel would be from its promised delay
+
+  // If not, it brings the right sound and no delay setting can finish the job, or it brings the
+  // right picture and strands a sound.
+  is_complete: Bool,
+
+  offset: i128,  // how far the channel would be from its promised delay
 
   // The settings that the channel would newly share with wrong ones, whose repair it may then
   // block.
   borrowed_count: Int,
+  route_count: Int = 0,  // on a picture's path
 }
 
 pub fn Repair.is_safe(self) -> Bool { @effect.spoiled.is_empty() }
 
 // Lower is better. Ties go to the first, which is the nearest to the server and so affects least.
-fn Repair.rank(self) -> (Bool, Bool, Int, Int, Int, Int, Int, Int, i128) {
+fn Repair.rank(self) -> (Bool, Bool, Int, Int, Int, Int, Int, Int, i128, Int) {
   (
     not @is_safe(),
-    not @is_in_step,
+    not @is_complete,
     @change_count,
     @effect.spoiled.size,
     @effect.moved_count,  // A row that's right holds on to whatever it's moved onto.
@@ -35,11 +40,12 @@ fn Repair.rank(self) -> (Bool, Bool, Int, Int, Int, Int, Int, Int, i128) {
     @borrowed_count,
     -@effect.improved_count,
     @offset,
+    @route_count,
   )
 }
 
 fn Repair.beats_any_with(self, change_count: Int) -> Bool {
-  @is_safe() and @is_in_step and @change_count < change_count
+  @is_safe() and @is_complete and @change_count < change_count
 }
 
 // Tries one change of selection, and with `allows_detours`, more and more of them. If every repair
@@ -182,9 +188,9 @@ fn consider(edit best: Repair?, edit draft: Draft, changes: Settings, row: Row, 
   for candidate in take candidates {
     if blamed is some(setting) and not candidate.has(setting) { continue }
     repaired = draft.preview(candidate, row)
-    repair = Repair {
+    var repair = Repair {
       effect: draft.effect_of(candidate),
-      is_in_step: faults.find(draft.dump, promise, repaired) is none,
+      is_complete: faults.find(draft.dump, promise, repaired) is none,
       offset: faults.due_delay(promise, repaired).map(due => (repaired.trace.delay - due).abs())
         else 0,
       borrowed_count: repaired.settings(draft.dump.wiring).count(setting => {
@@ -192,6 +198,15 @@ fn consider(edit best: Repair?, edit draft: Draft, changes: Settings, row: Row, 
       }),
       change_count: candidate.count((setting, choice) => draft.differs_from_dump(setting, choice)),
       changes: candidate,
+    }
+
+    // A picture takes its input's sounds with it wherever it goes, so moving them costs nothing.
+    // But it should leave them a shuffler if they need one, and tie up no more routes than it has
+    // to.
+    if draft.is_picture(row) {
+      repair.effect.moved_count = 0
+      repair.is_complete = not draft.strands_sound(repair.changes, row)
+      repair.route_count = repaired.settings(draft.dump.wiring).size
     }
 
     if best is some(earlier) and earlier.rank() <= repair.rank() { continue }

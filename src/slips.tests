@@ -59,6 +59,48 @@ pub fn with_clean_feeds(take truck: Truck, camera_count: Int, bits: Int) -> Truc
   truck
 }
 
+// Gives each camera a picture, which is in step with its shuffler's sound. The cameras whose bits
+// are set are 20 ms slower.
+pub fn with_pictures(take truck: Truck, camera_count: Int, bits: Int) -> Truck {
+  for n in 1..=camera_count {
+    delay = 40 + 20 * ((bits >> (n - 1)) & 1)
+    truck.pictures["S.cam{n}"] = ("cam{n}", delay)
+    truck.passes["E{n}.out"] = ("in-cam", 0)
+    for index, input in shuffler_inputs {
+      truck.settings["shuffle E{n}.out:{index + 1}"] = "from {input} delay {delay}"
+    }
+  }
+
+  truck
+}
+
+// Also brings each camera to the router through a synchronizer, which makes its picture late.
+pub fn with_synchronizers(take truck: Truck, camera_count: Int) -> Truck {
+  for n in 1..=camera_count {
+    truck.latencies["SYNC{n}"] = 0
+    truck.cables["SYNC{n}.in"] = ("S.cam{n}", 0)
+    truck.cables["R.in-sync{n}"] = ("SYNC{n}.out", 0)
+    truck.passes["SYNC{n}.out"] = ("in", 30)
+    for channel in 1..=2 {
+      truck.settings["shuffle SYNC{n}.out:{channel}"] = "from in:{channel}"
+    }
+  }
+
+  truck
+}
+
+// Promises each input's picture, and times these channels by it.
+pub fn timed_sheet(edit rng: Rng, truck: Truck, camera_count: Int, channels: [Int]) -> List<Wish> {
+  var wishes = sheet_of(edit rng, truck, camera_count, [model.picture] + channels)
+  for edit wish in wishes {
+    if wish.channel != model.picture {
+      wish.timed_by = truck.listen(wish.input, model.picture).sound
+    }
+  }
+
+  wishes
+}
+
 const shuffler_inputs: List<Text> = ["in-cam:1", "in-cam:2", "in-bed:1", "in-bed:2", "in-bed:3"]
 
 // Promises the first two to five channels of each input, in any order.
