@@ -89,6 +89,7 @@ pub fn Reach.of_picture(layout: Layout, settings: Settings, name: Str) -> Reach 
 
 fn Reach.unstarted(settings: Settings) -> Reach {
   var reach = Reach {}
+  reach.shuffles.reserve(settings.size)
   for setting, choice in settings {
     match (setting, choice) {
       (:route(output), :whole_port(input)) => reach.routes.get_or_insert(input, []).push(output)

@@ -70,8 +70,10 @@ pub fn best_repair(
   own_settings = Set.of(now.settings(layout.wiring))
   var leads = leads_for(draft, layout, row, now, blamed), change_count = 1
   while leads.any(lead => not lead.reach.newest_inputs.is_empty()) {
-    for changes in leads.flat_map(lead => joining_changes(draft, layout, lead.reach, lead.steps)) {
-      consider(edit best, edit draft, changes, row, blamed)
+    for Lead { reach, steps } in leads {
+      for changes in joining_changes(draft, layout, reach, steps) {
+        consider(edit best, edit draft, changes, row, blamed)
+      }
     }
 
     change_count += 1

@@ -46,13 +46,18 @@ pub proof fn path_is_unique(wiring: Wiring, settings: Settings, start: Point, a:
   prove every i in 0..min(a.steps.size, b.steps.size) { a.steps[i] == b.steps[i] }
 }
 
+// Enough steps for a path through a shuffler and two routes. The search traces millions of those.
+const usual_length = 8
+
 pub fn follow(wiring: Wiring, settings: Settings, start: Point) -> Trace {
   claim is_path(wiring, settings, start, result)
   claim terminates
 
   spec candidates = possible_points(wiring, settings, start)
   var steps = List<Step>(), seen = Set<Point>(), point = start, delay: i128 = 0
-  while not seen.has(point) {
+  steps.reserve(usual_length)
+  seen.reserve(usual_length)
+  loop {
     invariant are_linked(wiring, settings, steps)
     invariant delay == steps.sum(step => step.delay)
     invariant every step in steps { seen.has(step.point) }
@@ -71,7 +76,7 @@ pub fn follow(wiring: Wiring, settings: Settings, start: Point) -> Trace {
     decreases candidates.count(candidate => not seen.has(candidate))
 
     proof stays_possible(wiring, settings, start, point)
-    seen.add(point)
+    if not seen.add(point) { return Trace { steps, outcome: :loops_to(point), delay } }
     hop = wiring.hop(settings, point)
     steps.push(Step { point, delay: hop.delay })
     delay += hop.delay
@@ -80,8 +85,6 @@ pub fn follow(wiring: Wiring, settings: Settings, start: Point) -> Trace {
       :end(end) => return Trace { steps, outcome: :ends(end), delay }
     }
   }
-
-  Trace { steps, outcome: :loops_to(point), delay }
 }
 
 // The settings that the path passes through, starting with the one nearest to the server.
