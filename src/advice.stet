@@ -6,6 +6,7 @@ import ./recording { Recording, is_recorded, record }
 import ./rework { usual_work }
 import ./safety { is_always_correct, is_mixture }
 import ./sheet { Request }
+import ./tracing { Trace }
 import ./truck { Change, Setting, Settings, choice_for }
 
 part proofs/advice
@@ -126,6 +127,7 @@ fn problems_in(dump: Dump, plan: Plan, findings: [Finding]) -> List<Problem> {
     findings.has(problem.now)
       and problem.planned.request == problem.now.request
       and problem.planned == examine(dump, plan.settings, problem.now.request)
+      and problem.planned.recording == record(dump.wiring, plan.settings, problem.now.request)
       and is_true(problem.planned, dump, plan.settings)
       and are_all_changes_on(problem.planned.recording, problem.needs, dump, plan.settings)
   }

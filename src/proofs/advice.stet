@@ -33,11 +33,22 @@ spec fn are_all_changes_on(
   (every setting in needs {
     choice_for(planned, setting) != choice_for(dump.settings, setting)
   })
-    and every step in recording.steps() {
-      if dump.wiring.setting_at(step.point) is some(setting) {
-        needs.has(setting) or choice_for(planned, setting) == choice_for(dump.settings, setting)
-      }
+    and meets_no_other(recording.trace, needs, dump, planned)
+    and if recording.picture is some(picture) { meets_no_other(picture, needs, dump, planned) }
+}
+
+spec fn meets_no_other(trace: Trace, needs: [Setting], dump: Dump, planned: Settings) -> Bool {
+  every step in trace.steps {
+    if dump.wiring.setting_at(step.point) is some(setting) {
+      needs.has(setting) or choice_for(planned, setting) == choice_for(dump.settings, setting)
     }
+  }
+}
+
+spec fn has_same_hops(dump: Dump, one: Settings, other: Settings, trace: Trace) -> Bool {
+  every step in trace.steps {
+    dump.wiring.hop(one, step.point) == dump.wiring.hop(other, step.point)
+  }
 }
 
 // Each setting on the planned paths is either one that the channel needs, or one that no change
@@ -53,8 +64,9 @@ proof fn path_carries_over(problem: Problem, dump: Dump, planned: Settings, chan
       is_true(problem.planned, dump, settings)
     }
   } by {
-    prove every step in problem.planned.recording.steps() {
-      dump.wiring.hop(settings, step.point) == dump.wiring.hop(planned, step.point)
+    prove has_same_hops(dump, settings, planned, problem.planned.recording.trace)
+    prove if problem.planned.recording.picture is some(picture) {
+      has_same_hops(dump, settings, planned, picture)
     }
   }
 }
