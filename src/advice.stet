@@ -5,9 +5,9 @@ import ./plan { Conflict, Plan }
 import ./recording { Recording, is_recorded, record }
 import ./rework { usual_work }
 import ./safety { is_always_correct, is_mixture }
-import ./sheet { Request }
-import ./tracing { Trace }
-import ./truck { Change, Setting, Settings, choice_for }
+import ./sheet { Request, Timing }
+import ./tracing { Trace, is_path }
+import ./truck { Change, Point, Setting, Settings, choice_for }
 
 part proofs/advice
 
@@ -50,6 +50,37 @@ pub spec fn is_never_spoiled(request: Request, dump: Dump, changes: [Change]) ->
   }
 }
 
+// True if the picture that a row promises, or is timed by, reaches its input whichever of the
+// changes are made, and a sound that's timed by it arrives within its tolerance of it.
+pub spec fn keeps_its_picture(request: Request, dump: Dump, changes: [Change]) -> Bool {
+  every settings: Settings {
+    every own: Trace {
+      every picture: Trace {
+        if is_reached_by_some(changes, dump, settings)
+            and is_path(dump.wiring, settings, request.point, own)
+            and is_path(
+              dump.wiring,
+              settings,
+              Point { ..request.point, channel: :picture },
+              picture,
+            ) {
+          are_together(request, own, picture)
+        }
+      }
+    }
+  }
+}
+
+spec fn are_together(request: Request, own: Trace, picture: Trace) -> Bool {
+  match request.promise {
+    :picture(name) => own.outcome == :ends(:picture(name))
+    :sound(_, Timing { due: :with_picture(name), tolerance }) => picture.outcome
+        == :ends(:picture(name))
+      and -tolerance <= own.delay - picture.delay <= tolerance
+    :sound(_, _) | :silence => true
+  }
+}
+
 // True if the channel records what was planned once the changes that it's listed under are made,
 // whichever of the others are.
 pub spec fn ends_up_as_planned(problem: Problem, dump: Dump, changes: [Change]) -> Bool {
@@ -78,6 +109,11 @@ pub fn Advice.new(dump: Dump, requests: [Request], work_allowed: Int = usual_wor
     if finding.fault is none { is_never_spoiled(finding.request, dump, result.changes) }
   }
 
+  // No correct picture is taken away, and no correct sound is ever out of step with its picture.
+  claim every finding in result.findings {
+    if finding.fault is none { keeps_its_picture(finding.request, dump, result.changes) }
+  }
+
   // A wrong channel ends up as planned, and no worse.
   claim every problem in result.problems { problem.planned.request == problem.now.request }
   claim every problem in result.problems { ends_up_as_planned(problem, dump, result.changes) }
@@ -100,6 +136,12 @@ pub fn Advice.new(dump: Dump, requests: [Request], work_allowed: Int = usual_wor
     if finding.fault is none { is_never_spoiled(finding.request, dump, changes) }
   } by {
     safety_carries_over(finding.request, dump, chosen.settings, changes)
+  }
+
+  prove every finding in findings {
+    if finding.fault is none { keeps_its_picture(finding.request, dump, changes) }
+  } by {
+    picture_is_kept(finding.request, dump, changes)
   }
 
   // Each problem is about one of the rows, which were all checked. This step saves a long search.

@@ -34,12 +34,30 @@ spec fn is_named_or_wrong(dump: Dump, wiring: Wiring, request: Request) -> Bool 
   }
 }
 
+// True if each sound that's timed by a picture names the one on its own input's picture row.
+spec fn are_timed_by_their_rows(requests: [Request], wiring: Wiring) -> Bool {
+  every sound in requests {
+    if sound.promise is :sound(_, Timing { due: :with_picture(name), .. }) {
+      wiring.ports.get(Int(sound.point.port)) is some(port)
+        and promises_picture(requests, wiring, port, name)
+    }
+  }
+}
+
+spec fn promises_picture(requests: [Request], wiring: Wiring, port: Port, name: Text) -> Bool {
+  any row in requests {
+    row.promise == :picture(name) and wiring.ports.get(Int(row.point.port)) == port
+  }
+}
+
 // Server inputs that only the sheet names are added to the dump.
 pub fn read(text: Str, edit dump: Dump) -> List<Request> {
   // A channel is never correct on an input that the dump doesn't name.
   claim if succeeds {
     every request in result { is_named_or_wrong(old dump, dump.wiring, request) }
   }
+
+  claim if succeeds { are_timed_by_their_rows(result, dump.wiring) }
 
   read_rows(text, edit dump) catch csv.ParseError(e) {
     fail BadLine { line: e.line, message: "{e.kind.message()}" }
@@ -50,6 +68,8 @@ fn read_rows(text: Str, edit dump: Dump) -> List<Request> {
   claim if succeeds {
     every request in result { is_named_or_wrong(old dump, dump.wiring, request) }
   }
+
+  claim if succeeds { are_timed_by_their_rows(result, dump.wiring) }
 
   var rows = csv.named_reader(text, csv.guess_separator(text))
   header_line = rows.line
@@ -96,10 +116,14 @@ fn with_pictures_named(
   wiring: Wiring,
   lines: Map<(Text, Text, Channel), Int>,
 ) -> List<Request> {
+  claim if succeeds { are_timed_by_their_rows(result, wiring) }
+
   // Ports are compared by name, since each row has its own port for an input that isn't in the
   // dump.
   var pictures = Map<Port, Text>()
   for Request { point, promise } in requests {
+    invariant every port, name in pictures { promises_picture(requests, wiring, port, name) }
+
     if promise is :picture(name) { pictures[wiring.ports[point.port]] = name }
   }
 

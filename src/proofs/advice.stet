@@ -17,6 +17,37 @@ proof fn safety_carries_over(request: Request, dump: Dump, planned: Settings, ch
   }
 }
 
+proof fn picture_is_kept(request: Request, dump: Dump, changes: [Change]) {
+  require is_never_spoiled(request, dump, changes)
+  claim keeps_its_picture(request, dump, changes)
+
+  // The two paths make up the row's recording.
+  prove every settings: Settings {
+    every own: Trace {
+      every picture: Trace {
+        if is_reached_by_some(changes, dump, settings)
+            and is_path(dump.wiring, settings, request.point, own)
+            and is_path(
+              dump.wiring,
+              settings,
+              Point { ..request.point, channel: :picture },
+              picture,
+            ) {
+          are_together(request, own, picture)
+        }
+      }
+    }
+  } by {
+    spec recording = Recording {
+      trace: own,
+      picture: if request.promise.timed_by() is none { none } else { some(picture) },
+    }
+
+    prove is_recorded(dump.wiring, settings, request, recording)
+    prove is_correct(request.promise, recording)
+  }
+}
+
 spec fn are_listed(needs: [Setting], changes: [Change]) -> Bool {
   every setting in needs {
     any change in changes { change.setting == setting }
