@@ -29,7 +29,7 @@ A picture row is a channel in all of these.
 - Of several settings that could put a channel right, the one whose change does the most good is blamed. For a sound that's timed by the picture, that can be a route on the picture's path, even if the picture is correct.
 - A wrong sound that's timed by the picture is listed under the changes on its picture's planned path, as well as those on its own. If it's left NOT TIMED, it goes under its picture's heading, and only the picture's row says what a fix could spoil.
 - Advice is judged for the truck as a whole. Putting more channels right comes first, and then fewer changes in all. Between equals, the settings nearest to the server are blamed, counting the settings between each change and its nearest server.
-- Between plans that are equal in all of that, the order of the rows and of the dump's lines decides.
+- Between plans that are equal in all of that, a picture takes the way with the fewest routes, and then the order of the rows and of the dump's lines decides.
 - When wrong channels really need one setting set differently, a picture gets it before any sound, then the worse fault, and then the earlier row, even against more channels. Promised silence comes last.
 - A change that brings the right sound is suggested even if nothing can bring it into step, and the report says what's left.
 - A suggested delay aims at the promised one, or at the picture as it will be after the changes, and settles for the edge of the tolerance if that suits the other channels better, but not just to be nearer to the server.

@@ -1,9 +1,10 @@
 # audiotrace
 
 Compares a broadcast truck's recording sheet with its equipment settings. It follows each recorded
-audio channel back through cables, routers and shufflers, adds up the delays, and reports swapped
-sides, silence, unwanted commentary, other wrong sounds, loops and sound that's out of step, grouped
-by the setting responsible. It only reads its two files, and changes nothing.
+audio channel and picture back through cables, routers and shufflers, adds up the delays, and reports
+swapped sides, silence, unwanted commentary, other wrong sounds, wrong or missing pictures, loops and
+sound that's out of step, grouped by the setting responsible. It only reads its two files, and changes
+nothing.
 
     stet build
     tmp/main example/sheet.csv example/truck.txt
@@ -31,10 +32,10 @@ are ignored.
 
 | Column | Holds |
 |-|-|
-| `server`, `input`, `channel` | where it's recorded. Channels count from 1 |
-| `sound` | a sound's name from the dump, or `silence`, for which the cells below may be blank |
+| `server`, `input`, `channel` | where it's recorded. Channels count from 1, and `picture` is the input's picture |
+| `sound` | a sound's name from the dump, or `silence`, for which the cells below may be blank. On a picture row it's the picture's name, and they're ignored |
 | `side` | `left`, `right` or `mono`. Blank is mono |
-| `delay_ms` | the total delay that keeps it in step with the picture |
+| `delay_ms` | the total delay that it should have, or `picture` for that of its input's picture |
 | `tolerance_ms` | how far off that may be, either way. Blank, or no such column, is 0 |
 
 A row is always wrong on an input that the dump never names, since it may be misspelled. If it promises
@@ -50,26 +51,74 @@ comment, it's refused.
     shuffler NAME [latency MS]
     server NAME
     sound SOURCE.OUTPUT:CHANNEL (camera | commentary | crowd | other) NAME (left | right | mono)
+    picture SOURCE.OUTPUT NAME [delay MS]
+    pass SHUFFLER.OUTPUT from INPUT [delay MS]
     cable DEVICE.OUTPUT to DEVICE.INPUT [delay MS]
     spare SERVER.INPUT
     route ROUTER.OUTPUT (from INPUT | off)
     shuffle SHUFFLER.OUTPUT:CHANNEL (from INPUT:CHANNEL [delay MS] | off)
 
-Cables and routes carry all of a port's channels together, and a shuffle sets one channel. An output
-may have several cables, and an input one. `spare` names a server's input that has none, so silence is
-correct there. A route or shuffle that isn't listed is off. List a shuffler's unused channels as `off`
-if suggestions may use them. Names are case-sensitive, and have no spaces, `.`, `:` or `#`. Routes and
-shuffles, with their delays, are the only things that a suggestion changes.
+Cables and routes carry all of a port's channels together, with its picture, and a shuffle sets one
+audio channel. An output may have several cables, and an input one. `spare` names a server's input
+that has none, so silence is correct there. A route or shuffle that isn't listed is off. List a
+shuffler's unused channels as `off` if suggestions may use them. Names are case-sensitive, and have no
+spaces, `.`, `:` or `#`. Routes and shuffles, with their delays, are the only things that a suggestion
+changes.
+
+## Pictures
+`picture` says what a source's output shows, and `pass` says which input's picture a shuffler's output
+carries. There the picture takes the device's latency and the line's delay, which sound doesn't. Without
+its line, such an output carries no picture. Pictures are named apart from sounds, and several outputs
+may show the same one.
+
+    tmp/main example/pictures.csv example/pictures.txt
+
+That [dump](example/pictures.txt) has two cameras without microphones, and one is slower:
+
+    picture WIDE.out wide delay 40
+    picture GOAL.out goal delay 80
+    pass SH.out from cam
+
+The [sheet](example/pictures.csv) promises the goal camera, and the crowd within 2 ms of it:
+
+    VT,a,picture,goal,,,
+    VT,a,1,crowd,mono,picture,2
+
+The [report](example/pictures-report.txt) finds the wrong camera, and aims the crowd's delay at the
+picture as it will be once that's put right:
+
+    1. route RTR.sh (dump line 13)
+        now:     route RTR.sh from wide
+        make it: route RTR.sh from goal
+        VT.a:picture  WRONG PICTURE: wide at 40 ms; promised goal
+        VT.a:1  NOT TIMED: crowd at 40 ms; promised crowd with the picture
+            also needs change 2
+    2. shuffle SH.out:1 (dump line 19)
+        now:     shuffle SH.out:1 from pitch:1 delay 40
+        make it: shuffle SH.out:1 from pitch:1 delay 80
+        VT.a:1  NOT TIMED: crowd at 40 ms; promised crowd with the picture
+            also needs change 1
+
+A picture row is correct if its picture arrives, at any delay, and it counts as a channel. A sound can
+only be timed by the picture on an input that has a picture row. While that row is wrong there's nothing
+to measure against, so the right sound is `NOT TIMED`.
+
+**A picture without a row isn't protected.** A suggestion may take it away to fetch a sound, even if the
+dump describes it. And a sound whose row gives a number is only held to that number, so a suggestion may
+move the picture under it. Write `picture` as its delay to keep the two together.
 
 ## How far to trust it
 **Proved,** for every truck, once the files have been read:
 - Each cable, source, router and shuffler passes on the channel that its line says, and adds its own
-  latency or delay, and a shuffle's too.
+  latency or delay, and a shuffle's too. A `picture` or `pass` line's delay is added to the picture
+  alone, and no shuffle changes a picture's path.
 - Tracing finishes. A channel has just one path, which is unbroken, and stops only where it ends or
   first comes back on itself. Its delay is the exact sum of its steps' delays.
-- A path is judged correct exactly when it has the promised sound and side within the tolerance, or
-  ends in silence where that was promised. Every other path is given the right fault. Commentary
-  under any other name than the promised one is always judged unwanted commentary.
+- A path is judged correct exactly when it has the promised sound and side within the tolerance, has
+  the promised picture, or ends in silence where that was promised. Every other path is given the right
+  fault. Commentary under any other name than the promised one is always judged unwanted commentary.
+- A sound that's timed by the picture is correct only if the picture on its input's picture row reaches
+  that input, and their exact delays differ by no more than its tolerance.
 - A row's input is looked up by its exact spelling. If it isn't among the ports that were read from the
   dump, the row is never correct, whatever it promises and whatever is set.
 - The report has an entry for every row, once and in order, and only a correct one is called `ok`.
@@ -77,18 +126,21 @@ shuffles, with their delays, are the only things that a suggestion changes.
 - The suggestions that are printed are taken from the plan that was checked, with none added. None
   repeats a setting or leaves it as it is, and each has a wrong channel listed under it.
 - Once you make the changes that a wrong channel is listed under, it has the path that was planned,
-  whichever others you make. If that's still wrong, the report says so under each of those changes.
+  and so does any picture that it's timed by, whichever others you make. If it's still wrong, the report
+  says so under each of those changes.
 
 It's also proved that no line of a dump replaces what another has said about a device, a port, a
-cable, a spare, a sound or a setting. That such a line is refused, and not just skipped, is only tested.
+cable, a spare, a sound, a picture, a pass or a setting. That such a line is refused, and not just
+skipped, is only tested.
 
 The proofs stop at the wording. They say which entries the report has, and not how a name, a path, a
 sound or a delay is spelled out in one, or what its "now" and "also needs" lines say. Nor do they say
 that the search finishes, that it finds any fix, or that a suggestion does any good.
 
 **Checked on every run.** If one of these failed, the program would stop without a report.
-- A channel that was correct stays correct, whichever of the printed changes are made. The check is
-  proved never to pass an unsafe plan.
+- A channel that was correct stays correct, whichever of the printed changes are made. So a correct
+  picture stays, and a correct sound that's timed by it stays in step with it. The check is proved
+  never to pass an unsafe plan.
 - A wrong channel is no worse once the changes that it's listed under are made. The check is proved to
   mean just what [NOTES.md](NOTES.md) says by "no worse".
 - Each "make it" line, when it's read as a line of the dump, gives the very change that was checked.
@@ -97,21 +149,24 @@ that the search finishes, that it finds any fix, or that a suggestion does any g
 - Reading the files, including that every row is read, which inputs the dump names, where a comment
   starts and which sounds are commentary. A contradiction is put anywhere in a generated sheet or dump,
   and has to be refused at the right line.
-- The wording, the "no safe fix found" section and the closing count. On generated trucks, the printed
-  paths, verdicts, settings and counts are compared with a separate model, which also carries out every
-  subset of the printed suggestions.
+- The wording, the "no safe fix found" section and the closing count. On generated trucks, with and
+  without pictures, the printed paths, verdicts, settings and counts are compared with a separate model,
+  which also carries out every subset of the printed suggestions.
 - That the three checks above pass, and which setting is blamed. In those tests one wrong setting is
   always put right by one change. With two ordinary slips on a truck of up to a dozen cameras, the
   advice is at least as good as undoing them, whenever that would be safe. On a truck of two cameras,
   that's tried for every wrong route with every slip in a shuffler. On one of four, it's tried for every
-  two crossed servers with every two crossed cameras, whichever shufflers carry commentary.
+  two crossed servers with every two crossed cameras, whichever shufflers carry commentary. With
+  pictures, it's tried for two slips on up to five cameras, and a picture that's made late by a needless
+  synchronizer is put back.
 - The order of the rows and lines. One ordinary slip gets the same changes in any order. Two, or any
   one wrong setting, get advice that's as good: the same channels are fixed, by as many changes, as
   near to the server.
 - Advice whose trials ran out of work. It's compared with a model on small trucks, which are given
   less work, and on one with 1,536 channels, for a sample of the subsets of its suggestions.
 - Speed. With 1,536 channels that each have three faults, a run took 4 seconds. With 768 that can't be
-  fixed, it took about 10.
+  fixed, it took about 10. With 96 pictures as well, and every sound timed by one, the slowest truck
+  that was tried took 11.
 
 ## Where the search can miss the best advice
 [NOTES.md](NOTES.md) says which advice is best. The search repairs one channel at a time, and then tries
@@ -122,10 +177,15 @@ server, and the advice can then depend on the order of the rows and lines. It's 
 This can happen:
 - **When several slips meet on the same channels,** and the better plan needs two channels at once to
   pass up the repair that looks best for each. A bypassed shuffler with a swapped pair and a wrong
-  delay can get no fix like this, if another camera's pair is swapped too.
+  delay can get no fix like this, if another camera's pair is swapped too, or if another server's picture
+  has been given that shuffler.
 - **When a sound has several ways to one place.** Only one of those with the fewest changes is tried,
   though another might have the right delay or spoil nothing. A bypassed shuffler that's fed from its
   own output, and has a swapped pair, can hide its fix like this.
+- **When a picture has a slower way to its server,** such as through a synchronizer, and there's a second
+  slip. Several sounds can then be retimed where a route or two would have done. A picture that's
+  already right is only moved at one route at a time.
+- **When rows could share one delay only at the edges of their tolerances.** They can get a change each.
 - **When about eighty or more channels are wrong,** or a wrong one's path has hundreds of hops. The
   trials stop after a fixed amount of work, a few seconds' worth, and the report doesn't say so.
 

@@ -9,7 +9,8 @@ import ./report
 import ./sheet
 
 // Traces each channel of a recording sheet through a truck's equipment, to find where the wrong
-// sound enters. Exits with 0 if every channel is correct, 1 if any is wrong, and 2 for bad input.
+// sound or picture enters. Exits with 0 if every channel is correct, 1 if any is wrong, and 2 for
+// bad input.
 data Options {
   sheet: cli.File,  // the recording sheet, as CSV
   dump: cli.File,   // the truck's cables, router selections and channel shuffles

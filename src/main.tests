@@ -4,6 +4,9 @@ import server/scenarios { CommandResult, run_command, start_command, write_file 
 const example_sheet: [u8] = embed "../example/sheet.csv"
 const example_dump: [u8] = embed "../example/truck.txt"
 const example_report: [u8] = embed "../example/report.txt"
+const picture_sheet: [u8] = embed "../example/pictures.csv"
+const picture_dump: [u8] = embed "../example/pictures.txt"
+const picture_report: [u8] = embed "../example/pictures-report.txt"
 const cases = embed "../cases/"
 const header = "server,input,channel,sound,side,delay_ms\n"
 
@@ -19,6 +22,15 @@ test "the example's report" with scenarios {
   with_example(() => {
     expect run_command("sheet dump")
       == CommandResult { exit_code: 1, stdout: example_report.utf8_lossy() }
+  })
+}
+
+test "the report on the example with pictures" with scenarios {
+  with_example(() => {
+    write_file("sheet", picture_sheet)
+    write_file("dump", picture_dump)
+    expect run_command("sheet dump")
+      == CommandResult { exit_code: 1, stdout: picture_report.utf8_lossy() }
   })
 }
 

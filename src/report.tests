@@ -13,6 +13,8 @@ const equipment = """
   sound SRC.one:2 crowd crowd mono
   sound SRC.two:1 camera cam2 mono
   sound SRC.two:3 other tone mono
+  picture SRC.one cam1
+  picture SRC.two cam2
   cable SRC.one to RTR.one
   cable SRC.two to RTR.two
   cable RTR.out to VT.a
@@ -54,6 +56,19 @@ test "a channel that a change affects but doesn't fix says what it will record" 
             after the changes, WRONG SOUND: tone at 0 ms; promised welsh at 0 ms
 
     Checked 2 channels: 2 wrong, of which the suggested changes fix 1.
+
+    """
+}
+
+test "a picture isn't fixed by taking the right sound from a row that it leaves not timed" {
+  expect advice_on("VT,a,2,crowd,,picture,0\nVT,a,picture,cam2,,,") == """
+    NO SAFE FIX FOUND
+    route RTR.out (dump line 1) is shared with other channels
+        VT.a:2  NOT TIMED: crowd at 0 ms; promised crowd with the picture
+        VT.a:picture  WRONG PICTURE: cam1 at 0 ms; promised cam2
+            fixing it there could spoil VT.a:2
+
+    Checked 2 channels: 2 wrong, of which the suggested changes fix 0.
 
     """
 }
