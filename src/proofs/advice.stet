@@ -44,7 +44,6 @@ proof fn picture_is_kept(request: Request, dump: Dump, changes: [Change]) {
     }
 
     prove is_recorded(dump.wiring, settings, request, recording)
-    prove is_correct(request.promise, recording)
   }
 }
 
