@@ -1,10 +1,10 @@
 # Notes
 
 ## Open questions about the spec
-- A picture gets a setting before any sound, but rule 5 says that no channel ends up worse. Should a picture be fixed even if that takes the right sound away from a row that's only NOT TIMED, out of step or swapped? For now rule 5 wins: the picture is left under NO SAFE FIX FOUND, which names the sounds in its way.
+- With `--server`, should a fix be suggested if it would leave a wrong row on another server worse, until that server's own changes are made? Those can't be shown, so for now rule 5 wins: the fix is held back, and NO SAFE FIX FOUND names the rows in its way. The full report still suggests it.
 
 ## Rules that must always hold
-1. Every channel on my sheet is in the report, with the path that its sound or picture really takes, or the place where that path ends or loops.
+1. Every channel on my sheet is in the report, with the path that its sound or picture really takes, or the place where that path ends or loops. With `--server`, that's every channel of that server.
 2. A channel's delay is the exact sum of the delays on its path, in whole milliseconds.
 3. A channel is called correct only if it has the promised sound and side at the promised time, is silent where silence was promised, or has the promised picture.
 4. A suggested change never spoils a channel that was already correct, whichever of the other suggestions I make or skip.
@@ -13,8 +13,10 @@
 7. A channel is never called correct on a server input that the dump doesn't name.
 8. A sound that's timed by the picture is correct only if the promised picture reaches its input, and their exact delays differ by no more than its tolerance.
 9. No suggestion takes away a correct picture, or puts a correct sound out of step with its picture, whichever of the suggestions I make or skip.
+10. With `--server`, each of that server's rows is reported once, with the same path and verdict as in the full report.
+11. With `--server`, exit code 0 means that the server has rows, and that every one of them is correct.
 
-A picture row is a channel in all of these.
+A picture row is a channel in all of these. With `--server`, rules 4 and 9 still protect every row of the sheet, and so does rule 5: once I've made all the changes in the report, no row on any server is worse.
 
 ## Other rules that a user would notice
 - A row whose server, input or sound isn't in the dump is reported like any other, and doesn't stop the run. A missing server or input is always a fault. A row that promises a sound on an input with no cable gets SILENCE, and one that promises a picture gets NO PICTURE, whether the input is spare or never named.
@@ -31,6 +33,9 @@ A picture row is a channel in all of these.
 - Advice is judged for the truck as a whole. Putting more channels right comes first, and then fewer changes in all. Between equals, the settings nearest to the server are blamed, counting the settings between each change and its nearest server.
 - Between plans that are equal in all of that, a picture takes the way with the fewest routes, and then the order of the rows and of the dump's lines decides.
 - When wrong channels really need one setting set differently, a picture gets it before any sound, then the worse fault, and then the earlier row, even against more channels. Promised silence comes last.
+- A picture isn't fixed if that would take the right sound from a row that has it. It's left under NO SAFE FIX FOUND, which names the sounds in its way.
+- With `--server`, the changes are taken from the advice for the whole truck. A row needs those that it's listed under there, if they bring it nearer to its promise, or keep it from getting worse. A change that only passes through a wrong row, for another server's sake, isn't suggested.
+- With `--server`, "could spoil" names the rows in the way, whichever server they're on. A mistake in either file is reported before a name that no row has.
 - A change that brings the right sound is suggested even if nothing can bring it into step, and the report says what's left.
 - A suggested delay aims at the promised one, or at the picture as it will be after the changes, and settles for the edge of the tolerance if that suits the other channels better, but not just to be nearer to the server.
 - A sheet with no rows, or with a channel twice, is refused. So is a dump that sets something twice, uses one port as both an input and an output, or calls an input spare twice or gives a spare one a cable. The later of the two lines is named. Only one mistake is reported.
