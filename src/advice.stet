@@ -18,7 +18,9 @@ pub data Finding { request: Request, recording: Recording, fault: Fault? }
 pub data Problem { now: Finding, planned: Finding, needs: List<Setting>, conflict: Conflict? }
 
 pub type Advice {
+  pub readonly server: Text?,  // the one that the report is on, or none for the whole truck
   pub readonly findings: List<Finding>,  // one for each row
+  pub readonly shown: List<Finding>,  // those that the report is on
   pub readonly problems: List<Problem>,
   pub readonly changes: List<Change>,  // starting with the one that most channels need
 }
@@ -97,12 +99,21 @@ pub spec fn has_its_needs(problem: Problem, changes: [Change], settings: Setting
   }
 }
 
-pub fn Advice.new(dump: Dump, requests: [Request], work_allowed: Int = usual_work) -> Advice {
-  // Every row has a true finding, and every wrong one is a problem.
+// The other servers' rows aren't reported, but they're planned for and protected as ever.
+pub fn Advice.new(
+  dump: Dump,
+  requests: [Request],
+  server: Str? = none,
+  work_allowed: Int = usual_work,
+) -> Advice {
+  // Every row has a true finding. The server's are shown, and each wrong one of those is a problem.
   claim result.findings.map(finding => finding.request) == requests
   claim every finding in result.findings { is_true(finding, dump, dump.settings) }
+  claim result.server == server
+  claim result.shown
+    == result.findings.filter(finding => finding.request.is_wanted(dump.wiring, server))
   claim result.problems.map(problem => problem.now)
-    == result.findings.filter(finding => finding.fault is not none)
+    == result.shown.filter(finding => finding.fault is not none)
 
   // A channel that was correct stays correct, whichever of the changes are made.
   claim every finding in result.findings {
@@ -130,7 +141,8 @@ pub fn Advice.new(dump: Dump, requests: [Request], work_allowed: Int = usual_wor
 
   chosen = plan.make(dump, requests, work_allowed)
   findings = requests.map(request => examine(dump, dump.settings, request))
-  problems = problems_in(dump, chosen, findings)
+  shown = findings.filter(finding => finding.request.is_wanted(dump.wiring, server))
+  problems = problems_in(dump, chosen, findings, server)
   changes = changes_for(chosen.settings, problems)
   prove every finding in findings {
     if finding.fault is none { is_never_spoiled(finding.request, dump, changes) }
@@ -155,7 +167,7 @@ pub fn Advice.new(dump: Dump, requests: [Request], work_allowed: Int = usual_wor
     path_carries_over(problem, dump, chosen.settings, changes)
   }
 
-  Advice { findings, problems, changes }
+  Advice { server, findings, shown, problems, changes }
 }
 
 fn examine(dump: Dump, settings: Settings, request: Request) -> Finding {
@@ -163,8 +175,11 @@ fn examine(dump: Dump, settings: Settings, request: Request) -> Finding {
   Finding { request, recording, fault: faults.find(dump, request.promise, recording) }
 }
 
-fn problems_in(dump: Dump, plan: Plan, findings: [Finding]) -> List<Problem> {
-  claim result.map(problem => problem.now) == findings.filter(finding => finding.fault is not none)
+fn problems_in(dump: Dump, plan: Plan, findings: [Finding], server: Str?) -> List<Problem> {
+  claim result.map(problem => problem.now)
+    == findings
+      .filter(finding => finding.request.is_wanted(dump.wiring, server))
+      .filter(finding => finding.fault is not none)
   claim every problem in result {
     findings.has(problem.now)
       and problem.planned.request == problem.now.request
@@ -176,7 +191,7 @@ fn problems_in(dump: Dump, plan: Plan, findings: [Finding]) -> List<Problem> {
 
   var problems = List<Problem>()
   for row, now in findings {
-    if now.fault is none { continue }
+    if now.fault is none or not now.request.is_wanted(dump.wiring, server) { continue }
     planned = examine(dump, plan.settings, now.request)
     needs = changed_on(dump, plan.settings, planned.recording)
     problems.push(Problem { now, planned, needs, conflict: plan.conflicts.get(row) })

@@ -1,4 +1,4 @@
-// audiotrace SHEET DUMP
+// audiotrace [--server NAME] SHEET DUMP
 import cli
 import io
 import system
@@ -12,23 +12,25 @@ import ./sheet
 // sound or picture enters. Exits with 0 if every channel is correct, 1 if any is wrong, and 2 for
 // bad input.
 data Options {
-  sheet: cli.File,  // the recording sheet, as CSV
-  dump: cli.File,   // the truck's cables, router selections and channel shuffles
+  sheet: cli.File,       // the recording sheet, as CSV
+  dump: cli.File,        // the truck's cables, router selections and channel shuffles
+  server: cli.AnyText?,  // report on this server's rows alone, and exit with 0 if they're correct
 }
 
-Options is cli.Cli { sheet as "SHEET", dump as "DUMP" }
+Options is cli.Cli { sheet as "SHEET", dump as "DUMP", server as "--server NAME" }
 
 type BadFile { path: Path, problem: BadLine }
+type NoRows { server: Text }
 type Report { text: Text, is_all_correct: Bool }
 
-fn check_truck(sheet_path: Path, dump_path: Path) -> Report {
-  // The report is on all the rows that were read.
+fn check_truck(sheet_path: Path, dump_path: Path, server: Str?) -> Report {
+  // The advice is made from all the rows that were read, whichever are shown.
   claim if succeeds {
     any sheet.read returned rows {
-      any Advice.new(equipment, asked, _) returned given {
+      any Advice.new(equipment, asked, _, _) returned given {
         asked == rows
           and result.text == report.write(equipment, given)
-          and result.is_all_correct == every finding in given.findings { finding.fault is none }
+          and result.is_all_correct == every finding in given.shown { finding.fault is none }
       }
     }
   }
@@ -40,7 +42,11 @@ fn check_truck(sheet_path: Path, dump_path: Path) -> Report {
     fail BadFile { path: sheet_path, problem }
   }
 
-  found = Advice(truck, requests)
+  if server is some(name) and not requests.any(request => request.is_wanted(truck.wiring, server)) {
+    fail NoRows { server: name }
+  }
+
+  found = Advice(truck, requests, server)
   Report { text: report.write(truck, found), is_all_correct: found.problems.is_empty() }
 }
 
@@ -56,11 +62,13 @@ fn main() -> u8 {
     }
   }
 
-  options = cli.read<Options>("audiotrace") catch e { return cli.report(e) }
-  checked = check_truck(options.sheet.path(), options.dump.path()) catch e {
+  options = cli.read<Options>("audiotrace", reject_repeats: true) catch e { return cli.report(e) }
+  server = options.server?.text()
+  checked = check_truck(options.sheet.path(), options.dump.path(), server) catch e {
     return report_error(2, match e {
       io.Error(failure) => "{failure.unquoted()}"
       BadFile(bad) => "{bad.path}:{bad.problem.line}: {bad.problem.message}"
+      NoRows(unknown) => "the sheet has no rows for a server named {names.quoted(unknown.server)}"
     })
   }
 

@@ -39,16 +39,16 @@ fn case_file(name: Str) -> Text {
   contents.utf8_lossy()
 }
 
-fn expect_result(case: Str, expected: CommandResult) {
+fn expect_result(case: Str, expected: CommandResult, arguments: Str = "sheet dump") {
   scenarios.run(main, autostart: false, () => {
     write_file("sheet", case_file("{case}.csv"))
     write_file("dump", case_file("{case}.dump"))
-    expect run_command("sheet dump") == expected
+    expect run_command(arguments) == expected
   })
 }
 
-fn expect_report(case: Str, exit_code: u8 = 1) {
-  expect_result(case, CommandResult { exit_code, stdout: case_file("{case}.report") })
+fn expect_report(case: Str, exit_code: u8 = 1, arguments: Str = "sheet dump") {
+  expect_result(case, CommandResult { exit_code, stdout: case_file("{case}.report") }, arguments)
 }
 
 test "a swapped crowd pair is put right at its source, despite another slip" with scenarios {
@@ -249,6 +249,53 @@ test "bad input names its file and line, and exits with 2" with scenarios {
     write_file("dump", "\nserver VT\nserver VT")
     expect run_command("sheet dump") == refusal("dump:3: there's already a device named VT")
     expect run_command("sheet").exit_code == 2
+  })
+}
+
+test "a server is ready though another isn't, wherever the option comes" with scenarios {
+  arguments = each("--server VT1 sheet dump", "sheet --server VT1 dump", "sheet dump --server=VT1")
+  expect_report("server-ready", 0, arguments)
+}
+
+test "a server gets just its own changes and rows, numbered from 1" with scenarios {
+  expect_report("server-without-picture", arguments: "sheet dump --server VT10")
+  expect_report("server-with-shared-bed", arguments: "sheet --server VT1 dump")
+}
+
+test "a server that has rows but isn't in the dump is reported" with scenarios {
+  expect_report("server-not-in-dump", arguments: "--server VT3 sheet dump")
+}
+
+fn with_two_servers(sheet_text: Str, scene: fn()) {
+  with_example(() => {
+    write_file("sheet", sheet_text)
+    write_file("dump", case_file("server-ready.dump").replace("R.e2 from cam1", "R.e2 from cam2"))
+    scene()
+  })
+}
+
+test "a name that no row has is refused, even if the dump has that server" with scenarios {
+  name = each("VT10", "vt1", "VT", "VT1.a", "VT1 ", "R", "", "--help")
+  rows = case_file("server-ready.csv").lines().filter(row => not row.starts_with("VT10,"))
+  with_two_servers(rows.join("\n"), () => {
+    expect run_command("--server '{name}' sheet dump")
+      == refusal("the sheet has no rows for a server named '{name}'")
+  })
+}
+
+test "a mistake in another server's row is refused as ever, and before the name" with scenarios {
+  with_two_servers(case_file("server-ready.csv") + "VT10,a,1,crowd,right,picture,2\n", () => {
+    expect run_command("{each("", "--server VT1", "--server EVS")} sheet dump")
+      == refusal("sheet:8: VT10.a:1 is already on line 6")
+  })
+}
+
+test "the option can't be given twice" with scenarios {
+  with_two_servers(case_file("server-ready.csv"), () => {
+    ran = run_command("--server VT1 --server {each("VT10", "VT1")} sheet dump")
+    expect ran.exit_code == 2
+      and ran.stdout == ""
+      and ran.stderr.contains("--server was given twice")
   })
 }
 

@@ -8,20 +8,20 @@ import ./wording { point_name, port_name, setting_line, setting_name, sound_name
 
 pub fn write(dump: Dump, advice: Advice) -> Text {
   claim result.bytes
-    == paths_section(dump.wiring, advice.findings).bytes
+    == paths_section(dump.wiring, advice.shown).bytes
       + changes_section(dump, advice).bytes
       + unfixed_section(dump, advice).bytes
-      + summary(advice.findings.size, advice.problems).bytes
+      + summary(advice).bytes
   claim can_be_typed(dump, advice.changes)
 
   if not can_be_typed(dump, advice.changes) {
     panic("the search only selects an input of the setting's own device")
   }
 
-  paths_section(dump.wiring, advice.findings)
+  paths_section(dump.wiring, advice.shown)
     + changes_section(dump, advice)
     + unfixed_section(dump, advice)
-    + summary(advice.findings.size, advice.problems)
+    + summary(advice)
 }
 
 // True if each change's line is read back as that very change. A line names an input without its
@@ -173,8 +173,10 @@ fn what_remains(problem: Problem) -> Text {
   "        after the changes, {complaint(fault, problem.planned)}\n"
 }
 
-fn summary(channel_count: Int, problems: [Problem]) -> Text {
-  checked = "\nChecked {channel_count.with_noun("channel", "channels")}"
+fn summary(advice: Advice) -> Text {
+  place = if advice.server is some(name) { " on {name}" } else { "" }
+  checked = "\nChecked {advice.shown.size.with_noun("channel", "channels")}{place}"
+  problems = advice.problems
   if problems.is_empty() { return "{checked}: all correct.\n" }
   fixed_count = problems.count(problem => problem.planned.fault is none)
   "{checked}: {problems.size.with_commas()} wrong, "

@@ -108,7 +108,7 @@ type Suggestion { setting: Text, choice: Text, channels: List<Text> = [] }
 
 fn report_on(truck: Truck, wishes: [Wish], work_allowed: Int = usual_work) -> Text {
   (job, requests) = read_job(truck.dump_text(), wishes.map(wish => wish.row()).join("\n"))
-  write(job, Advice(job, requests, work_allowed))
+  write(job, Advice(job, requests, work_allowed: work_allowed))
 }
 
 fn section(text: Str, title: Str) -> Text {

@@ -21,6 +21,11 @@ pub fn Promise.timed_by(self) -> Str? {
   if self is :sound(_, Timing { due: :with_picture(name), .. }) { name } else { none }
 }
 
+// With no server to report on, every row is wanted.
+pub fn Request.is_wanted(self, wiring: Wiring, server: Str?) -> Bool {
+  server is none or server == wiring.ports[@point.port].device
+}
+
 const required_columns: List<Text> = ["server", "input", "channel", "sound", "side", "delay_ms"]
 
 // True if the dump names the row's input, or else the row's path ends at once and breaks its
