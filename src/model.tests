@@ -7,6 +7,7 @@ pub data Truck {
   settings: Map<Text, Text>,       // such as "route R1.o1" and "from i2"
   latencies: Map<Text, Int>,
   sounds: Map<Text, Text>,
+  servers: List<Text> = ["V"],
   spares: List<Text> = [],                   // the server inputs that the dump says have no cable
   pictures: Map<Text, (Text, Int)> = Map(),  // the name and the delay on each source output
   passes: Map<Text, (Text, Int)> = Map(),    // the input and the delay behind each shuffler output
@@ -104,7 +105,7 @@ pub fn choices(setting: Str) -> List<Text> {
 }
 
 pub fn Truck.dump_text(self) -> Text {
-  var text = "server V\n"
+  var text = @servers.map(server => "server {server}\n").join("")
   for device, latency in @latencies {
     kind = if device == "S" {
       "source"
@@ -256,6 +257,22 @@ pub fn Truck.with_picture_rows(self, edit rng: Rng, take wishes: List<Wish>) -> 
 
   wishes
 }
+
+// Moves some of the inputs, with their rows, to two more servers, whose names begin with the
+// first's.
+pub fn spread_out(edit rng: Rng, edit truck: Truck, edit wishes: List<Wish>) {
+  truck.servers = ["V", "V1", "V10"]
+  for input in Set.of(wishes.map(wish => copy wish.input)) {
+    moved = "{pick(edit rng, truck.servers)}{input.trim_prefix("V")}"
+    if truck.cables.swap_remove(input) is some(cable) { truck.cables[moved] = cable }
+    if truck.spares.find(input) is some(index) { truck.spares[index] = moved }
+    for edit wish in wishes {
+      if wish.input == input { wish.input = moved }
+    }
+  }
+}
+
+pub fn Wish.server(self) -> Text { @input.cut('.').0 }
 
 pub fn Wish.name(self) -> Text { "{@input}:{channel_word(@channel)}" }
 

@@ -106,9 +106,14 @@ test "a change can't be typed if its line would be read as another, or not at al
 // A suggestion as an engineer reads it: the line to type, and the channels listed under it.
 type Suggestion { setting: Text, choice: Text, channels: List<Text> = [] }
 
-fn report_on(truck: Truck, wishes: [Wish], work_allowed: Int = usual_work) -> Text {
+fn report_on(
+  truck: Truck,
+  wishes: [Wish],
+  work_allowed: Int = usual_work,
+  server: Str? = none,
+) -> Text {
   (job, requests) = read_job(truck.dump_text(), wishes.map(wish => wish.row()).join("\n"))
-  write(job, Advice(job, requests, work_allowed: work_allowed))
+  write(job, Advice(job, requests, server, work_allowed))
 }
 
 fn section(text: Str, title: Str) -> Text {
@@ -121,7 +126,7 @@ fn suggestions_in(text: Str) -> List<Suggestion> {
     words = line.words().list()
     if words[0] == "make" {
       found.push(Suggestion { setting: words[2..4].join(" "), choice: words[4..].join(" ") })
-    } else if words[0].starts_with("V.") {
+    } else if words[0].starts_with("V") {
       found[found.size - 1].channels.push(words[0])
     }
   }
@@ -233,11 +238,11 @@ fn check_references(truck: Truck, text: Str) {
   printed = section(text, "SUGGESTED CHANGES")
     .lines()
     .filter(line => not line.contains("make it: ") and not line.contains("after the changes, "))
-    .map(line => if line.starts_with("    V.") { "    {line.trim().cut(' ').0}" } else { "{line}" })
+    .map(line => if line.starts_with("    V") { "    {line.trim().cut(' ').0}" } else { "{line}" })
   expect printed == expected
 }
 
-fn check_count(truck: Truck, wishes: [Wish], text: Str) {
+fn check_count(truck: Truck, wishes: [Wish], text: Str, place: Str = "") {
   repaired = carried_out(copy truck, suggestions_in(text))
   wrong = wishes.filter(wish => truck.verdict(wish) != "ok")
   fixed_count = wrong.count(wish => repaired.verdict(wish) == "ok")
@@ -247,7 +252,7 @@ fn check_count(truck: Truck, wishes: [Wish], text: Str) {
     "{wrong.size} wrong, of which the suggested changes fix {fixed_count}"
   }
 
-  expect text.ends_with("Checked {wishes.size.with_noun("channel", "channels")}: {tally}.\n")
+  expect text.ends_with("Checked {wishes.size.with_noun("channel", "channels")}{place}: {tally}.\n")
 }
 
 test "paths match the model, and any part of the advice does what it says" (seed: u64) {
@@ -673,4 +678,70 @@ test "advice on bypassed shufflers does what it says at each stage of the trials
 
   // The work really did run out partway, and in the end there was enough.
   expect reports.size > 2 and reports.last() == report_on(truck, wishes)
+}
+
+// Compares each server's report with the model, and with the full report.
+fn check_each_server(truck: Truck, wishes: [Wish], work_allowed: Int = usual_work) {
+  full = report_on(truck, wishes, work_allowed)
+  for server in Set.of(wishes.map(wish => wish.server())) {
+    own = wishes.filter(wish => wish.server() == server)
+    text = report_on(truck, wishes, work_allowed, server)
+    check_paths(truck, own, text)
+    check_advice(truck, own, text)
+    check_listing(truck, own, text)
+    check_references(truck, text)
+    check_count(truck, own, text, " on {server}")
+    expect section(text, "PATHS").lines()
+      == section(full, "PATHS").lines().filter(line => line.trim().starts_with("{server}."))
+    expect text.lines()
+      .all(line => not line.starts_with("    V") or line.starts_with("    {server}."))
+
+    suggestions = suggestions_in(text)
+    expect suggestions.map(suggestion => -suggestion.channels.size).is_sorted()
+    for Suggestion { setting, choice, channels } in suggestions {
+      expect not channels.is_empty() and full.contains("make it: {setting} {choice}\n")
+    }
+
+    check_other_servers(truck, wishes, suggestions)
+  }
+}
+
+fn check_other_servers(truck: Truck, wishes: [Wish], suggestions: [Suggestion]) {
+  correct = wishes.filter(wish => truck.verdict(wish) == "ok")
+  for subset in 1..1 << suggestions.size {
+    changed = carried_out(copy truck, picked(suggestions, subset))
+    expect correct.filter(wish => changed.verdict(wish) != "ok") == []
+  }
+}
+
+test "a server's report has just its rows, and its advice is safe for every server" (seed: u64) {
+  var rng = random.new(seed)
+  for _ in 0..5 {
+    intended = model.with_pictures(edit rng, model.random_truck(edit rng))
+    var wishes = intended.with_picture_rows(edit rng, intended.wishes(rng.below(4)))
+    if wishes.is_empty() { continue }
+
+    // Some sheets ask for what no settings can give.
+    for edit wish in wishes {
+      if wish.channel == model.picture { continue }
+      if rng.below(8) == 0 { wish.sound = model.pick(edit rng, model.sounds.values()) }
+      if rng.below(8) == 0 { wish.delay = rng.below(20) }
+    }
+
+    var truck = misset(edit rng, intended, rng.below(10))
+    model.spread_out(edit rng, edit truck, edit wishes)
+    check_each_server(truck, wishes, if rng.below(4) == 0 { rng.below(2000) } else { usual_work })
+  }
+}
+
+test "on ordinary slips, a server's report has just its rows, and is safe for every server" (
+  seed: u64,
+) {
+  var rng = random.new(seed)
+  camera_count = 2 + rng.below(3)
+  var truck = truck_with_pictures(edit rng, camera_count)
+  var wishes = slips.timed_sheet(edit rng, truck, camera_count, timed_channels[rng.below(3)])
+  for _ in 0..3 { slips.make_slip(edit rng, edit truck, camera_count) }
+  model.spread_out(edit rng, edit truck, edit wishes)
+  check_each_server(truck, wishes)
 }
