@@ -139,7 +139,7 @@ pub fn Advice.new(
       and any problem in result.problems { problem.needs.has(change.setting) }
   }
 
-  chosen = plan.make(dump, requests, work_allowed)
+  chosen = plan.make(dump, requests, server, work_allowed)
   findings = requests.map(request => examine(dump, dump.settings, request))
   shown = findings.filter(finding => finding.request.is_wanted(dump.wiring, server))
   problems = problems_in(dump, chosen, findings, server)

@@ -60,6 +60,10 @@ pub fn Draft.is_worse_than_in_dump(self, row: Row) -> Bool {
   faults.distance(@fault(row)) > faults.distance(@statuses[row].dump_fault)
 }
 
+pub fn Draft.is_better_than_in_dump(self, row: Row) -> Bool {
+  faults.distance(@fault(row)) < faults.distance(@statuses[row].dump_fault)
+}
+
 pub fn Draft.is_open(self, row: Row) -> Bool { @open_rows.has(row) }
 
 pub fn Draft.needs_turn(self, row: Row) -> Bool {

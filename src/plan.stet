@@ -7,6 +7,7 @@ import ./recording { record }
 import ./rework
 import ./safety { is_always_correct }
 import ./search { Repair }
+import ./share
 import ./sheet { Promise, Request }
 import ./truck { Setting, Settings }
 
@@ -18,7 +19,13 @@ pub type Plan {
   pub readonly conflicts: Map<Row, Conflict>,
 }
 
-pub fn make(dump: Dump, requests: [Request], work_allowed: Int = rework.usual_work) -> Plan {
+// With a server, the plan is that server's share of the one for the whole truck.
+pub fn make(
+  dump: Dump,
+  requests: [Request],
+  server: Str? = none,
+  work_allowed: Int = rework.usual_work,
+) -> Plan {
   // A channel that was correct stays correct, whichever of the changes are made.
   claim every request in requests {
     if is_correct(request.promise, record(dump.wiring, dump.settings, request)) {
@@ -35,7 +42,7 @@ pub fn make(dump: Dump, requests: [Request], work_allowed: Int = rework.usual_wo
     )
   }
 
-  plan = propose(dump, requests, work_allowed)
+  plan = propose(dump, requests, server, work_allowed)
   if not safety.spoils_nothing(dump, requests, plan.settings) {
     panic("the search accepts no change that spoils a correct channel")
   }
@@ -61,7 +68,7 @@ fn Effort.accepts(self, repair: Repair) -> Bool {
   (repair.is_complete or not @must_be_complete) and (repair.changes.size == 1 or @allows_detours)
 }
 
-fn propose(dump: Dump, requests: [Request], work_allowed: Int) -> Plan {
+fn propose(dump: Dump, requests: [Request], server: Str?, work_allowed: Int) -> Plan {
   layout = Layout(dump.wiring, dump.settings)
   var draft = Draft(dump, requests), conflicts = Map<Row, Conflict>()
   rows = wrong_rows(draft)
@@ -74,6 +81,11 @@ fn propose(dump: Dump, requests: [Request], work_allowed: Int) -> Plan {
   // This comes last, so that it only ever replaces finished advice with better.
   while rework.uncross(edit draft, layout, rows, edit work_left) {
     repair_all(edit draft, edit conflicts, layout)
+  }
+
+  if server is not none {
+    own = rows.filter(row => requests[row].is_wanted(dump.wiring, server))
+    draft = share.cut(draft, own, edit conflicts)
   }
 
   Plan { settings: draft.settings, conflicts }

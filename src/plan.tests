@@ -31,7 +31,7 @@ const equipment = """
 fn suggested(settings: Str, rows: Str, work_allowed: Int = rework.usual_work) -> List<Text> {
   (job, requests) =
     read_job("{equipment}\n{settings.replace("; ", "\n")}", rows.replace("; ", "\n"))
-  plan = make(job, requests, work_allowed)
+  plan = make(job, requests, work_allowed: work_allowed)
   changed = plan.settings.filter((setting, choice) => job.settings.get(setting) != choice)
   changed.map((setting, choice) => wording.setting_line(job.wiring, setting, choice))
     + plan.conflicts.map((row, conflict) => {

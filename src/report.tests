@@ -712,6 +712,10 @@ fn check_other_servers(truck: Truck, wishes: [Wish], suggestions: [Suggestion]) 
     changed = carried_out(copy truck, picked(suggestions, subset))
     expect correct.filter(wish => changed.verdict(wish) != "ok") == []
   }
+
+  finished = carried_out(copy truck, suggestions)
+  expect wishes.filter(wish => severity(finished.verdict(wish)) > severity(truck.verdict(wish)))
+    == []
 }
 
 test "a server's report has just its rows, and its advice is safe for every server" (seed: u64) {

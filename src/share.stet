@@ -1,0 +1,48 @@
+// Cuts the plan for a whole truck down to one server's share of it. A plan may move a wrong row off
+// its sound and bring it back by another change, so a share can do harm that the whole wouldn't.
+import ./draft { Draft, Row }
+import ./plan { Conflict }
+import ./truck { Setting }
+
+// Keeps the changes for these rows, which are wrong in the dump. If a change would leave any row of
+// the sheet worse, the rows that need it go without, and get a conflict.
+pub fn cut(whole: Draft, take rows: List<Row>, edit conflicts: Map<Row, Conflict>) -> Draft {
+  // This ends because each change in a share is for one of the rows, so each round drops some.
+  loop {
+    share = share_for(whole, rows)
+    harms = harms_in(share)
+    if harms.is_empty() { return share }
+    for setting, spoiled in harms {
+      for row in rows {
+        if whole.depends_on(row, setting) and whole.is_better_than_in_dump(row) {
+          conflicts[row] = Conflict { setting, spoiled }
+        }
+      }
+
+      rows.retain(row => not whole.depends_on(row, setting))
+    }
+  }
+}
+
+fn share_for(whole: Draft, rows: [Row]) -> Draft {
+  var share = copy whole
+  share.withdraw(
+    whole.changes().filter(setting => not rows.any(row => whole.depends_on(row, setting)))
+  )
+  share
+}
+
+// Returns the rows that are worse than in the dump, each under the change at which its path turns
+// off.
+fn harms_in(share: Draft) -> Map<Setting, List<Row>> {
+  var harms = Map<Setting, List<Row>>()
+  for row in 0..share.requests.size {
+    if not share.is_worse_than_in_dump(row) { continue }
+    path = share.follow(row).settings(share.dump.wiring)
+    setting = path.first_where(passed => share.is_changed(passed))
+      else panic("only a change on its path makes a row worse")
+    harms.get_or_insert(setting, []).push(row)
+  }
+
+  harms
+}

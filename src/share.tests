@@ -1,0 +1,53 @@
+import ./advice { Advice }
+import ./helpers { read_job }
+import ./report
+
+// Both servers take the router's output, and VT2 takes it through a shuffler, which also has the
+// desk.
+const equipment = """
+  route RTR.out from one
+  source SRC
+  router RTR
+  shuffler SH
+  server VT1
+  server VT2
+  picture SRC.one cam1
+  picture SRC.two cam2
+  sound SRC.one:1 crowd crowd mono
+  sound SRC.two:1 commentary english mono
+  sound SRC.desk:1 crowd crowd mono
+  cable SRC.one to RTR.one
+  cable SRC.two to RTR.two
+  cable SRC.desk to SH.desk
+  cable RTR.out to VT1.a
+  cable RTR.out to SH.in
+  cable SH.out to VT2.a
+  shuffle SH.out:1 from in:1
+  """
+
+// Returns what follows the paths.
+fn advice_on(rows: Str, server: Str?) -> Text {
+  (job, requests) = read_job(equipment, rows)
+  text = report.write(job, Advice(job, requests, server))
+  text.cut_text("\n\n").1 else panic("a blank line ends the paths")
+}
+
+const picture_held_back = """
+  NO SAFE FIX FOUND
+  route RTR.out (dump line 1) is shared with other channels
+      VT1.a:picture  WRONG PICTURE: cam1 at 0 ms; promised cam2
+          fixing it there could spoil VT2.a:1
+
+  Checked 1 channel on VT1: 1 wrong, of which the suggested changes fix 0.
+
+  """
+
+test "another server's correct row is protected, and named" {
+  expect advice_on("VT2,a,1,crowd,,0,0\nVT1,a,picture,cam2,,,", "VT1") == picture_held_back
+}
+
+test "a picture isn't fixed if only another server's change would give a row its sound back" {
+  rows = "VT2,a,1,crowd,,40,0\nVT1,a,picture,cam2,,,"
+  expect advice_on(rows, none).ends_with("2 wrong, of which the suggested changes fix 2.\n")
+  expect advice_on(rows, "VT1") == picture_held_back
+}
