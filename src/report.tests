@@ -703,7 +703,27 @@ fn check_each_server(truck: Truck, wishes: [Wish], work_allowed: Int = usual_wor
     }
 
     check_other_servers(truck, wishes, suggestions)
+    check_share(truck, wishes, own, full, text)
   }
+}
+
+fn worsening(before: Truck, after: Truck, wish: Wish) -> Int {
+  severity(after.verdict(wish)) - severity(before.verdict(wish))
+}
+
+// A server only gets changes if they help it. It gets all that the full report has for the rows
+// that it helps, unless those would leave some row worse.
+fn check_share(truck: Truck, wishes: [Wish], own: [Wish], full: Str, text: Str) {
+  (all_changes, given) = (suggestions_in(full), suggestions_in(text))
+  (planned, finished) = (carried_out(copy truck, all_changes), carried_out(copy truck, given))
+  expect given.is_empty() or own.any(wish => worsening(truck, finished, wish) < 0)
+
+  helped = own.filter(wish => worsening(truck, planned, wish) < 0)
+  needed = all_changes.filter(change => helped.any(wish => change.channels.has(wish.name())))
+  partly = carried_out(copy truck, needed)
+  if wishes.any(wish => worsening(truck, partly, wish) > 0) { return }
+  expect given.map(change => change.setting).sorted()
+    == needed.map(change => change.setting).sorted()
 }
 
 fn check_other_servers(truck: Truck, wishes: [Wish], suggestions: [Suggestion]) {
@@ -714,8 +734,7 @@ fn check_other_servers(truck: Truck, wishes: [Wish], suggestions: [Suggestion]) 
   }
 
   finished = carried_out(copy truck, suggestions)
-  expect wishes.filter(wish => severity(finished.verdict(wish)) > severity(truck.verdict(wish)))
-    == []
+  expect wishes.filter(wish => worsening(truck, finished, wish) > 0) == []
 }
 
 test "a server's report has just its rows, and its advice is safe for every server" (seed: u64) {

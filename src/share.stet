@@ -24,12 +24,19 @@ pub fn cut(whole: Draft, take rows: List<Row>, edit conflicts: Map<Row, Conflict
   }
 }
 
+// Keeps the changes for the rows that the plan helps, and for any that those would leave worse. The
+// rest of the rows gain nothing from the changes on their paths.
 fn share_for(whole: Draft, rows: [Row]) -> Draft {
-  var share = copy whole
-  share.withdraw(
-    whole.changes().filter(setting => not rows.any(row => whole.depends_on(row, setting)))
-  )
-  share
+  var served = rows.filter(row => whole.is_better_than_in_dump(row))
+  loop {
+    var share = copy whole
+    share.withdraw(
+      whole.changes().filter(setting => not served.any(row => whole.depends_on(row, setting)))
+    )
+    displaced = rows.filter(row => not served.has(row) and share.is_worse_than_in_dump(row))
+    if displaced.is_empty() { return share }
+    served.extend(displaced)
+  }
 }
 
 // Returns the rows that are worse than in the dump, each under the change at which its path turns

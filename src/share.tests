@@ -51,3 +51,25 @@ test "a picture isn't fixed if only another server's change would give a row its
   expect advice_on(rows, none).ends_with("2 wrong, of which the suggested changes fix 2.\n")
   expect advice_on(rows, "VT1") == picture_held_back
 }
+
+test "a change that does nothing for a server isn't suggested, though it's on a wrong row's path" {
+  rows = "VT2,a,1,welsh,,0,0\nVT1,a,picture,cam2,,,"
+  expect advice_on(rows, none).contains("after the changes, UNWANTED COMMENTARY")
+  expect advice_on(rows, "VT2") == """
+    NO SAFE FIX FOUND
+    No source in the dump has welsh
+        VT2.a:1  WRONG SOUND: crowd at 0 ms; promised welsh at 0 ms
+
+    Checked 1 channel on VT2: 1 wrong, of which the suggested changes fix 0.
+
+    """
+}
+
+test "a server's own row keeps its sound by a second change, though it stays out of step" {
+  (job, requests) = read_job(
+    equipment.replace("SH.out to VT2.a", "SH.out to VT1.b delay 9"),
+    "VT1,b,1,crowd,,0,0\nVT1,a,picture,cam2,,,",
+  )
+  expect Advice(job, requests, "VT1").changes.size == 2
+  expect Advice(job, requests, "VT1").changes == Advice(job, requests).changes
+}
