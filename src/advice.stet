@@ -106,9 +106,12 @@ pub fn Advice.new(
   server: Str? = none,
   work_allowed: Int = usual_work,
 ) -> Advice {
-  // Every row has a true finding. The server's are shown, and each wrong one of those is a problem.
+  // Every row has a true finding, which is the same whichever server is asked for.
   claim result.findings.map(finding => finding.request) == requests
   claim every finding in result.findings { is_true(finding, dump, dump.settings) }
+  claim result.findings == requests.map(request => examine(dump, dump.settings, request))
+
+  // That server's rows are shown, and each wrong one of those is a problem.
   claim result.server == server
   claim result.shown
     == result.findings.filter(finding => finding.request.is_wanted(dump.wiring, server))
@@ -132,6 +135,17 @@ pub fn Advice.new(
     is_no_worse(problem.now.request.promise, problem.now.recording, problem.planned.recording)
   }
 
+  // One server's changes leave no row worse, not even one that isn't shown.
+  claim if server is not none {
+    every request in requests {
+      is_no_worse(
+        request.promise,
+        record(dump.wiring, dump.settings, request),
+        record(dump.wiring, carried_out(dump, result.changes), request),
+      )
+    }
+  }
+
   // No setting is changed twice, or to what it already is, or without a wrong channel under it.
   claim result.changes.all_distinct(change => change.setting)
   claim every change in result.changes {
@@ -144,6 +158,10 @@ pub fn Advice.new(
   shown = findings.filter(finding => finding.request.is_wanted(dump.wiring, server))
   problems = problems_in(dump, chosen, findings, server)
   changes = changes_for(chosen.settings, problems)
+  if server is not none and not safety.worsens_nothing(dump, requests, carried_out(dump, changes)) {
+    panic("a server's plan has no changes but those that its rows are listed under")
+  }
+
   prove every finding in findings {
     if finding.fault is none { is_never_spoiled(finding.request, dump, changes) }
   } by {
@@ -168,6 +186,18 @@ pub fn Advice.new(
   }
 
   Advice { server, findings, shown, problems, changes }
+}
+
+// Returns the settings once all the changes are made.
+fn carried_out(dump: Dump, changes: [Change]) -> Settings {
+  claim is_reached_by_some(changes, dump, result)
+  claim if changes.all_distinct(change => change.setting) {
+    every change in changes { choice_for(result, change.setting) == change.choice }
+  }
+
+  var settings = copy dump.settings
+  for change in changes { settings[change.setting] = change.choice }
+  settings
 }
 
 fn examine(dump: Dump, settings: Settings, request: Request) -> Finding {

@@ -24,11 +24,14 @@ type NoRows { server: Text }
 type Report { text: Text, is_all_correct: Bool }
 
 fn check_truck(sheet_path: Path, dump_path: Path, server: Str?) -> Report {
-  // The advice is made from all the rows that were read, whichever are shown.
+  // The advice is made from all the rows that were read, and a server that's named has some of
+  // them.
   claim if succeeds {
     any sheet.read returned rows {
-      any Advice.new(equipment, asked, _, _) returned given {
+      any Advice.new(equipment, asked, named, _) returned given {
         asked == rows
+          and named == server
+          and (server is none or not given.shown.is_empty())
           and result.text == report.write(equipment, given)
           and result.is_all_correct == every finding in given.shown { finding.fault is none }
       }
@@ -57,8 +60,10 @@ fn report_error(exit_code: u8, message: Str) -> u8 {
 fn main() -> u8 {
   // Except after --help, 0 or 1 means that the whole report was printed, and 0 that all is correct.
   claim if result <= 1 and not cli.report called {
-    any check_truck returned made {
-      io.printed() == made.text.bytes and (result == 0) == made.is_all_correct
+    any check_truck(_, _, named) returned made {
+      io.printed() == made.text.bytes
+        and (result == 0) == made.is_all_correct
+        and any cli.read<Options> returned given { named == given.server?.text() }
     }
   }
 

@@ -23,6 +23,12 @@ pub fn Promise.timed_by(self) -> Str? {
 
 // With no server to report on, every row is wanted.
 pub fn Request.is_wanted(self, wiring: Wiring, server: Str?) -> Bool {
+  claim if server is some(name) {
+    result == (wiring.ports.get(Int(@point.port))?.device == name)
+  } else {
+    result
+  }
+
   server is none or server == wiring.ports[@point.port].device
 }
 
