@@ -41,15 +41,16 @@ SHEET = (
 
 
 # Returns the report's suggestions.
-def run(settings, exit_code, tally, lines=wiring()):
+def run(settings, exit_code, tally, lines=wiring(), server=None):
     with open("dump", "w") as file:
         file.write("\n".join(lines + [f"{name} {choice}" for name, choice in settings.items()]))
     with open("sheet", "w") as file:
         file.write("\n".join(SHEET))
-    done = subprocess.run([os.environ["PROGRAM"], "sheet", "dump"], capture_output=True, text=True)
+    option, rows = (["--server", server], f"17 channels on {server}") if server else ([], "1,632 channels")
+    done = subprocess.run([os.environ["PROGRAM"], *option, "sheet", "dump"], capture_output=True, text=True)
     assert done.returncode == exit_code, (done.returncode, done.stderr)
     report = done.stdout.splitlines()
-    assert report[-1] == f"Checked 1,632 channels: {tally}.", report[-1]
+    assert report[-1] == f"Checked {rows}: {tally}.", report[-1]
     return {" ".join(w[2:4]): " ".join(w[4:]) for w in map(str.split, report) if w[:2] == ["make", "it:"]}
 
 
@@ -77,6 +78,13 @@ fixes_for(
     routes("to-h", lambda n: f"from c{n ^ 1}") | shuffles(lambda c: f"from desk:{17 - c} delay 7"),
     "1,632",
 )
+
+# One server is lined up by its own changes, and its neighbour is still wrong.
+slipped = INTENDED | routes("v", lambda n: f"from h{n ^ 1}")
+changes = run(slipped, 1, "17 wrong, of which the suggested changes fix 17", server="V1")
+assert changes == {"route R.v1": "from h1"}, changes
+run(slipped | changes, 0, "all correct", server="V1")
+run(slipped | changes, 1, "17 wrong, of which the suggested changes fix 17", server="V0")
 
 # The desk is later than any picture can be made, so every sound's search comes to nothing.
 late = [line + " latency 200" if line == "source DESK" else line for line in wiring()]
