@@ -33,7 +33,7 @@ A picture row is a channel in all of these. With `--server`, rules 4 and 9 still
 - Advice is judged for the truck as a whole. Putting more channels right comes first, and then fewer changes in all. Between equals, the settings nearest to the server are blamed, counting the settings between each change and its nearest server.
 - Between plans that are equal in all of that, a picture takes the way with the fewest routes, and then the order of the rows and of the dump's lines decides.
 - When wrong channels really need one setting set differently, a picture gets it before any sound, then the worse fault, and then the earlier row, even against more channels. Promised silence comes last.
-- A picture isn't fixed if that would take the right sound from a row that has it. It's left under NO SAFE FIX FOUND, which names the sounds in its way.
+- A picture isn't fixed if that would take the right sound from a row that has it, and no other change in the report would give that back. It's left under NO SAFE FIX FOUND, which names the sounds in its way.
 - With `--server`, the changes are taken from the advice for the whole truck. A row needs those that it's listed under there, if they bring it nearer to its promise, or keep it from getting worse. A change that only passes through a wrong row, for another server's sake, isn't suggested.
 - With `--server`, "could spoil" names the rows in the way, whichever server they're on. A mistake in either file is reported before a name that no row has.
 - A change that brings the right sound is suggested even if nothing can bring it into step, and the report says what's left.

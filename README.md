@@ -26,6 +26,20 @@ made all the changes that it's listed under. Part of the way there, it may be wo
 The exit code is 0 if every channel is correct, 1 if any is wrong, 2 for bad input, and 3 if the
 report couldn't be written.
 
+## One server at a time
+    tmp/main --server VT2 example/sheet.csv example/truck.txt
+
+This reports on just the rows whose `server` is exactly `VT2`, and suggests only the changes that they
+need, numbered from 1. The closing line names the server, and the exit code is 0 if all its rows are
+correct and 1 if any is wrong. The option may come before, between or after the files. It's refused,
+with exit code 2, if it's given twice or no row has that name.
+
+The whole of both files is still checked, and the other servers' rows are still protected. The changes
+come from the advice for the whole truck, so a run takes as long as a full one. A shared setting may
+alter another server's wrong row too, but once you've made all the changes, no row is worse. If a fix
+would leave such a row worse until that server's own changes were made, it's held back, and "fixing it
+there could spoil" names the row. Line up that server first, or use the full report, which has both.
+
 ## The sheet
 It's UTF-8 CSV with a header, and a row for each channel ([example](example/sheet.csv)). Other columns
 are ignored.
@@ -123,6 +137,8 @@ move the picture under it. Write `picture` as its delay to keep the two together
   dump, the row is never correct, whatever it promises and whatever is set.
 - The report has an entry for every row, once and in order, and only a correct one is called `ok`.
   A run that exits with 0 or 1 has printed the whole report, and 0 means that all is correct.
+- With `--server`, that holds for just that server's rows, and each has the same path and verdict as in
+  the full report. An exit code of 0 or 1 means that the server has rows. (`--help` also exits with 0.)
 - The suggestions that are printed are taken from the plan that was checked, with none added. None
   repeats a setting or leaves it as it is, and each has a wrong channel listed under it.
 - Once you make the changes that a wrong channel is listed under, it has the path that was planned,
@@ -143,6 +159,8 @@ that the search finishes, that it finds any fix, or that a suggestion does any g
   never to pass an unsafe plan.
 - A wrong channel is no worse once the changes that it's listed under are made. The check is proved to
   mean just what [NOTES.md](NOTES.md) says by "no worse".
+- With `--server`, a correct channel on any server stays correct, and no row on any server is worse once
+  all the printed changes are made.
 - Each "make it" line, when it's read as a line of the dump, gives the very change that was checked.
 
 **Only tested:**
@@ -152,7 +170,9 @@ that the search finishes, that it finds any fix, or that a suggestion does any g
 - The wording, the "no safe fix found" section and the closing count. On generated trucks, with and
   without pictures, the printed paths, verdicts, settings and counts are compared with a separate model,
   which also carries out every subset of the printed suggestions.
-- That the three checks above pass, and which setting is blamed. In those tests one wrong setting is
+- Reading the command line, and which changes a server gets. On generated trucks with up to three
+  servers, each one's report is compared with the model and with the full report.
+- That the checks above pass, and which setting is blamed. In those tests one wrong setting is
   always put right by one change. With two ordinary slips on a truck of up to a dozen cameras, the
   advice is at least as good as undoing them, whenever that would be safe. On a truck of two cameras,
   that's tried for every wrong route with every slip in a shuffler. On one of four, it's tried for every
