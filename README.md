@@ -36,9 +36,10 @@ with exit code 2, if it's given twice or no row has that name.
 
 The whole of both files is still checked, and the other servers' rows are still protected. The changes
 come from the advice for the whole truck, so a run takes as long as a full one. A shared setting may
-alter another server's wrong row too, but once you've made all the changes, no row is worse. If a fix
-would leave such a row worse until that server's own changes were made, it's held back, and "fixing it
-there could spoil" names the row. Line up that server first, or use the full report, which has both.
+alter another server's wrong row too, **even from silence to commentary, and this report won't say so.**
+But once you've made all the changes, no row is [worse](#how-far-to-trust-it). If a fix would leave such
+a row worse until that server's own changes were made, it's held back, and "fixing it there could spoil"
+names the row. Lining up that server first may clear the way, and the full report has both changes.
 
 ## The sheet
 It's UTF-8 CSV with a header, and a row for each channel ([example](example/sheet.csv)). Other columns
@@ -122,7 +123,10 @@ dump describes it. And a sound whose row gives a number is only held to that num
 move the picture under it. Write `picture` as its delay to keep the two together.
 
 ## How far to trust it
-**Proved,** for every truck, once the files have been read:
+All of this is about the rows and lines as they were read, and the changes in one report. Reading the
+files and the command line is only tested, so check that the closing line counts all your rows.
+
+**Proved,** for every truck:
 - Each cable, source, router and shuffler passes on the channel that its line says, and adds its own
   latency or delay, and a shuffle's too. A `picture` or `pass` line's delay is added to the picture
   alone, and no shuffle changes a picture's path.
@@ -133,21 +137,18 @@ move the picture under it. Write `picture` as its delay to keep the two together
   fault. Commentary under any other name than the promised one is always judged unwanted commentary.
 - A sound that's timed by the picture is correct only if the picture on its input's picture row reaches
   that input, and their exact delays differ by no more than its tolerance.
-- A row's input is looked up by its exact spelling. If it isn't among the ports that were read from the
-  dump, the row is never correct, whatever it promises and whatever is set.
+- A row is never correct on an input that the dump doesn't name, in exactly that spelling.
 - The report has an entry for every row, once and in order, and only a correct one is called `ok`.
-  A run that exits with 0 or 1 has printed the whole report, and 0 means that all is correct.
-- With `--server`, that holds for just that server's rows, and each has the same path and verdict as in
-  the full report. An exit code of 0 or 1 means that the server has rows. (`--help` also exits with 0.)
-- The suggestions that are printed are taken from the plan that was checked, with none added. None
-  repeats a setting or leaves it as it is, and each has a wrong channel listed under it.
-- Once you make the changes that a wrong channel is listed under, it has the path that was planned,
-  and so does any picture that it's timed by, whichever others you make. If it's still wrong, the report
-  says so under each of those changes.
-
-It's also proved that no line of a dump replaces what another has said about a device, a port, a
-cable, a spare, a sound, a picture, a pass or a setting. That such a line is refused, and not just
-skipped, is only tested.
+  Apart from `--help`, a run that exits with 0 or 1 has printed the whole report, and 0 means that
+  every row in it is correct.
+- With `--server`, the report has just that server's rows, and at least one. Each has the same path and
+  verdict as in the full report.
+- Every suggestion has passed the checks below, and has a wrong channel listed under it. None repeats a
+  setting or leaves it as it is.
+- Once you make all the changes that a channel is listed under, it's correct, whichever others you
+  make. Or else the report says, under each of those changes, what will still be wrong.
+- No line of a dump replaces what another has said. That such a line is refused, and not just skipped,
+  is only tested.
 
 The proofs stop at the wording. They say which entries the report has, and not how a name, a path, a
 sound or a delay is spelled out in one, or what its "now" and "also needs" lines say. Nor do they say
@@ -157,11 +158,14 @@ that the search finishes, that it finds any fix, or that a suggestion does any g
 - A channel that was correct stays correct, whichever of the printed changes are made. So a correct
   picture stays, and a correct sound that's timed by it stays in step with it. The check is proved
   never to pass an unsafe plan.
-- A wrong channel is no worse once the changes that it's listed under are made. The check is proved to
-  mean just what [NOTES.md](NOTES.md) says by "no worse".
+- A wrong channel is no worse once all the changes that it's listed under are made.
 - With `--server`, a correct channel on any server stays correct, and no row on any server is worse once
   all the printed changes are made.
 - Each "make it" line, when it's read as a line of the dump, gives the very change that was checked.
+
+"No worse" is proved to mean just this: a correct channel stays correct, one whose only fault is its
+timing keeps its sound, and one that's only swapped keeps its source. So a late sound may get later, and
+a channel that's wrongly silent, or has the wrong sound, may get any other, even commentary.
 
 **Only tested:**
 - Reading the files, including that every row is read, which inputs the dump names, where a comment
@@ -185,8 +189,8 @@ that the search finishes, that it finds any fix, or that a suggestion does any g
 - Advice whose trials ran out of work. It's compared with a model on small trucks, which are given
   less work, and on one with 1,536 channels, for a sample of the subsets of its suggestions.
 - Speed. With 1,536 channels that each have three faults, a run took 4 seconds. With 768 that can't be
-  fixed, it took about 10. With 96 pictures as well, and every sound timed by one, the slowest truck
-  that was tried took 11.
+  fixed, it took about 10. With 96 pictures as well, and every sound timed by one, it took up to 11,
+  and a truck of that size with its routes and a third of its shuffles set at random took 36.
 
 ## Where the search can miss the best advice
 [NOTES.md](NOTES.md) says which advice is best. The search repairs one channel at a time, and then tries
