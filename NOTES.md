@@ -1,7 +1,7 @@
 # Notes
 
 ## Open questions about the spec
-- With `--server`, should a fix be suggested if it would leave a wrong row on another server worse, until that server's own changes are made? Those can't be shown, so for now rule 5 wins: the fix is held back, and NO SAFE FIX FOUND names the rows in its way. The full report still suggests it.
+None.
 
 ## Rules that must always hold
 1. Every channel on my sheet is in the report, with the path that its sound or picture really takes, or the place where that path ends or loops. With `--server`, that's every channel of that server.
@@ -35,6 +35,7 @@ A picture row is a channel in all of these. With `--server`, rules 4 and 9 still
 - When wrong channels really need one setting set differently, a picture gets it before any sound, then the worse fault, and then the earlier row, even against more channels. Promised silence comes last.
 - A picture isn't fixed if that would take the right sound from a row that has it, and no other change in the report would give that back. It's left under NO SAFE FIX FOUND, which names the sounds in its way.
 - With `--server`, the changes are taken from the advice for the whole truck. A row needs those that it's listed under there, if they bring it nearer to its promise, or keep it from getting worse. A change that only passes through a wrong row, for another server's sake, isn't suggested.
+- With `--server`, a fix is held back if it would leave another server's wrong row worse, and NO SAFE FIX FOUND names the rows in its way. The full report still suggests it.
 - With `--server`, "could spoil" names the rows in the way, whichever server they're on. A mistake in either file is reported before a name that no row has.
 - A change that brings the right sound is suggested even if nothing can bring it into step, and the report says what's left.
 - A suggested delay aims at the promised one, or at the picture as it will be after the changes, and settles for the edge of the tolerance if that suits the other channels better, but not just to be nearer to the server.
