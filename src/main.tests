@@ -132,6 +132,19 @@ test "a # inside a word doesn't hide the cable's delay" with scenarios {
   )
 }
 
+test "ditto marks in the notes don't hide the row between them" with scenarios {
+  expect_result(
+    "ditto-marks",
+    refusal(
+      "sheet:3: a quoted cell runs over several lines, and may hide a row; remove any lone \""
+    ),
+  )
+}
+
+test "a note may have a line break, or enough commas for a row" with scenarios {
+  expect_report("long-notes", exit_code: 0)
+}
+
 test "sound is in step with a picture that's delayed on its way" with scenarios {
   expect_report("pictures-correct", exit_code: 0)
 }
