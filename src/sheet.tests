@@ -136,6 +136,40 @@ test "every row of a good sheet is read, in order, past any blank ones" (seed: u
   expect channels(text) == rows.map(row => channel_of(row))
 }
 
+// Types the rows up with more columns, anywhere, and with ditto marks in some of the cells that
+// aren't read.
+fn with_ditto_marks(edit rng: random.Rng, rows: [Text]) -> Text {
+  var lines = ([header.trim().text()] + rows).map(row => row.split(',').map(word => "{word}"))
+  for note in 0..1 + rng.below(3) {
+    column = if rng.below(2) == 0 { lines[0].size } else { rng.below(lines[0].size) }
+    for index, edit cells in lines {
+      cells.insert(column, if index == 0 { "n{note}" } else { "" })
+    }
+  }
+
+  separator = model.pick(edit rng, [",", ";", "\t", "|"])
+  ending = model.pick(edit rng, ["\n", "\r\n"])
+  var text = ""
+  for edit cells in lines {
+    for edit word in cells {
+      if word.is_empty() and rng.below(3) == 0 { word = model.pick(edit rng, ["\"", "\"", "\" "]) }
+    }
+
+    text.add(cells.join(separator) + ending)
+  }
+
+  text
+}
+
+test "ditto marks never hide a row: it's read, or the sheet is refused" (seed: u64) {
+  var rng = random.new(seed)
+  for _ in 0..100 {
+    rows = copy good_rows(edit rng).first_items(2 + rng.below(3))
+    read_back = channels(with_ditto_marks(edit rng, rows)) catch _ { continue }
+    expect read_back == rows.map(row => channel_of(row))
+  }
+}
+
 test "a second row for a channel is refused, however it's spelled and wherever it's put" (
   seed: u64,
 ) {
