@@ -15,6 +15,7 @@ None.
 9. No suggestion takes away a correct picture, or puts a correct sound out of step with its picture, whichever of the suggestions I make or skip.
 10. With `--server`, each of that server's rows is reported once, with the same path and verdict as in the full report.
 11. With `--server`, exit code 0 means that the server has rows, and that every one of them is correct.
+12. Ditto marks never hide a row: it's reported, or the sheet is refused.
 
 A picture row is a channel in all of these. With `--server`, rules 4 and 9 still protect every row of the sheet, and so does rule 5: once I've made all the changes in the report, no row on any server is worse.
 

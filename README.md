@@ -53,6 +53,13 @@ are ignored.
 | `delay_ms` | the total delay that it should have, or `picture` for that of its input's picture |
 | `tolerance_ms` | how far off that may be, either way. Blank, or no such column, is 0 |
 
+A lone `"`, such as a ditto mark, opens a quoted cell that runs on to the next `"`, over any rows in
+between. So **a cell that holds both a line break and enough commas to make a row is refused:** six or
+more, if the header has seven columns. The message names the line where its row begins. If such a cell
+opens with a lone `"`, the commas inside the row's other cells count too. In a sheet that's separated by
+`;`, `|` or tabs, those are counted instead. A line with too few cells to be a row can still pass as
+part of a note.
+
 A row is always wrong on an input that the dump never names, since it may be misspelled. If it promises
 silence, its fault is `NO SUCH INPUT`. If the input really has no cable, say so with a `spare` line.
 
@@ -170,7 +177,8 @@ a channel that's wrongly silent, or has the wrong sound, may get any other, even
 **Only tested:**
 - Reading the files, including that every row is read, which inputs the dump names, where a comment
   starts and which sounds are commentary. A contradiction is put anywhere in a generated sheet or dump,
-  and has to be refused at the right line.
+  and has to be refused at the right line. Ditto marks are put anywhere in a sheet's unread cells, and
+  every row has to be read, or the sheet refused.
 - The wording, the "no safe fix found" section and the closing count. On generated trucks, with and
   without pictures, the printed paths, verdicts, settings and counts are compared with a separate model,
   which also carries out every subset of the printed suggestions.

@@ -82,8 +82,10 @@ fn read_rows(text: Str, edit dump: Dump) -> List<Request> {
 
   claim if succeeds { are_timed_by_their_rows(result, dump.wiring) }
 
-  var rows = csv.named_reader(text, csv.guess_separator(text))
+  separator = csv.guess_separator(text)
+  var rows = csv.named_reader(text, separator)
   header_line = rows.line
+  refuse_hidden_row(rows.names, separator, header_line)
   rows.rename_columns(name => name.trim().lower_ascii())
   if required_columns.first_where(name => not rows.names.has(name)) is some(name) {
     fail BadLine { line: header_line, message: "there's no column named {name}" }
@@ -94,6 +96,7 @@ fn read_rows(text: Str, edit dump: Dump) -> List<Request> {
     invariant every port: Port { dump.names(port) == (old dump).names(port) }
     invariant every request in requests { is_named_or_wrong(old dump, dump.wiring, request) }
 
+    refuse_hidden_row(rows.row, separator, rows.line)
     if rows.row.all(entry => entry.is_blank()) { continue }
     {
       server = read_name(cell(rows, "server"))
@@ -119,6 +122,21 @@ fn read_rows(text: Str, edit dump: Dump) -> List<Request> {
   }
 
   with_pictures_named(requests, dump.wiring, lines)
+}
+
+// To CSV, a lone `"` opens a cell that runs on to the next one, over any rows in between.
+fn refuse_hidden_row(cells: [Text], separator: csv.Separator, line: Int) {
+  held = cells.map(entry => entry.bytes.count(byte => byte == separator))
+  for index, entry in cells {
+    if not entry.has('\n') and not entry.has('\r') { continue }
+
+    // Other lone marks on those lines may have paired up, and taken some of the separators.
+    opens_with_lone_mark = entry.cut(separator).0.cut('\n').0.is_blank()
+    if (if opens_with_lone_mark { held.sum() } else { held[index] }) >= cells.size - 1 {
+      message = "a quoted cell runs over several lines, and may hide a row; remove any lone \""
+      fail BadLine { line, message }
+    }
+  }
 }
 
 // An input's picture row may come after the sounds that it times, so they learn its name last.

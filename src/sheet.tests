@@ -170,6 +170,31 @@ test "ditto marks never hide a row: it's read, or the sheet is refused" (seed: u
   }
 }
 
+test "a cell with a line break may hold one separator too few for a row, and no more" {
+  (separator, line_break) = (each(",", ";", "\t", "|"), each("\n", "\r\n", "\r"))
+  note_count = each(1..=3)
+  columns = header.trim() + List.filled_by(note_count, index => ",n{index}").join("")
+  note = "see{",".repeat(note_count)}{line_break}1,2,3,4,5"
+  text = "{columns}\n\nV,a,1,crowd,,0{",".repeat(note_count)}\"{note}\"".replace(",", separator)
+  expect channels(text.replace("see", "see{separator}")) fails BadLine { line: 3, .. }
+  expect channels(text) == ["V,a,1"]
+}
+
+test "ditto marks don't hide a row from the header, or by sharing out its commas" {
+  expect channels("{header.trim()},\"\nV,a,1,crowd,,0,\"\nV,a,2,crowd,,0,") fails BadLine {
+    line: 1,
+    ..,
+  }
+
+  expect channels(
+    "{header.trim()},notes\nV,a,1,silence,\",\",\"\nV,a,2,silence,,\",x"
+  ) fails BadLine { line: 2, .. }
+}
+
+test "commas in a row's other notes don't count against an ordinary note" {
+  expect channels("{header.trim()},a,b\nV,a,1,crowd,,0,\"1,2,3,\n4,5\",\"1,2,3,4,5\"") == ["V,a,1"]
+}
+
 test "a second row for a channel is refused, however it's spelled and wherever it's put" (
   seed: u64,
 ) {
