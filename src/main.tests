@@ -275,6 +275,11 @@ test "a server gets just its own changes and rows, numbered from 1" with scenari
   expect_report("server-with-shared-bed", arguments: "sheet --server VT1 dump")
 }
 
+test "a server isn't given a delay that only another server wants" with scenarios {
+  case = each("others-delay", "others-delay-on-slow-cable")
+  expect_report(case, arguments: "--server VT2 sheet dump")
+}
+
 test "a server that has rows but isn't in the dump is reported" with scenarios {
   expect_report("server-not-in-dump", arguments: "--server VT3 sheet dump")
 }
