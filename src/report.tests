@@ -711,19 +711,26 @@ fn worsening(before: Truck, after: Truck, wish: Wish) -> Int {
   severity(after.verdict(wish)) - severity(before.verdict(wish))
 }
 
-// A server only gets changes if they help it. It gets all that the full report has for the rows
-// that it helps, unless those would leave some row worse.
+// A server only gets changes if they help it, and none that it can do without. Its rows do as well
+// as by all that the full report has for those that it helps, unless that would leave some row
+// worse.
 fn check_share(truck: Truck, wishes: [Wish], own: [Wish], full: Str, text: Str) {
   (all_changes, given) = (suggestions_in(full), suggestions_in(text))
   (planned, finished) = (carried_out(copy truck, all_changes), carried_out(copy truck, given))
   expect given.is_empty() or own.any(wish => worsening(truck, finished, wish) < 0)
+  for index, change in given {
+    without = carried_out(copy truck, picked(given, ~(1 << index)))
+    is_needed = own.any(wish => worsening(finished, without, wish) > 0)
+      or wishes.any(wish => worsening(truck, without, wish) > 0)
+    expect (change.setting, is_needed) == (change.setting, true)
+  }
 
   helped = own.filter(wish => worsening(truck, planned, wish) < 0)
   needed = all_changes.filter(change => helped.any(wish => change.channels.has(wish.name())))
   partly = carried_out(copy truck, needed)
   if wishes.any(wish => worsening(truck, partly, wish) > 0) { return }
-  expect given.map(change => change.setting).sorted()
-    == needed.map(change => change.setting).sorted()
+  expect given.all(change => needed.any(other => other.setting == change.setting))
+  expect own.filter(wish => worsening(partly, finished, wish) > 0) == []
 }
 
 fn check_other_servers(truck: Truck, wishes: [Wish], suggestions: [Suggestion]) {
@@ -767,4 +774,23 @@ test "on ordinary slips, a server's report has just its rows, and is safe for ev
   for _ in 0..3 { slips.make_slip(edit rng, edit truck, camera_count) }
   model.spread_out(edit rng, edit truck, edit wishes)
   check_each_server(truck, wishes)
+}
+
+// A server is most often handed another's change when they want one feed in different ways.
+test "where servers compete for settings, each gets only the changes that it needs" (seed: u64) {
+  var rng = random.new(seed)
+  for _ in 0..10 {
+    var truck = model.random_truck(edit rng), wishes = List<Wish>()
+    truck.spares = []
+    for input in model.server_inputs {
+      truck.cables[input] = (model.pick(edit rng, ["H2.o1", "H2.o1", "H2.o1", "R2.o1"]), 0)
+      for channel in 1..=1 + rng.below(2) {
+        sound = model.pick(edit rng, ["crowd mono", model.pick(edit rng, model.sounds.values())])
+        wishes.push(Wish { input, channel, sound, delay: 5 + rng.below(10), tolerance: 0 })
+      }
+    }
+
+    model.spread_out(edit rng, edit truck, edit wishes)
+    check_each_server(truck, wishes)
+  }
 }
