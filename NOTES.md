@@ -16,6 +16,7 @@ None.
 10. With `--server`, each of that server's rows is reported once, with the same path and verdict as in the full report.
 11. With `--server`, exit code 0 means that the server has rows, and that every one of them is correct.
 12. Ditto marks never hide a row: it's reported, or the sheet is refused.
+13. A server's report has no change that it can do without: one whose omission leaves none of its rows further from its promise, by verdict, and no row on any server worse than in the dump.
 
 A picture row is a channel in all of these. With `--server`, rules 4 and 9 still protect every row of the sheet, and so does rule 5: once I've made all the changes in the report, no row on any server is worse.
 
@@ -35,8 +36,8 @@ A picture row is a channel in all of these. With `--server`, rules 4 and 9 still
 - Between plans that are equal in all of that, a picture takes the way with the fewest routes, and then the order of the rows and of the dump's lines decides.
 - When wrong channels really need one setting set differently, a picture gets it before any sound, then the worse fault, and then the earlier row, even against more channels. Promised silence comes last.
 - A picture isn't fixed if that would take the right sound from a row that has it, and no other change in the report would give that back. It's left under NO SAFE FIX FOUND, which names the sounds in its way.
-- With `--server`, the changes are taken from the advice for the whole truck. A row needs those that it's listed under there, if they bring it nearer to its promise, or keep it from getting worse. A change that only passes through a wrong row, for another server's sake, isn't suggested.
-- With `--server`, a fix is held back if it would leave another server's wrong row worse, and NO SAFE FIX FOUND names the rows in its way. The full report still suggests it.
+- With `--server`, the changes are taken from the advice for the whole truck. They're those that its rows are listed under there, less any that it can do without, and each is on the path of one of its wrong rows. If it can do without either of two changes but not both, the search's order decides which stays.
+- With `--server`, a fix is held back if it would leave another server's wrong row worse, and NO SAFE FIX FOUND names the rows in its way. That's judged once the changes that it can do without are left out. The full report still suggests it.
 - With `--server`, "could spoil" names the rows in the way, whichever server they're on. A mistake in either file is reported before a name that no row has.
 - A change that brings the right sound is suggested even if nothing can bring it into step, and the report says what's left.
 - A suggested delay aims at the promised one, or at the picture as it will be after the changes, and settles for the edge of the tolerance if that suits the other channels better, but not just to be nearer to the server.

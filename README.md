@@ -30,9 +30,10 @@ report couldn't be written.
     tmp/main --server VT2 example/sheet.csv example/truck.txt
 
 This reports on just the rows whose `server` is exactly `VT2`, and suggests only the changes that they
-need, numbered from 1. The closing line names the server, and the exit code is 0 if all its rows are
-correct and 1 if any is wrong. The option may come before, between or after the files. It's refused,
-with exit code 2, if it's given twice or no row has that name.
+need, numbered from 1. A change is left out if, without it, none of those rows would be further from its
+promise, and no row on any server would be worse than it is now. The closing line names the server, and
+the exit code is 0 if all its rows are correct and 1 if any is wrong. The option may come before, between
+or after the files. It's refused, with exit code 2, if it's given twice or no row has that name.
 
 The whole of both files is still checked, and the other servers' rows are still protected. The changes
 come from the advice for the whole truck, so a run takes as long as a full one. A shared setting may
@@ -183,7 +184,8 @@ a channel that's wrongly silent, or has the wrong sound, may get any other, even
   without pictures, the printed paths, verdicts, settings and counts are compared with a separate model,
   which also carries out every subset of the printed suggestions.
 - Reading the command line, and which changes a server gets. On generated trucks with up to three
-  servers, each one's report is compared with the model and with the full report.
+  servers, each one's report is compared with the model and with the full report, and each of its
+  changes is left out in turn, to see that it's needed.
 - That the checks above pass, and which setting is blamed. In those tests one wrong setting is
   always put right by one change. With two ordinary slips on a truck of up to a dozen cameras, the
   advice is at least as good as undoing them, whenever that would be safe. On a truck of two cameras,

@@ -151,6 +151,21 @@ pub fn Draft.effect_of(edit self, changes: Settings) -> Effect {
   effect
 }
 
+// True if withdrawing this change would take none of these rows further from its promise, and leave
+// no row that it touches worse than in the dump.
+pub fn Draft.can_do_without(edit self, setting: Setting, rows: [Row]) -> Bool {
+  withdrawal = @as_in_dump([setting])
+  undo = @swap_in(withdrawal)
+  is_needless = @rows_touched_by(withdrawal).all(row => {
+    after = faults.distance(@judge(row))
+    after <= faults.distance(@statuses[row].dump_fault)
+      and (after <= faults.distance(@fault(row)) or not rows.has(row))
+  })
+
+  _ = @swap_in(undo)
+  is_needless
+}
+
 // True if these changes would leave a sound on a picture's input wrong, with no shuffle on its path
 // to put it right. A trial doesn't keep a shuffler for a sound that the draft couldn't fix.
 pub fn Draft.strands_sound(edit self, changes: Settings, picture: Row) -> Bool {

@@ -4,12 +4,16 @@ import ./draft { Draft, Row }
 import ./plan { Conflict }
 import ./truck { Setting }
 
-// Keeps the changes for these rows, which are wrong in the dump. If a change would leave any row of
-// the sheet worse, the rows that need it go without, and get a conflict.
-pub fn cut(whole: Draft, take rows: List<Row>, edit conflicts: Map<Row, Conflict>) -> Draft {
+// Keeps the changes that a server needs for its own rows, which are those that are wrong in the
+// dump. If a change would leave any row of the sheet worse, the rows that need it go without, and
+// get a conflict.
+pub fn cut(whole: Draft, own: [Row], edit conflicts: Map<Row, Conflict>) -> Draft {
+  var rows = copy own
+
   // This ends because each change in a share is for one of the rows, so each round drops some.
   loop {
-    share = share_for(whole, rows)
+    var share = share_for(whole, rows)
+    trim(edit share, own)
     harms = harms_in(share)
     if harms.is_empty() { return share }
     for setting, spoiled in harms {
@@ -36,6 +40,20 @@ fn share_for(whole: Draft, rows: [Row]) -> Draft {
     displaced = rows.filter(row => not served.has(row) and share.is_worse_than_in_dump(row))
     if displaced.is_empty() { return share }
     served.extend(displaced)
+  }
+}
+
+// A row's path may pass changes that are only there for another server. Leaving one out can take
+// the row away from others, or make them needless too.
+fn trim(edit share: Draft, own: [Row]) {
+  loop {
+    changes = share.changes()
+    for setting in changes {
+      if share.can_do_without(setting, own) { share.withdraw([setting]) }
+    }
+
+    share.withdraw(changes.filter(setting => not own.any(row => share.depends_on(row, setting))))
+    if share.changes().size == changes.size { return }
   }
 }
 

@@ -73,3 +73,44 @@ test "a server's own row keeps its sound by a second change, though it stays out
   expect Advice(job, requests, "VT1").changes.size == 2
   expect Advice(job, requests, "VT1").changes == Advice(job, requests).changes
 }
+
+// VT1 only needs R.out. That leaves VT2.a:2 silent without HUB.feed, which is only on VT1's path by
+// way of a shuffle that's changed for VT2.b.
+test "a fix is held back if it's only safe with a change that none of the server's rows then pass" {
+  (job, requests) = read_job(
+    """
+      route R.out from old
+      source SRC
+      router R
+      router HUB
+      shuffler SH
+      server VT1
+      server VT2
+      sound SRC.old:2 crowd crowd mono
+      sound SRC.new:1 camera cam1 mono
+      sound SRC.new:2 crowd crowd mono
+      cable SRC.old to R.old delay 9
+      cable SRC.new to HUB.new delay 1
+      cable SRC.new to SH.slow delay 5
+      cable HUB.feed to SH.fast
+      cable SH.out to R.mix
+      cable SH.out to VT2.b
+      cable R.out to VT1.a
+      cable R.out to VT2.a
+      shuffle SH.out:1 from slow:1
+      shuffle SH.out:2 from fast:2 delay 3
+      """,
+    "VT2,b,1,cam1,,1,0\nVT1,a,1,cam1,,3,2\nVT2,a,2,crowd,,4,0",
+  )
+  expect Advice(job, requests).problems[1].needs.size == 3
+  expect report.write(job, Advice(job, requests, "VT1")).ends_with("""
+
+    NO SAFE FIX FOUND
+    route R.out (dump line 1) is shared with other channels
+        VT1.a:1  SILENCE: no sound; promised cam1 at 3 +/- 2 ms
+            fixing it there could spoil VT2.a:2
+
+    Checked 1 channel on VT1: 1 wrong, of which the suggested changes fix 0.
+
+    """)
+}
