@@ -280,6 +280,10 @@ test "a server isn't given a delay that only another server wants" with scenario
   expect_report(case, arguments: "--server VT2 sheet dump")
 }
 
+test "a server's report says that its change puts commentary on another" with scenarios {
+  expect_report("commentary-elsewhere", arguments: "--server VT1 sheet dump")
+}
+
 test "a server that has rows but isn't in the dump is reported" with scenarios {
   expect_report("server-not-in-dump", arguments: "--server VT3 sheet dump")
 }
