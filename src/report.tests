@@ -683,6 +683,7 @@ test "advice on bypassed shufflers does what it says at each stage of the trials
 // Compares each server's report with the model, and with the full report.
 fn check_each_server(truck: Truck, wishes: [Wish], work_allowed: Int = usual_work) {
   full = report_on(truck, wishes, work_allowed)
+  check_commentary(truck, wishes, wishes, full)
   for server in Set.of(wishes.map(wish => wish.server())) {
     own = wishes.filter(wish => wish.server() == server)
     text = report_on(truck, wishes, work_allowed, server)
@@ -703,6 +704,7 @@ fn check_each_server(truck: Truck, wishes: [Wish], work_allowed: Int = usual_wor
     }
 
     check_other_servers(truck, wishes, suggestions)
+    check_commentary(truck, wishes, own, text)
     check_share(truck, wishes, own, full, text)
   }
 }
@@ -731,6 +733,26 @@ fn check_share(truck: Truck, wishes: [Wish], own: [Wish], full: Str, text: Str) 
   if wishes.any(wish => worsening(truck, partly, wish) > 0) { return }
   expect given.all(change => needed.any(other => other.setting == change.setting))
   expect own.filter(wish => worsening(partly, finished, wish) > 0) == []
+}
+
+// Each row that the changes would newly give unwanted commentary is told of, in its own entry if it
+// has one. No other row is listed as another server's.
+fn check_commentary(truck: Truck, wishes: [Wish], shown: [Wish], text: Str) {
+  finished = carried_out(copy truck, suggestions_in(text))
+  var warnings = List<Text>()
+  for wish in wishes {
+    if finished.verdict(wish) != "UNWANTED COMMENTARY" { continue }
+    if truck.verdict(wish) == "UNWANTED COMMENTARY" { continue }
+    if shown.has(wish) {
+      expect foretold(text, wish) == outcome(finished, wish)
+    } else {
+      warnings.push("{wish.name()}  after the changes, {outcome(finished, wish)}")
+    }
+  }
+
+  title = "COMMENTARY ON OTHER SERVERS"
+  expect section(text, title).lines().map(line => "{line.cut(';').0}") == warnings
+  expect text.contains(title) == not warnings.is_empty()
 }
 
 fn check_other_servers(truck: Truck, wishes: [Wish], suggestions: [Suggestion]) {
