@@ -17,6 +17,7 @@ None.
 11. With `--server`, exit code 0 means that the server has rows, and that every one of them is correct.
 12. Ditto marks never hide a row: it's reported, or the sheet is refused.
 13. A server's report has no change that it can do without: one whose omission leaves none of its rows further from its promise, by verdict, and no row on any server worse than in the dump.
+14. If making all of a report's changes gives any row the verdict UNWANTED COMMENTARY that it doesn't have now, that report says so.
 
 A picture row is a channel in all of these. With `--server`, rules 4 and 9 still protect every row of the sheet, and so does rule 5: once I've made all the changes in the report, no row on any server is worse.
 

@@ -37,10 +37,17 @@ or after the files. It's refused, with exit code 2, if it's given twice or no ro
 
 The whole of both files is still checked, and the other servers' rows are still protected. The changes
 come from the advice for the whole truck, so a run takes as long as a full one. A shared setting may
-alter another server's wrong row too, **even from silence to commentary, and this report won't say so.**
-But once you've made all the changes, no row is [worse](#how-far-to-trust-it). If a fix would leave such
-a row worse until that server's own changes were made, it's held back, and "fixing it there could spoil"
-names the row. Lining up that server first may clear the way, and the full report has both changes.
+alter another server's wrong row too, but once you've made all the changes, no row is
+[worse](#how-far-to-trust-it). If a fix would leave such a row worse until that server's own changes were
+made, it's held back, and "could spoil" names the row. Lining up that server first may clear the way, and
+the full report has both changes.
+
+Going from silence or a wrong sound to commentary doesn't count as worse. So a last section lists, in the
+sheet's order, each row of another server that will newly have unwanted commentary once **all** the
+printed changes are made. It doesn't alter the count or the exit code.
+
+    COMMENTARY ON OTHER SERVERS
+    VT2.a:1  after the changes, UNWANTED COMMENTARY: english at 0 ms; promised crowd at 0 ms
 
 ## The sheet
 It's UTF-8 CSV with a header, and a row for each channel ([example](example/sheet.csv)). Other columns

@@ -14,6 +14,8 @@ part proofs/advice
 // What one row of the sheet records.
 pub data Finding { request: Request, recording: Recording, fault: Fault? }
 
+fn Finding.has_commentary(self) -> Bool { @fault == :unwanted_commentary }
+
 // A wrong channel, now and after the changes that it needs, which are those that it's listed under.
 pub data Problem { now: Finding, planned: Finding, needs: List<Setting>, conflict: Conflict? }
 
@@ -23,6 +25,9 @@ pub type Advice {
   pub readonly shown: List<Finding>,  // those that the report is on
   pub readonly problems: List<Problem>,
   pub readonly changes: List<Change>,  // starting with the one that most channels need
+
+  // What the rows that aren't shown will record, if all the changes newly give them commentary.
+  pub readonly commentary_elsewhere: List<Finding>,
 }
 
 // True if the finding is what its row records with these settings.
@@ -158,9 +163,15 @@ pub fn Advice.new(
   shown = findings.filter(finding => finding.request.is_wanted(dump.wiring, server))
   problems = problems_in(dump, chosen, findings, server)
   changes = changes_for(chosen.settings, problems)
-  if server is not none and not safety.worsens_nothing(dump, requests, carried_out(dump, changes)) {
+  finished = carried_out(dump, changes)
+  if server is not none and not safety.worsens_nothing(dump, requests, finished) {
     panic("a server's plan has no changes but those that its rows are listed under")
   }
+
+  commentary_elsewhere = findings
+    .filter(now => not now.request.is_wanted(dump.wiring, server) and not now.has_commentary())
+    .map(now => examine(dump, finished, now.request))
+    .filter(after => after.has_commentary())
 
   prove every finding in findings {
     if finding.fault is none { is_never_spoiled(finding.request, dump, changes) }
@@ -185,7 +196,7 @@ pub fn Advice.new(
     path_carries_over(problem, dump, chosen.settings, changes)
   }
 
-  Advice { server, findings, shown, problems, changes }
+  Advice { server, findings, shown, problems, changes, commentary_elsewhere }
 }
 
 // Returns the settings once all the changes are made.

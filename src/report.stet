@@ -11,6 +11,7 @@ pub fn write(dump: Dump, advice: Advice) -> Text {
     == paths_section(dump.wiring, advice.shown).bytes
       + changes_section(dump, advice).bytes
       + unfixed_section(dump, advice).bytes
+      + commentary_section(dump.wiring, advice.commentary_elsewhere).bytes
       + summary(advice).bytes
   claim can_be_typed(dump, advice.changes)
 
@@ -21,6 +22,7 @@ pub fn write(dump: Dump, advice: Advice) -> Text {
   paths_section(dump.wiring, advice.shown)
     + changes_section(dump, advice)
     + unfixed_section(dump, advice)
+    + commentary_section(dump.wiring, advice.commentary_elsewhere)
     + summary(advice)
 }
 
@@ -171,6 +173,18 @@ fn what_remains(problem: Problem) -> Text {
   fault = problem.planned.fault else return ""
   if problem.needs.is_empty() { return "" }
   "        after the changes, {complaint(fault, problem.planned)}\n"
+}
+
+fn commentary_section(wiring: Wiring, findings: [Finding]) -> Text {
+  if findings.is_empty() { return "" }
+  var text = "\nCOMMENTARY ON OTHER SERVERS\n"
+  for finding in findings { text.add(commentary_warning(wiring, finding)) }
+  text
+}
+
+fn commentary_warning(wiring: Wiring, finding: Finding) -> Text {
+  channel = point_name(wiring, finding.request.point)
+  "{channel}  after the changes, {complaint(:unwanted_commentary, finding)}\n"
 }
 
 fn summary(advice: Advice) -> Text {
