@@ -132,6 +132,10 @@ test "a # inside a word doesn't hide the cable's delay" with scenarios {
   )
 }
 
+test "a missing cable is named, and not a route that's right" with scenarios {
+  expect_report(each("missing-cable", "missing-cable-bypassed"))
+}
+
 test "ditto marks in the notes don't hide the row between them" with scenarios {
   expect_result(
     "ditto-marks",
