@@ -255,6 +255,56 @@ fn check_count(truck: Truck, wishes: [Wish], text: Str, place: Str = "") {
   expect text.ends_with("Checked {wishes.size.with_noun("channel", "channels")}{place}: {tally}.\n")
 }
 
+fn cable_heading(truck: Truck, wish: Wish) -> Text? {
+  path = copy truck.listen(wish.input, wish.channel).path
+  last = try (try path.strip_suffix(", which has no cable")).words().last()
+  "{last.cut(':').0} has no cable"
+}
+
+// A row that a missing cable cuts off, and that the changes don't help, is put down to that cable.
+// Only something else that's missing may be named instead, and never a setting.
+fn check_missing_cables(truck: Truck, wishes: [Wish], text: Str) {
+  finished = carried_out(copy truck, suggestions_in(text))
+  for wish in wishes {
+    if finished.verdict(wish) == "ok" { continue }
+    (heading, entry) = (heading_over(text, wish), unfixed_entry(text, wish))
+    if cable_heading(truck, wish) is some(cable) and worsening(truck, finished, wish) == 0 {
+      expect heading == cable
+        or heading == cable_heading(finished, wish)
+        or heading.starts_with("No source in the dump has ")
+        or heading.starts_with("The dump has no input named ")
+      expect not entry.contains("fixing it there")
+    } else {
+      expect not entry.contains("instead could spoil")
+      if heading.ends_with("has no cable") and finished.verdict(wish) != "NOT TIMED" {
+        expect heading == cable_heading(finished, wish)
+      }
+    }
+  }
+}
+
+// Returns the lines that NO SAFE FIX FOUND has below a row's first.
+fn unfixed_entry(text: Str, wish: Wish) -> Text {
+  (_, some(rest)) = section(text, "NO SAFE FIX FOUND").cut_text("    {wish.name()}  ")
+    else panic("the row is left wrong")
+  lines = rest.lines()[1..].map(line => "{line}")
+  lines[..lines.find_where(line => not line.starts_with("        ")) else lines.size].join("\n")
+}
+
+test "whichever cable is out, the rows that it cuts off are put down to it" {
+  var rng = random.new(1)
+  intended = truck_with_pictures(edit rng, 2)
+  wishes = each(
+    slips.sheet_of(edit rng, intended, 2, [1, 2, 3, 4, 5]),
+    slips.timed_sheet(edit rng, intended, 2, [1, 2, 3, 4, 5]),
+  )
+  for input in intended.cables.keys() {
+    var truck = copy intended
+    _ = truck.cables.swap_remove(input)
+    check_missing_cables(truck, wishes, report_on(truck, wishes))
+  }
+}
+
 test "paths match the model, and any part of the advice does what it says" (seed: u64) {
   var rng = random.new(seed)
   for _ in 0..5 {
@@ -276,6 +326,7 @@ test "paths match the model, and any part of the advice does what it says" (seed
     check_advice(truck, wishes, text)
     check_references(truck, text)
     check_count(truck, wishes, text)
+    check_missing_cables(truck, wishes, text)
   }
 }
 
@@ -347,6 +398,7 @@ test "with pictures, paths match the model, and any part of the advice does what
     check_listing(truck, wishes, text)
     check_references(truck, text)
     check_count(truck, wishes, text)
+    check_missing_cables(truck, wishes, text)
   }
 }
 
@@ -692,6 +744,7 @@ fn check_each_server(truck: Truck, wishes: [Wish], work_allowed: Int = usual_wor
     check_listing(truck, own, text)
     check_references(truck, text)
     check_count(truck, own, text, " on {server}")
+    check_missing_cables(truck, own, text)
     expect section(text, "PATHS").lines()
       == section(full, "PATHS").lines().filter(line => line.trim().starts_with("{server}."))
     expect text.lines()
