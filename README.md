@@ -23,6 +23,13 @@ channels on the sheet are protected,** so to protect a feed to air or a monitor,
 server and give it rows. A channel that was wrong ends up as the report says, and no worse, once you've
 made all the changes that it's listed under. Part of the way there, it may be worse.
 
+If a channel's path ends at an input with no cable, and no suggestion helps it, it's listed under that
+input. If a setting could take it round the gap but other channels need that setting, they're named too:
+
+    SH.cam has no cable
+        VT.a:1  SILENCE: no sound; promised cam1 at 0 ms
+            changing route R.vt (dump line 14) instead could spoil VT.a:2
+
 The exit code is 0 if every channel is correct, 1 if any is wrong, 2 for bad input, and 3 if the
 report couldn't be written.
 

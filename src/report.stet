@@ -3,7 +3,7 @@ import ./advice { Advice, Finding, Problem }
 import ./dump { Dump }
 import ./faults { Fault }
 import ./tracing { Trace }
-import ./truck { Change, Setting, Wiring, choice_for, picture_on }
+import ./truck { Change, PortId, Setting, Wiring, choice_for, picture_on }
 import ./wording { point_name, port_name, setting_line, setting_name, sound_name }
 
 pub fn write(dump: Dump, advice: Advice) -> Text {
@@ -118,7 +118,13 @@ fn unfixed_section(dump: Dump, advice: Advice) -> Text {
     if fault != :not_timed and problem.conflict is some(shared) {
       spoiled =
         shared.spoiled.map(row => point_name(dump.wiring, advice.findings[row].request.point))
-      lines.add("        fixing it there could spoil {spoiled.join(", ")}\n")
+      remedy = if cut_off_at(problem) is none {
+        "fixing it there"
+      } else {
+        "changing {setting_title(dump, shared.setting)} instead"
+      }
+
+      lines.add("        {remedy} could spoil {spoiled.join(", ")}\n")
     }
   }
 
@@ -133,14 +139,30 @@ fn picture_problem(advice: Advice, sound: Problem) -> read Problem {
 }
 
 fn unfixed_heading(dump: Dump, problem: Problem) -> Text {
-  match problem.conflict {
-    some(shared) => "{setting_title(dump, shared.setting)} is shared with other channels"
-    none => obstacle(dump, problem.planned)
-  }
+  shared = problem.conflict else return obstacle(dump, problem)
+  if cut_off_at(problem) is some(input) { return no_cable_heading(dump.wiring, input) }
+  "{setting_title(dump, shared.setting)} is shared with other channels"
+}
+
+// Returns the input with no cable at which a row's path ends, unless the changes bring the row
+// nearer to its promise.
+fn cut_off_at(problem: Problem) -> PortId? {
+  is_helped = faults.distance(problem.planned.fault) < faults.distance(problem.now.fault)
+  if is_helped { none } else { end_without_cable(problem.now.recording.trace) }
+}
+
+fn end_without_cable(trace: Trace) -> PortId? {
+  :ends(:no_cable | :missing_input) = trace.outcome else return none
+  trace.steps.last()?.point.port
+}
+
+fn no_cable_heading(wiring: Wiring, input: PortId) -> Text {
+  "{port_name(wiring, input)} has no cable"
 }
 
 // Says why a channel is left wrong, when no other channel stands in its way.
-fn obstacle(dump: Dump, finding: Finding) -> Text {
+fn obstacle(dump: Dump, problem: Problem) -> Text {
+  finding = problem.planned
   (wiring, fault) = (dump.wiring, finding.fault)
   if fault == :missing_server {
     return "The dump has no server named {wiring.ports[finding.request.point.port].device}"
@@ -161,9 +183,8 @@ fn obstacle(dump: Dump, finding: Finding) -> Text {
   }
 
   if not is_in_dump { return "No source in the dump has {wanted}" }
-  if finding.recording.trace.outcome is :ends(:no_cable | :missing_input)
-      and finding.recording.trace.steps.last() is some(last) {
-    return "{port_name(wiring, last.point.port)} has no cable"
+  if (end_without_cable(finding.recording.trace) else cut_off_at(problem)) is some(input) {
+    return no_cable_heading(wiring, input)
   }
 
   "No free routes or shuffles were found to bring {wanted} here"
