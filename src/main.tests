@@ -83,6 +83,10 @@ test "crossed servers and crossed cameras are put back, and commentary isn't mov
   expect_report(each("two-crossings", "two-crossings-elsewhere"))
 }
 
+test "two wrong routes are put back on either side of a tie line" with scenarios {
+  expect_report("tie-lines")
+}
+
 const camera_pairs: List<(Int, Int)> = [(0, 1), (0, 2), (0, 3), (1, 2), (1, 3), (2, 3)]
 
 fn partner(camera: Int, crossed: (Int, Int)) -> Int {
