@@ -89,6 +89,46 @@ pub fn with_synchronizers(take truck: Truck, camera_count: Int) -> Truck {
   truck
 }
 
+// Where an ordinary truck has more routers, with a tie line for each camera.
+pub type Ties =
+  | before_servers       // R2 feeds the servers
+  | after_cameras        // R0 takes the cameras
+  | at_both_ends         // both of those
+  | around_shufflers     // the shufflers feed R2, and the tie lines bypass them
+  | with_spare_and_back  // R2 feeds the servers, and there's an idle tie line each way
+
+pub fn with_ties(take truck: Truck, camera_count: Int, ties: Ties) -> Truck {
+  for n in 1..=camera_count {
+    if ties is :after_cameras | :at_both_ends {
+      truck.latencies["R0"] = 0
+      truck.cables["R0.in-cam{n}"] = ("S.cam{n}", 0)
+      truck.cables["R.in-cam{n}"] = ("R0.tie{n}", 0)
+      truck.settings["route R0.tie{n}"] = "from in-cam{n}"
+    }
+
+    if ties is :after_cameras { continue }
+    truck.latencies["R2"] = 0
+    truck.cables["R2.in-tie{n}"] = ("R.to-v{n}", 0)
+    truck.cables["V.i{n}"] = ("R2.to-v{n}", 0)
+    truck.settings["route R2.to-v{n}"] = "from in-tie{n}"
+    if ties is :around_shufflers {
+      _ = truck.cables.swap_remove("R.in-e{n}")
+      truck.cables["R2.in-e{n}"] = ("E{n}.out", 0)
+      truck.settings["route R.to-v{n}"] = "from in-cam{n}"
+      truck.settings["route R2.to-v{n}"] = "from in-e{n}"
+    }
+  }
+
+  if ties is :with_spare_and_back {
+    for (output, input) in [("R.spare", "R2.in-spare"), ("R2.back", "R.in-back")] {
+      truck.cables[input] = (output, 0)
+      truck.settings["route {output}"] = "off"
+    }
+  }
+
+  truck
+}
+
 // Promises each input's picture, and times these channels by it.
 pub fn timed_sheet(edit rng: Rng, truck: Truck, camera_count: Int, channels: [Int]) -> List<Wish> {
   var wishes = sheet_of(edit rng, truck, camera_count, [model.picture] + channels)
@@ -163,8 +203,25 @@ pub fn make_slip(edit rng: Rng, edit truck: Truck, camera_count: Int) {
 
 // Returns the truck with each selection for this route, including the one that it has.
 pub fn every_routing(truck: Truck, route: Str) -> List<Truck> {
-  inputs = truck.cables.keys().filter_map(input => input.strip_prefix("R.").map(name => "{name}"))
+  router = "{route.trim_prefix("route ").cut('.').0}."
+  inputs = truck.cables.keys().filter_map(input => input.strip_prefix(router).map(name => "{name}"))
   (inputs.map(input => "from {input}") + ["off"]).map(choice => misset(truck, [route], choice))
+}
+
+pub fn routes(truck: Truck) -> List<Text> {
+  truck.settings.keys().filter(setting => setting.starts_with("route"))
+}
+
+// Returns the truck with any selection for each of two routes.
+pub fn with_two_routes_misset(edit rng: Rng, take truck: Truck) -> Truck {
+  var names = routes(truck)
+  rng.shuffle(edit names)
+  for route in names[..2] {
+    routings = every_routing(truck, route)
+    truck = routings[rng.below(routings.size)]
+  }
+
+  truck
 }
 
 // Returns the truck with each two of these routes crossed. A route's name ends in its camera's
