@@ -201,12 +201,23 @@ a channel that's wrongly silent, or has the wrong sound, may get any other, even
   servers, each one's report is compared with the model and with the full report, and each of its
   changes is left out in turn, to see that it's needed.
 - That the checks above pass, and which setting is blamed. In those tests one wrong setting is
-  always put right by one change. With two ordinary slips on a truck of up to a dozen cameras, the
-  advice is at least as good as undoing them, whenever that would be safe. On a truck of two cameras,
-  that's tried for every wrong route with every slip in a shuffler. On one of four, it's tried for every
-  two crossed servers with every two crossed cameras, whichever shufflers carry commentary. With
+  always put right by one change. With two ordinary slips on a truck of **one router** and up to a dozen
+  cameras, the advice is at least as good as undoing them, whenever that would be safe. On a truck of two
+  cameras, that's tried for every wrong route with every slip in a shuffler. On one of four, it's tried
+  for every two crossed servers with every two crossed cameras, whichever shufflers carry commentary. With
   pictures, it's tried for two slips on up to five cameras, and a picture that's made late by a needless
   synchronizer is put back.
+- **With tie lines,** that the advice for two wrong routes is at least as good as undoing them, whenever
+  that would be safe. It's tried with and without picture rows, for every two wrong routes on two cameras,
+  and for random ones on three to six. In these layouts each camera has its own shuffler and tie lines:
+  - camera, router, shuffler, the same router, tie line, second router, server
+  - the same, with a spare tie line in each direction
+  - camera, router, tie line, second router, shuffler, the second router again, server
+  - three routers: one for the cameras, one for the shufflers and one for the servers
+  - camera, router, shuffler, second router, server, with tie lines that bypass the shufflers
+
+  It's also tried on small trucks of two routers and two shufflers that are cabled at random, and for one
+  pair of routes on 96 cameras. Slips in shufflers aren't tried on those five layouts.
 - The order of the rows and lines. One ordinary slip gets the same changes in any order. Two, or any
   one wrong setting, get advice that's as good: the same channels are fixed, by as many changes, as
   near to the server.
@@ -218,24 +229,26 @@ a channel that's wrongly silent, or has the wrong sound, may get any other, even
 
 ## Where the search can miss the best advice
 [NOTES.md](NOTES.md) says which advice is best. The search repairs one channel at a time, and then tries
-blaming each setting on a wrong channel's path instead, and last exchanging two of a router's routes,
-keeping whatever is better for the whole truck. That isn't every combination. So it can leave a fixable
-channel under "no safe fix found", or suggest more changes than are needed, or ones further from the
-server, and the advice can then depend on the order of the rows and lines. It's still safe to follow.
-This can happen:
+blaming each setting on a wrong channel's path instead, then exchanging two of a router's routes, and last
+every way to set one or two routes, keeping whatever is better for the whole truck. That isn't every
+combination. So it can leave a fixable channel under "no safe fix found", or suggest more changes than are
+needed, or ones further from the server, and the advice can then depend on the order of the rows and
+lines. It's still safe to follow. This can happen:
 - **When several slips meet on the same channels,** and the better plan needs two channels at once to
   pass up the repair that looks best for each. A bypassed shuffler with a swapped pair and a wrong
   delay can get no fix like this, if another camera's pair is swapped too, or if another server's picture
   has been given that shuffler.
 - **When a sound has several ways to one place.** Only one of those with the fewest changes is tried,
-  though another might have the right delay or spoil nothing. A bypassed shuffler that's fed from its
-  own output, and has a swapped pair, can hide its fix like this.
+  though another might have the right delay or spoil nothing, unless one or two routes are all that it
+  takes. A bypassed shuffler that's fed from its own output, and has a swapped pair, can hide its fix like
+  this, and so can two wrong routes and a wrong shuffle on a truck with tie lines.
 - **When a picture has a slower way to its server,** such as through a synchronizer, and there's a second
   slip. Several sounds can then be retimed where a route or two would have done. A picture that's
   already right is only moved at one route at a time.
 - **When rows could share one delay only at the edges of their tolerances.** They can get a change each.
 - **When about eighty or more channels are wrong,** or a wrong one's path has hundreds of hops. The
-  trials stop after a fixed amount of work, a few seconds' worth, and the report doesn't say so.
+  trials stop after a fixed amount of work, a few seconds' worth, and the report doesn't say so. Trying
+  routes in pairs has a limit of its own, which on 96 cameras is enough for about six pairs.
 
 The first round of repairs has no such limit. It can take minutes if a wrong channel passes many
 hundreds of shufflers, or if a repair needs about twenty changes on one correct channel's path.

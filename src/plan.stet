@@ -78,8 +78,13 @@ fn propose(dump: Dump, requests: [Request], server: Str?, work_allowed: Int) -> 
     repair_all(edit draft, edit conflicts, layout)
   }
 
-  // This comes last, so that it only ever replaces finished advice with better.
+  // These come last, so that they only ever replace finished advice with better.
   while rework.uncross(edit draft, layout, rows, edit work_left) {
+    repair_all(edit draft, edit conflicts, layout)
+  }
+
+  // Two wrong routes can make enough rows wrong to use up the work above, so this has its own.
+  if rework.try_reroutings(edit draft, layout, rows, work_allowed / 8) {
     repair_all(edit draft, edit conflicts, layout)
   }
 

@@ -1,11 +1,12 @@
 // Improves a draft for the truck as a whole, since the repair that's best for one channel can be in
-// the way of others. Each trial repairs one row anew or exchanges two routes, and then repairs
-// whatever that disturbs.
+// the way of others. Each trial repairs one row anew, or exchanges or resets two routes, and then
+// repairs whatever that disturbs.
 import ./draft { Draft, Row }
 import ./faults
 import ./reach { Layout }
+import ./reroute { Rerouter }
 import ./search
-import ./truck { PortId, Setting, choice_for }
+import ./truck { PortId, Setting, Settings, choice_for }
 
 // No trial is begun after this much work, which takes a second or two. See `Draft.work`.
 pub const usual_work = 40_000_000
@@ -200,27 +201,60 @@ fn suspected_crossings(draft: Draft, layout: Layout, rows: [Row]) -> List<(Setti
   pairs
 }
 
-// Withdraws the changes for the rows that two routes carry, gives each route the other's selection
-// if that's safe, and repairs what's still wrong.
+// Gives each route the other's selection, for the sake of the rows that they carry.
 fn exchange(edit trial: Draft, layout: Layout, rows: [Row], one: Setting, other: Setting) {
   exchanged = Map.of_pairs([
     (one, choice_for(trial.settings, other)),
     (other, choice_for(trial.settings, one)),
   ])
   carried = rows.filter(row => trial.depends_on(row, one) or trial.depends_on(row, other))
+  impose(edit trial, layout, rows, exchanged, carried)
+}
+
+// Tries the best ways to set one or two routes, in place of the changes for the rows that those put
+// right. Returns true if the draft was improved.
+pub fn try_reroutings(edit draft: Draft, layout: Layout, rows: [Row], work_allowed: Int) -> Bool {
+  var rerouter = Rerouter(Draft(draft.dump, draft.requests), layout)
+  var progress = Progress { best: score(draft, rows), work_left: work_allowed }
+  var has_improved = false
+
+  // Any one row leads to the routes that put the whole truck right. Where there are other faults
+  // too, each row that's still wrong gets a try of its own.
+  first_fixed = rows.find_where(row => draft.fault(row) is none)
+  for index, row in rows {
+    if progress.work_left <= 0 { break }
+    if draft.fault(row) is none and index != first_fixed { continue }
+    work_before = rerouter.work()
+    for changes in rerouter.best_from(row, rows, progress.work_left) {
+      if progress.work_left <= 0 { break }
+      var trial = copy draft
+      served = rows.filter(other => rerouter.puts_right(changes, other))
+      impose(edit trial, layout, rows, changes, served)
+      if keep_if_better(edit draft, edit progress, rows, trial) { has_improved = true }
+    }
+
+    progress.work_left -= rerouter.work() - work_before
+  }
+
+  has_improved
+}
+
+// Withdraws the changes for the rows that are served, makes these instead if that's safe, and
+// repairs what's still wrong.
+fn impose(edit trial: Draft, layout: Layout, rows: [Row], changes: Settings, served: [Row]) {
   trial.reopen(rows)
   trial.withdraw(
-    trial.changes().filter(setting => carried.any(row => trial.depends_on(row, setting)))
+    trial.changes().filter(setting => served.any(row => trial.depends_on(row, setting)))
   )
-  if not trial.effect_of(exchanged).spoiled.is_empty() { return }
-  trial.accept(exchanged)
+  if not trial.effect_of(changes).spoiled.is_empty() { return }
+  trial.accept(changes)
 
-  // These rows have first call on the settings, or another's repair could undo the exchange.
-  for row in carried {
+  // These rows have first call on the settings, or another's repair could undo the changes.
+  for row in served {
     if trial.fault(row) is none { trial.close(row) }
   }
 
-  repair_disturbed(edit trial, layout, carried + rows)
+  repair_disturbed(edit trial, layout, served + rows)
 }
 
 // A repair may displace rows that are still open, and they're repaired in turn. This ends because
