@@ -169,6 +169,9 @@ files and the command line is only tested, so check that the closing line counts
   setting or leaves it as it is.
 - Once you make all the changes that a channel is listed under, it's correct, whichever others you
   make. Or else the report says, under each of those changes, what will still be wrong.
+- If making all the changes gives any row unwanted commentary that it doesn't have now, the report has an
+  entry for that, under a change or under COMMENTARY ON OTHER SERVERS. That this section has no other
+  rows, and its order, are only tested.
 - No line of a dump replaces what another has said. That such a line is refused, and not just skipped,
   is only tested.
 

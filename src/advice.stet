@@ -104,6 +104,26 @@ pub spec fn has_its_needs(problem: Problem, changes: [Change], settings: Setting
   }
 }
 
+// True if the report says so, should these settings newly give the row unwanted commentary.
+pub spec fn tells_of_commentary(
+  problems: [Problem],
+  elsewhere: [Finding],
+  now: Finding,
+  dump: Dump,
+  settings: Settings,
+) -> Bool {
+  every after: Finding {
+    if after.request == now.request
+        and is_true(after, dump, settings)
+        and after.fault == :unwanted_commentary
+        and now.fault != :unwanted_commentary {
+      elsewhere.has(after) or any problem in problems {
+        problem.now == now and problem.planned == after and not problem.needs.is_empty()
+      }
+    }
+  }
+}
+
 // The other servers' rows aren't reported, but they're planned for and protected as ever.
 pub fn Advice.new(
   dump: Dump,
@@ -151,6 +171,17 @@ pub fn Advice.new(
     }
   }
 
+  // No row is given unwanted commentary without a word, whether or not it's shown.
+  claim every finding in result.findings {
+    tells_of_commentary(
+      result.problems,
+      result.commentary_elsewhere,
+      finding,
+      dump,
+      carried_out(dump, result.changes),
+    )
+  }
+
   // No setting is changed twice, or to what it already is, or without a wrong channel under it.
   claim result.changes.all_distinct(change => change.setting)
   claim every change in result.changes {
@@ -194,6 +225,12 @@ pub fn Advice.new(
 
   prove every problem in problems { ends_up_as_planned(problem, dump, changes) } by {
     path_carries_over(problem, dump, chosen.settings, changes)
+  }
+
+  prove every finding in findings {
+    tells_of_commentary(problems, commentary_elsewhere, finding, dump, finished)
+  } by {
+    commentary_is_told(problems, commentary_elsewhere, finding, dump, changes, finished)
   }
 
   Advice { server, findings, shown, problems, changes, commentary_elsewhere }

@@ -197,6 +197,11 @@ fn what_remains(problem: Problem) -> Text {
 }
 
 fn commentary_section(wiring: Wiring, findings: [Finding]) -> Text {
+  // Each row is here once, in order, and with none there's no section.
+  spec entries = findings.flat_map(finding => commentary_warning(wiring, finding).bytes)
+  claim result.bytes
+    == if findings.is_empty() { [] } else { "\nCOMMENTARY ON OTHER SERVERS\n".bytes + entries }
+
   if findings.is_empty() { return "" }
   var text = "\nCOMMENTARY ON OTHER SERVERS\n"
   for finding in findings { text.add(commentary_warning(wiring, finding)) }

@@ -100,3 +100,60 @@ proof fn path_carries_over(problem: Problem, dump: Dump, planned: Settings, chan
     }
   }
 }
+
+// A row has just one true finding with any settings, since it has just one path.
+proof fn finding_is_unique(dump: Dump, settings: Settings, a: Finding, b: Finding) {
+  require a.request == b.request, is_true(a, dump, settings), is_true(b, dump, settings)
+  claim a == b
+
+  spec point = a.request.point
+  tracing.path_is_unique(dump.wiring, settings, point, a.recording.trace, b.recording.trace)
+  if a.recording.picture is some(one) and b.recording.picture is some(other) {
+    tracing.path_is_unique(dump.wiring, settings, truck.picture_on(point.port), one, other)
+  }
+}
+
+// A wrong row that's shown ends up as planned, and if it's listed under no change, that's as it is
+// now. A correct row stays correct, and any other is examined with the finished settings.
+proof fn commentary_is_told(
+  problems: [Problem],
+  elsewhere: [Finding],
+  now: Finding,
+  dump: Dump,
+  changes: [Change],
+  finished: Settings,
+) {
+  require is_true(now, dump, dump.settings), is_reached_by_some(changes, dump, finished)
+  require every change in changes { choice_for(finished, change.setting) == change.choice }
+  require every problem in problems {
+    problem.planned.request == problem.now.request and ends_up_as_planned(problem, dump, changes)
+  }
+
+  require now.fault == :unwanted_commentary
+    or (now.fault is none and is_never_spoiled(now.request, dump, changes))
+    or (any problem in problems { problem.now == now })
+    or any seen: Finding {
+      seen.request == now.request
+        and is_true(seen, dump, finished)
+        and (seen.fault != :unwanted_commentary or elsewhere.has(seen))
+    }
+
+  claim tells_of_commentary(problems, elsewhere, now, dump, finished)
+
+  prove every a: Finding {
+    every b: Finding {
+      if a.request == b.request and is_true(a, dump, finished) and is_true(b, dump, finished) {
+        a == b
+      }
+    }
+  } by {
+    finding_is_unique(dump, finished, a, b)
+  }
+
+  prove every problem in problems { is_true(problem.planned, dump, finished) }
+  prove every problem in problems {
+    if problem.now == now and problem.needs.is_empty() { problem.planned == now }
+  } by {
+    finding_is_unique(dump, dump.settings, problem.planned, now)
+  }
+}
