@@ -34,7 +34,7 @@ A picture row is a channel in all of these. With `--server`, rules 4 and 9 still
 - Of several settings that could put a channel right, the one whose change does the most good is blamed. For a sound that's timed by the picture, that can be a route on the picture's path, even if the picture is correct.
 - A wrong sound that's timed by the picture is listed under the changes on its picture's planned path, as well as those on its own. If it's left NOT TIMED, it goes under its picture's heading, and only the picture's row says what a fix could spoil.
 - Under NO SAFE FIX FOUND, a row whose path in PATHS ends at an input with no cable goes under that input's heading, unless the changes bring it nearer to its promise. That replaces only the "is shared" and "No free routes" headings. So a sound that no source has is still put down to that, and so is another input with no cable, if the changes lead the row there and no other row is in its way.
-- Advice is judged for the truck as a whole. Putting more channels right comes first, and then fewer changes in all. Between equals, the settings nearest to the server are blamed, counting the settings between each change and its nearest server.
+- Advice is judged for the truck as a whole. Putting more channels right comes first, and then fewer changes in all. Between equals, the settings nearest to the server are blamed, counting the settings between each change and the nearest of the wrong channels that pass it.
 - Between plans that are equal in all of that, a picture takes the way with the fewest routes, and then the order of the rows and of the dump's lines decides.
 - Advice for two wrong routes is at least as good as undoing them, whenever that's safe, with or without tie lines or picture rows.
 - When wrong channels really need one setting set differently, a picture gets it before any sound, then the worse fault, and then the earlier row, even against more channels. Promised silence comes last.

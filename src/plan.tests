@@ -73,6 +73,13 @@ test "the setting that explains the most channels is blamed" {
     == ["shuffle UP.out:1 from in:1"]
 }
 
+test "a setting isn't nearer to the server for being near to a correct channel's" {
+  cables = "cable SRC.one to UP.one; cable RTR.up to VT.d"
+  settings = "route RTR.up from two; shuffle UP.out:1 from in:1; shuffle DOWN.b:1 from in:1"
+  expect suggested("{cables}; {settings}", "VT,b,1,cam1,left,0,0; VT,d,3,crowd,,0,0")
+    == ["shuffle UP.out:1 from one:1"]
+}
+
 test "a shared setting is left alone, and the channel is fixed further down" {
   expect suggested(both_servers, "VT,b,1,cam1,left,0,0; VT,c,1,cam1,right,0,0")
     == ["shuffle DOWN.b:1 from in:2"]

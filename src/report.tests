@@ -462,12 +462,13 @@ fn cost(truck: Truck, wishes: [Wish], suggestions: [Suggestion]) -> (Int, Int) {
 
 fn check_as_good_as_undoing(truck: Truck, intended: Truck, wishes: [Wish]) {
   undo = undoing(truck, intended, wishes) else return
+  wrong = wishes.filter(wish => truck.verdict(wish) != "ok")
   text = report_on(truck, wishes)
   check_advice(truck, wishes, text)
   suggestions = suggestions_in(text)
   repaired = carried_out(truck, suggestions)
   expect wishes.filter(wish => repaired.verdict(wish) != "ok") == []
-  expect cost(repaired, wishes, suggestions) <= cost(intended, wishes, undo)
+  expect cost(repaired, wrong, suggestions) <= cost(intended, wrong, undo)
 }
 
 test "advice on ordinary slips is at least as good as undoing them" (seed: u64) {
