@@ -1,25 +1,17 @@
 # Notes
 
-## Open questions about the spec
-None.
-
 ## Rules that must always hold
-1. Every channel on my sheet is in the report, with the path that its sound or picture really takes, or the place where that path ends or loops. With `--server`, that's every channel of that server.
-2. A channel's delay is the exact sum of the delays on its path, in whole milliseconds.
-3. A channel is called correct only if it has the promised sound and side at the promised time, is silent where silence was promised, or has the promised picture.
-4. A suggested change never spoils a channel that was already correct, whichever of the other suggestions I make or skip.
-5. If I make the changes that a channel is listed under, it ends up as the report says, and no worse than it was.
-6. A sheet or dump that contradicts itself is refused, and never guessed at.
-7. A channel is never called correct on a server input that the dump doesn't name.
-8. A sound that's timed by the picture is correct only if the promised picture reaches its input, and their exact delays differ by no more than its tolerance.
-9. No suggestion takes away a correct picture, or puts a correct sound out of step with its picture, whichever of the suggestions I make or skip.
-10. With `--server`, each of that server's rows is reported once, with the same path and verdict as in the full report.
-11. With `--server`, exit code 0 means that the server has rows, and that every one of them is correct.
-12. Ditto marks never hide a row: it's reported, or the sheet is refused.
-13. A server's report has no change that it can do without: one whose omission leaves none of its rows further from its promise, by verdict, and no row on any server worse than in the dump.
-14. If making all of a report's changes gives any row the verdict UNWANTED COMMENTARY that it doesn't have now, that report says so.
+A picture row is a channel in all of these.
 
-A picture row is a channel in all of these. With `--server`, rules 4 and 9 still protect every row of the sheet, and so does rule 5: once I've made all the changes in the report, no row on any server is worse.
+1. Every channel on my sheet is in the report once, with the path that its sound or picture really takes, or the place where that path ends or loops. Ditto marks never hide one: it's reported, or the sheet is refused. With `--server`, that's every channel of that server, with the same path and verdict as in the full report.
+2. A channel's delay is the exact sum of the delays on its path, in whole milliseconds.
+3. A channel is called correct only if the dump names its server input, and it has the promised sound and side at the promised time, is silent where silence was promised, or has the promised picture. A sound that's timed by the picture is on time only if the promised picture reaches its input, and their exact delays differ by no more than its tolerance.
+4. A suggested change never spoils a channel that was already correct, on any server, whichever of the other suggestions I make or skip. So none takes away a correct picture, or puts a correct sound out of step with its picture.
+5. If I make the changes that a channel is listed under, it ends up as the report says, and no worse than it was. Once I've made all the changes in a server's report, no row on any server is worse.
+6. A sheet or dump that contradicts itself is refused, and never guessed at.
+7. With `--server`, exit code 0 means that the server has rows, and that every one of them is correct.
+8. A server's report has no change that it can do without: one whose omission leaves none of its rows further from its promise, by verdict, and no row on any server worse than in the dump.
+9. If making all of a report's changes gives any row the verdict UNWANTED COMMENTARY that it doesn't have now, that report says so.
 
 ## Other rules that a user would notice
 - A row whose server, input or sound isn't in the dump is reported like any other, and doesn't stop the run. A missing server or input is always a fault. A row that promises a sound on an input with no cable gets SILENCE, and one that promises a picture gets NO PICTURE, whether the input is spare or never named.
