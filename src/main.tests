@@ -140,6 +140,34 @@ test "a missing cable is named, and not a route that's right" with scenarios {
   expect_report(each("missing-cable", "missing-cable-bypassed"))
 }
 
+test "a loop is broken at its route, for a silent channel too" with scenarios {
+  expect_report("loop")
+}
+
+test "a route that the dump doesn't list is off, and can be suggested" with scenarios {
+  expect_report("unlisted-route")
+}
+
+test "channels with no setting on their paths each say why they can't be fixed" with scenarios {
+  expect_report("no-settings-on-paths")
+}
+
+test "a shared delay settles for the edge of its tolerance" with scenarios {
+  expect_report("edge-of-tolerance")
+}
+
+test "a row that's correct by accident is protected, though it blocks a fix" with scenarios {
+  expect_report("correct-by-accident")
+}
+
+test "a spreadsheet's export is checked as it comes" with scenarios {
+  expect_report("spreadsheet-export", exit_code: 0)
+}
+
+test "a route can't be set twice" with scenarios {
+  expect_result("route-set-twice", refusal("dump:5: this output was already set on line 4"))
+}
+
 test "ditto marks in the notes don't hide the row between them" with scenarios {
   expect_result(
     "ditto-marks",

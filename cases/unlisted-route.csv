@@ -1,0 +1,2 @@
+server,input,channel,sound,side,delay_ms,tolerance_ms
+VT,a,1,crowd,,0,
