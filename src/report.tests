@@ -1,6 +1,9 @@
 import random
 import ./helpers { read_job }
 import ./model { Truck, Wish }
+import ./reader {
+  Suggestion, channel_on, foretold, heading_over, section, suggestions_in, unfixed_entry,
+}
 import ./rework { usual_work }
 import ./slips
 
@@ -103,9 +106,6 @@ test "a change can't be typed if its line would be read as another, or not at al
   expect not can_be_typed(job, [Change { ..shuffle, choice: a.choice }])
 }
 
-// A suggestion as an engineer reads it: the line to type, and the channels listed under it.
-type Suggestion { setting: Text, choice: Text, channels: List<Text> = [] }
-
 fn report_on(
   truck: Truck,
   wishes: [Wish],
@@ -114,24 +114,6 @@ fn report_on(
 ) -> Text {
   (job, requests) = read_job(truck.dump_text(), wishes.map(wish => wish.row()).join("\n"))
   write(job, Advice(job, requests, server, work_allowed))
-}
-
-fn section(text: Str, title: Str) -> Text {
-  (text.cut_text("{title}\n").1 else "").cut_text("\n\n").0
-}
-
-fn suggestions_in(text: Str) -> List<Suggestion> {
-  var found = List<Suggestion>()
-  for line in section(text, "SUGGESTED CHANGES").lines() {
-    words = line.words().list()
-    if words[0] == "make" {
-      found.push(Suggestion { setting: words[2..4].join(" "), choice: words[4..].join(" ") })
-    } else if words[0].starts_with("V") {
-      found[found.size - 1].channels.push(words[0])
-    }
-  }
-
-  found
 }
 
 fn carried_out(take truck: Truck, suggestions: [Suggestion]) -> Truck {
@@ -157,13 +139,6 @@ fn outcome(truck: Truck, wish: Wish) -> Text {
   }
 
   "{truck.verdict(wish)}: {sound}"
-}
-
-// Returns the outcome that the report gives for a channel that it leaves wrong.
-fn foretold(text: Str, wish: Wish) -> Text? {
-  entry = (try section(text, "NO SAFE FIX FOUND").cut_text("    {wish.name()}  ").1).lines()
-  after = (entry.get(1) else "").trim().strip_prefix("after the changes, ")
-  (after else entry[0]).cut(';').0
 }
 
 table severity(verdict: Str) -> Int {
@@ -238,7 +213,7 @@ fn check_references(truck: Truck, text: Str) {
   printed = section(text, "SUGGESTED CHANGES")
     .lines()
     .filter(line => not line.contains("make it: ") and not line.contains("after the changes, "))
-    .map(line => if line.starts_with("    V") { "    {line.trim().cut(' ').0}" } else { "{line}" })
+    .map(line => if channel_on(line) is some(channel) { "    {channel}" } else { "{line}" })
   expect printed == expected
 }
 
@@ -281,14 +256,6 @@ fn check_missing_cables(truck: Truck, wishes: [Wish], text: Str) {
       }
     }
   }
-}
-
-// Returns the lines that NO SAFE FIX FOUND has below a row's first.
-fn unfixed_entry(text: Str, wish: Wish) -> Text {
-  (_, some(rest)) = section(text, "NO SAFE FIX FOUND").cut_text("    {wish.name()}  ")
-    else panic("the row is left wrong")
-  lines = rest.lines()[1..].map(line => "{line}")
-  lines[..lines.find_where(line => not line.starts_with("        ")) else lines.size].join("\n")
 }
 
 test "whichever cable is out, the rows that it cuts off are put down to it" {
@@ -351,12 +318,6 @@ fn paths_of(truck: Truck, wish: Wish) -> List<List<Text>> {
   own = truck.settings_on_path(wish)
   if wish.timed_by is none or wish.sound == "silence" { return [own] }
   [own, truck.settings_on_path(wish.its_picture())]
-}
-
-fn heading_over(text: Str, wish: Wish) -> Text {
-  (above, some(_)) = section(text, "NO SAFE FIX FOUND").cut_text("    {wish.name()}  ")
-    else panic("the row is left wrong")
-  above.lines().last_where(line => not line.starts_with(" ")) else panic("a heading comes first")
 }
 
 // A sound that's timed by the picture is promised at that picture's delay, if it's the right one.
@@ -808,7 +769,8 @@ fn check_each_server(truck: Truck, wishes: [Wish], work_allowed: Int = usual_wor
     expect section(text, "PATHS").lines()
       == section(full, "PATHS").lines().filter(line => line.trim().starts_with("{server}."))
     expect text.lines()
-      .all(line => not line.starts_with("    V") or line.starts_with("    {server}."))
+      .filter_map(line => channel_on(line))
+      .all(channel => channel.starts_with("{server}."))
 
     suggestions = suggestions_in(text)
     expect suggestions.map(suggestion => -suggestion.channels.size).is_sorted()
