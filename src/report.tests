@@ -4,11 +4,12 @@ import ./checks {
   check_missing_cables, check_paths, check_promises, check_references, cost, outcome, picked,
   report_on, undoing, worsening,
 }
-import ./helpers { read_job }
+import ./helpers { advice_on, read_job }
 import ./model { Truck, Wish }
 import ./reader { Suggestion, channel_on, foretold, section, suggestions_in }
 import ./rework { usual_work }
 import ./slips
+import ./tangles
 
 const equipment = """
   route RTR.out from one
@@ -27,15 +28,8 @@ const equipment = """
   cable SRC.one to VT.direct
   """
 
-// Returns what follows the paths.
-fn advice_on(rows: Str) -> Text {
-  (job, requests) = read_job(equipment, rows)
-  text = write(job, Advice(job, requests))
-  text.cut_text("\n\n").1 else panic("a blank line ends the paths")
-}
-
 test "a shared setting is named, with the channels that depend on it" {
-  expect advice_on("VT,a,1,cam2,,0,0\nVT,a,2,crowd,,0,0") == """
+  expect advice_on(equipment, "VT,a,1,cam2,,0,0\nVT,a,2,crowd,,0,0") == """
     NO SAFE FIX FOUND
     route RTR.out (dump line 1) is shared with other channels
         VT.a:1  WRONG SOUND: cam1 at 0 ms; promised cam2 at 0 ms
@@ -47,7 +41,7 @@ test "a shared setting is named, with the channels that depend on it" {
 }
 
 test "a channel that a change affects but doesn't fix says what it will record" {
-  expect advice_on("VT,a,1,cam2,,0,0\nVT,a,3,welsh,,0,0") == """
+  expect advice_on(equipment, "VT,a,1,cam2,,0,0\nVT,a,3,welsh,,0,0") == """
     SUGGESTED CHANGES
     1. route RTR.out (dump line 1)
         now:     route RTR.out from one
@@ -67,7 +61,7 @@ test "a channel that a change affects but doesn't fix says what it will record" 
 }
 
 test "a picture isn't fixed by taking the right sound from a row that it leaves not timed" {
-  expect advice_on("VT,a,2,crowd,,picture,0\nVT,a,picture,cam2,,,") == """
+  expect advice_on(equipment, "VT,a,2,crowd,,picture,0\nVT,a,picture,cam2,,,") == """
     NO SAFE FIX FOUND
     route RTR.out (dump line 1) is shared with other channels
         VT.a:2  NOT TIMED: crowd at 0 ms; promised crowd with the picture
@@ -89,7 +83,7 @@ test "a channel that no setting can fix says why" {
     ("VT,direct,1,silence,,,", "No setting is on the path"),
     ("VT,a,1,crowd,,0,0", "No free routes or shuffles were found to bring crowd here"),
   )
-  expect advice_on(row).starts_with("NO SAFE FIX FOUND\n{heading}\n")
+  expect advice_on(equipment, row).starts_with("NO SAFE FIX FOUND\n{heading}\n")
 }
 
 test "a change can't be typed if its line would be read as another, or not at all" {
@@ -109,15 +103,6 @@ test "a change can't be typed if its line would be read as another, or not at al
   expect not can_be_typed(job, [Change { ..shuffle, choice: a.choice }])
 }
 
-fn misset(edit rng: random.Rng, take truck: Truck, count: Int) -> Truck {
-  for _ in 0..count {
-    setting = model.pick(edit rng, truck.settings.keys())
-    truck.settings[setting] = model.pick(edit rng, model.choices(setting))
-  }
-
-  truck
-}
-
 test "whichever cable is out, the rows that it cuts off are put down to it" {
   var rng = random.new(1)
   intended = truck_with_pictures(edit rng, 2)
@@ -134,19 +119,9 @@ test "whichever cable is out, the rows that it cuts off are put down to it" {
 
 test "paths match the model, and any part of the advice does what it says" (seed: u64) {
   var rng = random.new(seed)
+  flaws: List<tangles.Flaw> = [:misspelled_row, :other_sound, :other_delay]
   for _ in 0..5 {
-    intended = model.random_truck(edit rng)
-    var wishes = intended.wishes(rng.below(4))
-    if wishes.is_empty() { continue }
-
-    // Some sheets ask for what no settings can give, or misspell an input.
-    for edit wish in wishes {
-      if rng.below(8) == 0 { wish.input += "x" }
-      if rng.below(8) == 0 { wish.sound = model.pick(edit rng, model.sounds.values()) }
-      if rng.below(8) == 0 { wish.delay = rng.below(20) }
-    }
-
-    var truck = misset(edit rng, intended, rng.below(10))
+    var (truck, wishes) = tangles.draw(edit rng, has_pictures: false, flaws: flaws) else continue
     if rng.below(2) == 0 { truck.spares = [] }
     text = report_on(truck, wishes)
     check_paths(truck, wishes, text)
@@ -161,21 +136,9 @@ test "with pictures, paths match the model, and any part of the advice does what
   seed: u64,
 ) {
   var rng = random.new(seed)
+  flaws: List<tangles.Flaw> = [:misspelled_input, :other_sound, :no_tolerance]
   for _ in 0..5 {
-    intended = model.with_pictures(edit rng, model.random_truck(edit rng))
-    var wishes = intended.with_picture_rows(edit rng, intended.wishes(rng.below(4)))
-    if wishes.is_empty() { continue }
-
-    // Some sheets ask for what no settings can give, or misspell an input.
-    misspelled = "V.i{rng.below(12)}"
-    for edit wish in wishes {
-      if wish.input == misspelled { wish.input += "x" }
-      if wish.channel == model.picture { continue }
-      if rng.below(8) == 0 { wish.sound = model.pick(edit rng, model.sounds.values()) }
-      if rng.below(4) == 0 { wish.tolerance = 0 }
-    }
-
-    truck = misset(edit rng, intended, rng.below(10))
+    (truck, wishes) = tangles.draw(edit rng, has_pictures: true, flaws: flaws) else continue
     text = report_on(truck, wishes, if rng.below(4) == 0 { rng.below(2000) } else { usual_work })
     check_paths(truck, wishes, text)
     check_promises(truck, wishes, text)
@@ -201,7 +164,7 @@ test "with pictures, one wrong setting is put right by one change" (seed: u64) {
         Wish { ..wish, tolerance: 0, timed_by: none }
       })
 
-    check_one_change(misset(edit rng, intended, 1), wishes)
+    check_one_change(tangles.scrambled(edit rng, intended, 1), wishes)
   }
 }
 
@@ -218,7 +181,7 @@ test "one wrong setting is put right by one change" (seed: u64) {
   for _ in 0..10 {
     intended = model.random_truck(edit rng)
     wishes = intended.wishes(0)
-    check_one_change(misset(edit rng, intended, 1), wishes)
+    check_one_change(tangles.scrambled(edit rng, intended, 1), wishes)
   }
 }
 
@@ -481,7 +444,7 @@ test "one wrong setting on any truck gets advice that's as good in any order" (s
     intended = model.random_truck(edit rng)
     wishes = intended.wishes(0)
     if wishes.is_empty() { continue }
-    _ = compare_orders(edit rng, misset(edit rng, intended, 1), wishes)
+    _ = compare_orders(edit rng, tangles.scrambled(edit rng, intended, 1), wishes)
   }
 }
 
@@ -496,7 +459,7 @@ test "advice does what it says, wherever the trials run out of work" (seed: u64)
 
   intended = model.random_truck(edit rng)
   if intended.wishes(0).is_empty() { return }
-  tangled = misset(edit rng, copy intended, rng.below(10))
+  tangled = tangles.scrambled(edit rng, copy intended, rng.below(10))
   _ = check_cut_short(tangled, intended.wishes(rng.below(4)), rng.below(1 << rng.below(12)))
 }
 
@@ -605,19 +568,9 @@ fn check_other_servers(truck: Truck, wishes: [Wish], suggestions: [Suggestion]) 
 
 test "a server's report has just its rows, and its advice is safe for every server" (seed: u64) {
   var rng = random.new(seed)
+  flaws: List<tangles.Flaw> = [:other_sound, :other_delay]
   for _ in 0..5 {
-    intended = model.with_pictures(edit rng, model.random_truck(edit rng))
-    var wishes = intended.with_picture_rows(edit rng, intended.wishes(rng.below(4)))
-    if wishes.is_empty() { continue }
-
-    // Some sheets ask for what no settings can give.
-    for edit wish in wishes {
-      if wish.channel == model.picture { continue }
-      if rng.below(8) == 0 { wish.sound = model.pick(edit rng, model.sounds.values()) }
-      if rng.below(8) == 0 { wish.delay = rng.below(20) }
-    }
-
-    var truck = misset(edit rng, intended, rng.below(10))
+    var (truck, wishes) = tangles.draw(edit rng, has_pictures: true, flaws: flaws) else continue
     model.spread_out(edit rng, edit truck, edit wishes)
     check_each_server(truck, wishes, if rng.below(4) == 0 { rng.below(2000) } else { usual_work })
   }

@@ -1,5 +1,5 @@
 import ./advice { Advice }
-import ./helpers { read_job }
+import ./helpers { advice_on, read_job }
 import ./report
 
 // Both servers take the router's output, and VT2 takes it through a shuffler, which also has the
@@ -25,13 +25,6 @@ const equipment = """
   shuffle SH.out:1 from in:1
   """
 
-// Returns what follows the paths.
-fn advice_on(rows: Str, server: Str?) -> Text {
-  (job, requests) = read_job(equipment, rows)
-  text = report.write(job, Advice(job, requests, server))
-  text.cut_text("\n\n").1 else panic("a blank line ends the paths")
-}
-
 const picture_held_back = """
   NO SAFE FIX FOUND
   route RTR.out (dump line 1) is shared with other channels
@@ -43,19 +36,21 @@ const picture_held_back = """
   """
 
 test "another server's correct row is protected, and named" {
-  expect advice_on("VT2,a,1,crowd,,0,0\nVT1,a,picture,cam2,,,", "VT1") == picture_held_back
+  expect advice_on(equipment, "VT2,a,1,crowd,,0,0\nVT1,a,picture,cam2,,,", "VT1")
+    == picture_held_back
 }
 
 test "a picture isn't fixed if only another server's change would give a row its sound back" {
   rows = "VT2,a,1,crowd,,40,0\nVT1,a,picture,cam2,,,"
-  expect advice_on(rows, none).ends_with("2 wrong, of which the suggested changes fix 2.\n")
-  expect advice_on(rows, "VT1") == picture_held_back
+  expect advice_on(equipment, rows, none)
+    .ends_with("2 wrong, of which the suggested changes fix 2.\n")
+  expect advice_on(equipment, rows, "VT1") == picture_held_back
 }
 
 test "a change that does nothing for a server isn't suggested, though it's on a wrong row's path" {
   rows = "VT2,a,1,welsh,,0,0\nVT1,a,picture,cam2,,,"
-  expect advice_on(rows, none).contains("after the changes, UNWANTED COMMENTARY")
-  expect advice_on(rows, "VT2") == """
+  expect advice_on(equipment, rows, none).contains("after the changes, UNWANTED COMMENTARY")
+  expect advice_on(equipment, rows, "VT2") == """
     NO SAFE FIX FOUND
     No source in the dump has welsh
         VT2.a:1  WRONG SOUND: crowd at 0 ms; promised welsh at 0 ms

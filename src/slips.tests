@@ -205,7 +205,7 @@ pub fn make_slip(edit rng: Rng, edit truck: Truck, camera_count: Int) {
 pub fn every_routing(truck: Truck, route: Str) -> List<Truck> {
   router = "{route.trim_prefix("route ").cut('.').0}."
   inputs = truck.cables.keys().filter_map(input => input.strip_prefix(router).map(name => "{name}"))
-  (inputs.map(input => "from {input}") + ["off"]).map(choice => misset(truck, [route], choice))
+  (inputs.map(input => "from {input}") + ["off"]).map(choice => with_choice(truck, [route], choice))
 }
 
 pub fn routes(truck: Truck) -> List<Text> {
@@ -244,10 +244,10 @@ pub fn every_shuffle_slip(truck: Truck, camera: Int) -> List<Truck> {
   shuffles = List.filled_by(shuffler_inputs.size, index => "shuffle E{camera}.out:{index + 1}")
   var slipped = List<Truck>()
   for index, shuffle in shuffles {
-    slipped.push(misset(truck, [shuffle], "off"))
+    slipped.push(with_choice(truck, [shuffle], "off"))
     for other, input in shuffler_inputs {
       delay = if other == index { 80 } else { 40 }
-      slipped.push(misset(truck, [shuffle], "from {input} delay {delay}"))
+      slipped.push(with_choice(truck, [shuffle], "from {input} delay {delay}"))
     }
   }
 
@@ -255,13 +255,13 @@ pub fn every_shuffle_slip(truck: Truck, camera: Int) -> List<Truck> {
     var swapped = copy truck
     exchange(edit swapped, pair[0], pair[1])
     slipped.push(swapped)
-    slipped.push(misset(truck, pair, "off"))
+    slipped.push(with_choice(truck, pair, "off"))
   }
 
   slipped
 }
 
-fn misset(take truck: Truck, settings: [Text], choice: Str) -> Truck {
+fn with_choice(take truck: Truck, settings: [Text], choice: Str) -> Truck {
   for setting in settings { truck.settings[setting] = choice }
   truck
 }
