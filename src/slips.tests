@@ -74,6 +74,11 @@ pub fn with_pictures(take truck: Truck, camera_count: Int, bits: Int) -> Truck {
   truck
 }
 
+pub fn truck_with_pictures(edit rng: Rng, camera_count: Int) -> Truck {
+  ordinary = ordinary_truck(edit rng, camera_count)
+  with_pictures(ordinary, camera_count, rng.below(1 << camera_count))
+}
+
 // Also brings each camera to the router through a synchronizer, which makes its picture late.
 pub fn with_synchronizers(take truck: Truck, camera_count: Int) -> Truck {
   for n in 1..=camera_count {
@@ -128,6 +133,9 @@ pub fn with_ties(take truck: Truck, camera_count: Int, ties: Ties) -> Truck {
 
   truck
 }
+
+// The second sheet is for cameras without microphones, which all sound alike.
+pub const timed_channels: List<List<Int>> = [[1, 2, 3, 4, 5], [3, 4], [1, 2]]
 
 // Promises each input's picture, and times these channels by it.
 pub fn timed_sheet(edit rng: Rng, truck: Truck, camera_count: Int, channels: [Int]) -> List<Wish> {
