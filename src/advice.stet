@@ -1,9 +1,8 @@
 // Works out what the report has to say, before it's put into words.
 import ./dump { Dump }
 import ./faults { Fault, is_correct, is_no_worse }
-import ./plan { Conflict, Plan }
+import ./plan { Conflict, Plan, usual_work }
 import ./recording { Recording, is_recorded, record }
-import ./rework { usual_work }
 import ./safety { is_always_correct, is_mixture }
 import ./sheet { Request, Timing }
 import ./tracing { Trace, is_path }

@@ -2,11 +2,11 @@
 import ./advice { Advice }
 import ./helpers { read_job }
 import ./model { Truck, Wish }
+import ./plan { usual_work }
 import ./reader {
   Suggestion, channel_on, foretold, heading_over, section, suggestions_in, unfixed_entry,
 }
 import ./report
-import ./rework { usual_work }
 
 pub fn report_on(
   truck: Truck,

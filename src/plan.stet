@@ -4,12 +4,18 @@ import ./dump { Dump }
 import ./faults { is_correct, is_no_worse }
 import ./reach { Layout }
 import ./recording { record }
+import ./reroute
 import ./rework
 import ./safety { is_always_correct }
 import ./search { Repair }
 import ./share
 import ./sheet { Promise, Request }
+import ./trials
 import ./truck { Setting, Settings }
+
+// A stage of the search begins no trial after this much work, which takes a second or two. See
+// `Draft.work`, and `run_stages` for how it's shared out.
+pub const usual_work = 40_000_000
 
 // The setting that would fix a channel, and the rows that changing it would spoil.
 pub data Conflict { setting: Setting, spoiled: List<Row> }
@@ -24,7 +30,7 @@ pub fn make(
   dump: Dump,
   requests: [Request],
   server: Str? = none,
-  work_allowed: Int = rework.usual_work,
+  work_allowed: Int = usual_work,
 ) -> Plan {
   // A channel that was correct stays correct, whichever of the changes are made.
   claim every request in requests {
@@ -72,28 +78,50 @@ fn propose(dump: Dump, requests: [Request], server: Str?, work_allowed: Int) -> 
   layout = Layout(dump.wiring, dump.settings)
   var draft = Draft(dump, requests), conflicts = Map<Row, Conflict>()
   rows = wrong_rows(draft)
-  repair_all(edit draft, edit conflicts, layout)
-  var work_left = work_allowed
-  if rework.improve(edit draft, layout, rows, edit work_left) {
-    repair_all(edit draft, edit conflicts, layout)
-  }
-
-  // These come last, so that they only ever replace finished advice with better.
-  while rework.uncross(edit draft, layout, rows, edit work_left) {
-    repair_all(edit draft, edit conflicts, layout)
-  }
-
-  // Two wrong routes can make enough rows wrong to use up the work above, so this has its own.
-  if rework.try_reroutings(edit draft, layout, rows, work_allowed / 8) {
-    repair_all(edit draft, edit conflicts, layout)
-  }
-
+  run_stages(edit draft, edit conflicts, layout, rows, work_allowed)
   if server is not none {
     own = rows.filter(row => requests[row].is_wanted(dump.wiring, server))
     draft = share.cut(draft, own, edit conflicts)
   }
 
   Plan { settings: draft.settings, conflicts }
+}
+
+// The whole search, in order. Each stage after the first only replaces the draft with a better one,
+// which may clear the way for more repairs. The rows are those that are wrong in the dump.
+fn run_stages(
+  edit draft: Draft,
+  edit conflicts: Map<Row, Conflict>,
+  layout: Layout,
+  rows: [Row],
+  work_allowed: Int,
+) {
+  from layout, rows
+
+  // 1. Repair one row at a time. This has no limit on its work.
+  repair_all(edit draft, edit conflicts, layout)
+
+  // 2. Start over. This has an allowance to itself, so whichever draft wins has a full one for 3.
+  var restart_work = work_allowed
+  has_restarted = trials.run(rework.start_over, edit draft, layout, rows, edit restart_work)
+
+  // 3. Blame each setting on a wrong row's path in turn.
+  var shared_work = work_allowed
+  has_reblamed = trials.run(rework.blame_each_setting, edit draft, layout, rows, edit shared_work)
+  if has_restarted or has_reblamed { repair_all(edit draft, edit conflicts, layout) }
+
+  // 4. Exchange two of a router's routes, with the work that 3 has left.
+  while trials.run(rework.uncross_routes, edit draft, layout, rows, edit shared_work) {
+    repair_all(edit draft, edit conflicts, layout)
+  }
+
+  // 5. Set one or two routes every way. Two wrong routes can make enough rows wrong to use up the
+  // shared work, so this has its own. It's only an eighth because it's spent whether or not it
+  // helps. On 96 cameras that adds a few tenths of a second, and is enough for about six pairs.
+  var rerouting_work = work_allowed / 8
+  if trials.run(reroute.reset_routes, edit draft, layout, rows, edit rerouting_work) {
+    repair_all(edit draft, edit conflicts, layout)
+  }
 }
 
 // One repair can clear the way for another, so any progress starts the efforts again. Each repair

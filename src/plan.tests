@@ -28,7 +28,7 @@ const equipment = """
   """
 
 // Returns the changed lines, and then the conflicts. Lines and rows are separated by "; ".
-fn suggested(settings: Str, rows: Str, work_allowed: Int = rework.usual_work) -> List<Text> {
+fn suggested(settings: Str, rows: Str, work_allowed: Int = usual_work) -> List<Text> {
   (job, requests) =
     read_job("{equipment}\n{settings.replace("; ", "\n")}", rows.replace("; ", "\n"))
   plan = make(job, requests, work_allowed: work_allowed)
@@ -267,7 +267,7 @@ test "a picture only takes more changes to pass a shuffler if that fixes a sound
 
 test "a picture that takes two changes gets a route before a sound that takes one" {
   far = "source FAR; router HUB; picture FAR.out far; cable FAR.out to HUB.far; cable HUB.out to RTR.hub"
-  work_allowed = each(0, rework.usual_work)
+  work_allowed = each(0, usual_work)
   expect suggested(far, "VT,a,1,english,,0,0; VT,a,picture,far,,,", work_allowed).sorted()
     == ["route HUB.out from far", "route RTR.a from hub", "row 0: route RTR.a spoils [1]"]
 }

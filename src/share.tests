@@ -6,9 +6,9 @@ import ./checks {
 }
 import ./helpers { advice_on, read_job }
 import ./model { Truck, Wish }
+import ./plan { usual_work }
 import ./reader { Suggestion, channel_on, foretold, section, suggestions_in }
 import ./report
-import ./rework { usual_work }
 import ./slips { timed_channels, truck_with_pictures }
 import ./tangles
 
