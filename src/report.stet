@@ -2,8 +2,10 @@
 import ./advice { Advice, Finding, Problem }
 import ./dump { Dump }
 import ./faults { Fault }
+import ./plan { Conflict }
 import ./tracing { Trace }
-import ./truck { Change, PortId, Setting, Wiring, choice_for, picture_on }
+import ./truck { Change, Setting, Wiring, choice_for }
+import ./unfixed { Obstacle, Reason, Wanted }
 import ./wording { point_name, port_name, setting_line, setting_name, sound_name }
 
 pub fn write(dump: Dump, advice: Advice) -> Text {
@@ -111,83 +113,48 @@ fn other_needs(changes: [Change], problem: Problem, under: Setting) -> Text {
 fn unfixed_section(dump: Dump, advice: Advice) -> Text {
   var groups = Map<Text, Text>()
   for problem in advice.problems {
-    fault = problem.planned.fault else continue
-    cause = if fault == :not_timed { picture_problem(advice, problem) } else { problem }
-    edit lines = groups.get_or_insert(unfixed_heading(dump, cause), "")
+    if problem.planned.fault is none { continue }
+    Reason { obstacle, conflict } = unfixed.reason(dump, advice.problems, problem)
+    edit lines = groups.get_or_insert(unfixed_heading(dump, obstacle), "")
     lines.add("    {verdict(dump.wiring, problem.now)}\n{what_remains(problem)}")
-    if fault != :not_timed and problem.conflict is some(shared) {
-      spoiled =
-        shared.spoiled.map(row => point_name(dump.wiring, advice.findings[row].request.point))
-      remedy = if cut_off_at(problem) is none {
-        "fixing it there"
-      } else {
-        "changing {setting_title(dump, shared.setting)} instead"
-      }
-
-      lines.add("        {remedy} could spoil {spoiled.join(", ")}\n")
-    }
+    if conflict is some(shared) { lines.add(could_spoil(dump, advice, obstacle, shared)) }
   }
 
   if groups.is_empty() { return "" }
   "\nNO SAFE FIX FOUND\n" + groups.map((heading, lines) => "{heading}\n{lines}").join("")
 }
 
-fn picture_problem(advice: Advice, sound: Problem) -> read Problem {
-  picture = picture_on(sound.now.request.point.port)
-  advice.problems.first_where(problem => problem.now.request.point == picture)
-    else panic("a sound is only left not timed if its picture row is wrong")
+fn unfixed_heading(dump: Dump, obstacle: Obstacle) -> Text {
+  match obstacle {
+    :shared_setting(setting) => "{setting_title(dump, setting)} is shared with other channels"
+    :no_cable(input) => "{port_name(dump.wiring, input)} has no cable"
+    :missing_server(input) => "The dump has no server named {dump.wiring.ports[input].device}"
+    :missing_input(input) => "The dump has no input named {port_name(dump.wiring, input)}"
+    :no_delay_setting => "No delay setting on the path can make up the difference"
+    :no_setting => "No setting is on the path"
+    :no_source(wanted) => "No source in the dump has {wanted_name(wanted)}"
+    :no_free_way(wanted) =>
+      "No free routes or shuffles were found to bring {wanted_name(wanted)} here"
+  }
 }
 
-fn unfixed_heading(dump: Dump, problem: Problem) -> Text {
-  shared = problem.conflict else return obstacle(dump, problem)
-  if cut_off_at(problem) is some(input) { return no_cable_heading(dump.wiring, input) }
-  "{setting_title(dump, shared.setting)} is shared with other channels"
+fn wanted_name(wanted: Wanted) -> Text {
+  match wanted {
+    :sound(sound) => sound_name(sound)
+    :picture(name) => "the picture {name}"
+  }
 }
 
-// Returns the input with no cable at which a row's path ends, unless the changes bring the row
-// nearer to its promise.
-fn cut_off_at(problem: Problem) -> PortId? {
-  is_helped = faults.distance(problem.planned.fault) < faults.distance(problem.now.fault)
-  if is_helped { none } else { end_without_cable(problem.now.recording.trace) }
-}
-
-fn end_without_cable(trace: Trace) -> PortId? {
-  :ends(:no_cable | :missing_input) = trace.outcome else return none
-  trace.steps.last()?.point.port
-}
-
-fn no_cable_heading(wiring: Wiring, input: PortId) -> Text {
-  "{port_name(wiring, input)} has no cable"
-}
-
-// Says why a channel is left wrong, when no other channel stands in its way.
-fn obstacle(dump: Dump, problem: Problem) -> Text {
-  finding = problem.planned
-  (wiring, fault) = (dump.wiring, finding.fault)
-  if fault == :missing_server {
-    return "The dump has no server named {wiring.ports[finding.request.point.port].device}"
+// The setting is named here, unless the heading has named it.
+fn could_spoil(dump: Dump, advice: Advice, obstacle: Obstacle, conflict: Conflict) -> Text {
+  remedy = if obstacle is :shared_setting(_) {
+    "fixing it there"
+  } else {
+    "changing {setting_title(dump, conflict.setting)} instead"
   }
 
-  if fault == :missing_input {
-    return "The dump has no input named {port_name(wiring, finding.request.point.port)}"
-  }
-
-  if fault == :out_of_step {
-    return "No delay setting on the path can make up the difference"
-  }
-
-  (wanted, is_in_dump) = match finding.request.promise {
-    :silence => return "No setting is on the path"
-    :sound(sound, _) => (sound_name(sound), dump.has_sound(sound))
-    :picture(name) => ("the picture {name}", dump.has_picture(name))
-  }
-
-  if not is_in_dump { return "No source in the dump has {wanted}" }
-  if (end_without_cable(finding.recording.trace) else cut_off_at(problem)) is some(input) {
-    return no_cable_heading(wiring, input)
-  }
-
-  "No free routes or shuffles were found to bring {wanted} here"
+  spoiled = conflict.spoiled.map(row => point_name(dump.wiring, advice.findings[row].request.point))
+  "        {remedy} could spoil {spoiled.join(", ")}\n"
 }
 
 fn what_remains(problem: Problem) -> Text {
