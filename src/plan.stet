@@ -71,7 +71,7 @@ table Effort       | is_for_sounds: Bool | allows_detours: Bool | must_be_comple
 }
 
 fn Effort.accepts(self, repair: Repair) -> Bool {
-  (repair.is_complete or not @must_be_complete) and (repair.changes.size == 1 or @allows_detours)
+  (repair.is_complete() or not @must_be_complete) and (repair.changes.size == 1 or @allows_detours)
 }
 
 fn propose(dump: Dump, requests: [Request], server: Str?, work_allowed: Int) -> Plan {

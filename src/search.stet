@@ -14,38 +14,63 @@ pub data Repair {
   change_count: Int,  // Putting a setting back as the dump has it doesn't count.
   effect: Effect,
 
-  // If not, it brings the right sound and no delay setting can finish the job, or it brings the
-  // right picture and strands a sound.
-  is_complete: Bool,
-
-  offset: i128,  // how far the channel would be from its promised delay
-
   // The settings that the channel would newly share with wrong ones, whose repair it may then
   // block.
   borrowed_count: Int,
+  fit: Fit,
+}
+
+// The part of a repair's worth that's judged in one way for a sound, and in another for a picture.
+pub data Fit {
+  shortfall: Shortfall?,
+  moved_count: Int = 0,  // the right sounds that are moved, where that counts against it
+  offset: i128 = 0,      // how far a sound would be from its promised delay
   route_count: Int = 0,  // on a picture's path
 }
 
+// What a repair leaves undone.
+pub type Shortfall =
+  | timing          // It brings the right sound, and no delay setting can finish the job.
+  | stranded_sound  // It brings the right picture, and leaves a wrong sound there with no shuffle.
+
 pub fn Repair.is_safe(self) -> Bool { @effect.spoiled.is_empty() }
 
-// Lower is better. Ties go to the first, which is the nearest to the server and so affects least.
-fn Repair.rank(self) -> (Bool, Bool, Int, Int, Int, Int, Int, Int, i128, Int) {
-  (
-    not @is_safe(),
-    not @is_complete,
-    @change_count,
-    @effect.spoiled.size,
-    @effect.moved_count,  // A row that's right holds on to whatever it's moved onto.
-    @effect.displaced_count - @effect.fixed_count,
-    @borrowed_count,
-    -@effect.improved_count,
-    @offset,
-    @route_count,
-  )
+pub fn Repair.is_complete(self) -> Bool { @fit.shortfall is none }
+
+// Lower is better, and each field outranks those below it. Ties go to the first repair, which is
+// the nearest to the server and so affects least.
+data Rank {
+  is_unsafe: Bool,
+  is_incomplete: Bool,
+  change_count: Int,
+  spoiled_count: Int,
+  moved_count: Int,  // A row that's right holds on to whatever it's moved onto.
+  net_displaced_count: Int,
+  borrowed_count: Int,
+  minus_improved_count: Int,
+  offset: i128,
+  route_count: Int,
+}
+
+Rank is Ordered
+
+fn Repair.rank(self) -> Rank {
+  Rank {
+    is_unsafe: not @is_safe(),
+    is_incomplete: not @is_complete(),
+    change_count: @change_count,
+    spoiled_count: @effect.spoiled.size,
+    moved_count: @fit.moved_count,
+    net_displaced_count: @effect.displaced_count - @effect.fixed_count,
+    borrowed_count: @borrowed_count,
+    minus_improved_count: -@effect.improved_count,
+    offset: @fit.offset,
+    route_count: @fit.route_count,
+  }
 }
 
 fn Repair.beats_any_with(self, change_count: Int) -> Bool {
-  @is_safe() and @is_complete and @change_count < change_count
+  @is_safe() and @is_complete() and @change_count < change_count
 }
 
 // Tries one change of selection, and with `allows_detours`, more and more of them. If every repair
@@ -189,29 +214,50 @@ fn consider(edit best: Repair?, edit draft: Draft, changes: Settings, row: Row, 
 
   for candidate in take candidates {
     if blamed is some(setting) and not candidate.has(setting) { continue }
-    repaired = draft.preview(candidate, row)
-    var repair = Repair {
-      effect: draft.effect_of(candidate),
-      is_complete: faults.find(draft.dump, promise, repaired) is none,
-      offset: faults.due_delay(promise, repaired).map(due => (repaired.trace.delay - due).abs())
-        else 0,
-      borrowed_count: repaired.settings(draft.dump.wiring).count(setting => {
-        not draft.depends_on(row, setting) and draft.serves_wrong_row(setting)
-      }),
-      change_count: candidate.count((setting, choice) => draft.differs_from_dump(setting, choice)),
-      changes: candidate,
-    }
-
-    // A picture takes its input's sounds with it wherever it goes, so moving them costs nothing.
-    // But it should leave them a shuffler if they need one, and tie up no more routes than it has
-    // to.
-    if draft.is_picture(row) {
-      repair.effect.moved_count = 0
-      repair.is_complete = not draft.strands_sound(repair.changes, row)
-      repair.route_count = repaired.settings(draft.dump.wiring).size
-    }
-
+    repair = assess(edit draft, candidate, row)
     if best is some(earlier) and earlier.rank() <= repair.rank() { continue }
     best = repair
+  }
+}
+
+// The changes have to bring the row its sound, its picture or its silence.
+fn assess(edit draft: Draft, take changes: Settings, row: Row) -> Repair {
+  repaired = draft.preview(changes, row)
+  effect = draft.effect_of(changes)
+  path = repaired.settings(draft.dump.wiring)
+  fit = if draft.is_picture(row) {
+    picture_fit(edit draft, changes, row, path)
+  } else {
+    sound_fit(draft, row, repaired, effect)
+  }
+
+  Repair {
+    change_count: changes.count((setting, choice) => draft.differs_from_dump(setting, choice)),
+    borrowed_count: path.count(setting => {
+      not draft.depends_on(row, setting) and draft.serves_wrong_row(setting)
+    }),
+    changes,
+    effect,
+    fit,
+  }
+}
+
+// This is for promised silence too.
+fn sound_fit(draft: Draft, row: Row, repaired: Recording, effect: Effect) -> Fit {
+  promise = draft.requests[row].promise
+  Fit {
+    shortfall: if faults.find(draft.dump, promise, repaired) is none { none } else { :timing },
+    moved_count: effect.moved_count,
+    offset: faults.due_delay(promise, repaired).map(due => (repaired.trace.delay - due).abs())
+      else 0,
+  }
+}
+
+// A picture takes its input's sounds with it wherever it goes, so moving them costs nothing. But it
+// should leave them a shuffler if they need one, and tie up no more routes than it has to.
+fn picture_fit(edit draft: Draft, changes: Settings, row: Row, path: [Setting]) -> Fit {
+  Fit {
+    shortfall: if draft.strands_sound(changes, row) { :stranded_sound } else { none },
+    route_count: path.size,
   }
 }
