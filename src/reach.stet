@@ -13,6 +13,7 @@ pub type Layout {
   pub readonly wiring: read Wiring,
   panels: Map<Text, Panel> = Map(),
   cables: Map<PortId, List<PortId>> = Map(),
+  passes: Map<PortId, List<PortId>> = Map(),  // the shuffler outputs that have each input's picture
 }
 
 pub fn Layout.new(wiring: Wiring, settings: Settings) -> Layout {
@@ -29,6 +30,7 @@ pub fn Layout.new(wiring: Wiring, settings: Settings) -> Layout {
     }
   }
 
+  for output, pass in wiring.passes { layout.passes.get_or_insert(pass.input, []).push(output) }
   for setting, _ in settings {
     if setting is :shuffle(point) {
       layout.panels[wiring.ports[point.port].device].settings.push(setting)
@@ -57,7 +59,7 @@ pub type Reach {
   pub readonly newest_inputs: List<Point> = [],
   links: Map<Point, Link> = Map(),
   routes: Map<PortId, List<PortId>> = Map(),  // the outputs that select each input
-  shuffles: Map<Point, List<Point>> = Map(),  // the same for shuffles, and for passed pictures
+  shuffles: Map<Point, List<Point>> = Map(),  // the same for shuffles
 
   // A second way into a device leads nowhere new. A router has to be entered on each channel.
   entered: Set<(Text, Channel?)> = Set(),
@@ -75,10 +77,6 @@ pub fn Reach.of_sound(layout: Layout, settings: Settings, sound: Sound) -> Reach
 
 pub fn Reach.of_picture(layout: Layout, settings: Settings, name: Str) -> Reach {
   var reach = Reach.unstarted(settings), sources = Map<Point, Link>()
-  for output, pass in layout.wiring.passes {
-    reach.shuffles.get_or_insert(picture_on(pass.input), []).push(picture_on(output))
-  }
-
   for output, shown in layout.wiring.pictures {
     if shown.name == name { sources[picture_on(output)] = :source }
   }
@@ -154,7 +152,10 @@ fn Reach.spread(edit self, layout: Layout, starts: Map<Point, Link>) {
       for port in ports { pending.push((Point { ..point, port }, :carried(point))) }
     }
 
-    if @shuffles.get(point) is some(outputs) {
+    if point.channel is :picture {
+      outputs = layout.passes.get(point.port) else continue
+      for output in outputs { pending.push((picture_on(output), :carried(point))) }
+    } else if @shuffles.get(point) is some(outputs) {
       for output in outputs { pending.push((output, :carried(point))) }
     }
   }
