@@ -52,7 +52,8 @@ pub fn Draft.fault(self, row: Row) -> Fault? { @statuses[row].fault }
 
 pub fn Draft.is_picture(self, row: Row) -> Bool { @requests[row].promise is :picture(_) }
 
-pub fn Draft.has_its_sound(self, row: Row) -> Bool {
+// This is true of any row that's correct, including a picture or silence.
+pub fn Draft.is_right_apart_from_timing(self, row: Row) -> Bool {
   @fault(row) is none | some(:out_of_step | :not_timed)
 }
 
@@ -199,12 +200,12 @@ pub fn Draft.accept(edit self, changes: Settings) {
 pub fn Draft.withdraw(edit self, settings: [Setting]) { @accept(@as_in_dump(settings)) }
 
 // Withdraws any change that later ones have taken every wrong channel away from. An open row
-// doesn't count unless it has its sound.
+// doesn't count unless it's right apart from its timing.
 pub fn Draft.withdraw_idle_changes(edit self) {
   @work += @settings.size
   @withdraw(@changes().filter(setting => {
     rows = @dependents.get(setting) else return true
-    rows.all(row => @was_correct(row) or (@is_open(row) and not @has_its_sound(row)))
+    rows.all(row => @was_correct(row) or (@is_open(row) and not @is_right_apart_from_timing(row)))
   }))
 }
 

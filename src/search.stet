@@ -139,7 +139,7 @@ fn leads_for(
   var leads: List<Lead> = [Lead { reach, steps: free_steps(layout, now.trace, blamed) }]
 
   // A sound can also be brought into step by sending its picture another way.
-  if draft.has_its_sound(row)
+  if draft.is_right_apart_from_timing(row)
       and promise.timed_by() is some(name)
       and now.picture is some(picture) {
     leads.push(Lead {
@@ -200,7 +200,7 @@ fn consider(edit best: Repair?, edit draft: Draft, changes: Settings, row: Row, 
   recording = draft.preview(changes, row)
   candidates: List<Settings> = match (faults.find(draft.dump, promise, recording), promise) {
     (none, _) => [changes]
-    (some(:not_timed), _) if not draft.has_its_sound(row) => [changes]
+    (some(:not_timed), _) if not draft.is_right_apart_from_timing(row) => [changes]
     (some(:out_of_step), :sound(_, Timing { tolerance, .. })) => {
       due = faults.due_delay(promise, recording) else panic("a sound is out of step with something")
       var adjusted = timing.adjustments(

@@ -119,7 +119,7 @@ fn take_turn(edit trial: Draft, layout: Layout, row: Row, blamed: Setting?) -> B
 // precedence, so that a row can't lose a setting that it needs to any that come after it.
 data Score {
   are_wrong: List<Bool>,
-  lack_their_sound: List<Bool>,
+  are_wrong_apart_from_timing: List<Bool>,
   change_count: Int,
   inexact_count: Int,  // the changed delays that give no row exactly the delay that it was promised
   depth: Int,          // how many settings lie between each change and the nearest server, in all
@@ -145,7 +145,7 @@ fn score(draft: Draft, rows: [Row]) -> Score {
   changes = draft.changes()
   Score {
     are_wrong: rows.map(row => draft.fault(row) is not none),
-    lack_their_sound: rows.map(row => not draft.has_its_sound(row)),
+    are_wrong_apart_from_timing: rows.map(row => not draft.is_right_apart_from_timing(row)),
     change_count: changes.size,
     inexact_count: changes.count(setting => draft.is_retimed(setting) and not exact.has(setting)),
     depth: depths.values().sum(),
