@@ -1,6 +1,6 @@
 // Makes the report on a truck of the model, and compares what it says with what the model does.
 import ./advice { Advice }
-import ./helpers { read_job }
+import ./helpers { read_files }
 import ./model { Truck, Wish }
 import ./plan { usual_work }
 import ./reader {
@@ -14,8 +14,8 @@ pub fn report_on(
   work_allowed: Int = usual_work,
   server: Str? = none,
 ) -> Text {
-  (job, requests) = read_job(truck.dump_text(), wishes.map(wish => wish.row()).join("\n"))
-  report.write(job, Advice(job, requests, server, work_allowed))
+  (dump, requests) = read_files(truck.dump_text(), wishes.map(wish => wish.row()).join("\n"))
+  report.write(dump, Advice(dump, requests, server, work_allowed))
 }
 
 pub fn carried_out(take truck: Truck, suggestions: [Suggestion]) -> Truck {

@@ -1,7 +1,7 @@
-import ./helpers { read_job }
+import ./helpers { read_files }
 
 // Both cameras carry the crowd on channel 2, and the spare doesn't.
-const equipment = """
+const dump_text = """
   source CAMS
   router RTR
   server VT
@@ -17,27 +17,27 @@ const equipment = """
   """
 
 fn selecting(input: Str) -> Settings {
-  dump.read("{equipment}\nroute RTR.out from {input}").settings
+  dump.read("{dump_text}\nroute RTR.out from {input}").settings
 }
 
 test "trying a change says what it fixes and spoils, and leaves the draft as it was" {
   // A channel that's only late can be spoiled too, but only one that's right counts as moved.
   (crowd_delay, moved_count) = each((0, 1), (40, 0))
-  (job, requests) = read_job(
-    "{equipment}\nroute RTR.out from one",
+  (dump, requests) = read_files(
+    "{dump_text}\nroute RTR.out from one",
     "VT,a,1,cam2,,0,0\nVT,a,2,crowd,,{crowd_delay},0",
   )
-  var draft = Draft(job, requests)
+  var draft = Draft(dump, requests)
   expect draft.effect_of(selecting("two"))
     == Effect { fixed_count: 1, improved_count: 1, moved_count }
   expect draft.effect_of(selecting("spare")).spoiled == [1]
   expect draft.preview(selecting("spare"), 1).trace.outcome == :ends(:unused_channel)
-  expect draft.settings == job.settings and draft.fault(0) == :wrong_sound
+  expect draft.settings == dump.settings and draft.fault(0) == :wrong_sound
 }
 
 test "an open row is displaced and not spoiled, until it's closed" {
-  (job, requests) = read_job(equipment, "VT,a,1,cam2,,0,0")
-  var draft = Draft(job, requests)
+  (dump, requests) = read_files(dump_text, "VT,a,1,cam2,,0,0")
+  var draft = Draft(dump, requests)
   draft.accept(selecting("two"))
   draft.reopen([0])
   expect draft.effect_of(selecting("one")) == Effect { displaced_count: 1 }
@@ -46,8 +46,8 @@ test "an open row is displaced and not spoiled, until it's closed" {
 }
 
 test "a row that the plan has fixed is protected from then on" {
-  (job, requests) = read_job(equipment, "VT,a,1,cam2,,0,0")
-  var draft = Draft(job, requests)
+  (dump, requests) = read_files(dump_text, "VT,a,1,cam2,,0,0")
+  var draft = Draft(dump, requests)
   expect draft.effect_of(selecting("one")).spoiled == [] and draft.settings.is_empty()
   draft.accept(selecting("two"))
   expect draft.fault(0) is none and draft.effect_of(selecting("one")).spoiled == [0]

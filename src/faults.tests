@@ -3,10 +3,10 @@ import ./tracing { Trace }
 import ./truck { Sound }
 
 fn fault(promise: Promise, end: End, delay: Int = 40, picture: Trace? = none) -> Fault? {
-  booth = dump.read(
+  dump = dump.read(
     "source BOX\nsound BOX.a:1 commentary english mono\nsound BOX.a:2 commentary welsh mono"
   )
-  find(booth, promise, Recording { trace: ending(end, delay), picture })
+  find(dump, promise, Recording { trace: ending(end, delay), picture })
 }
 
 fn ending(end: End, delay: Int) -> Trace { Trace { steps: [], outcome: :ends(end), delay } }

@@ -28,11 +28,11 @@ fn check_truck(sheet_path: Path, dump_path: Path, server: Str?) -> Report {
   // them.
   claim if succeeds {
     any sheet.read returned rows {
-      any Advice.new(equipment, asked, named, _) returned given {
+      any Advice.new(dump, asked, named, _) returned given {
         asked == rows
           and named == server
           and (server is none or not given.shown.is_empty())
-          and result.text == report.write(equipment, given)
+          and result.text == report.write(dump, given)
           and result.is_all_correct == every finding in given.shown { finding.fault is none }
       }
     }
@@ -40,17 +40,17 @@ fn check_truck(sheet_path: Path, dump_path: Path, server: Str?) -> Report {
 
   sheet_text = io.read_text(sheet_path)
   dump_text = io.read_text(dump_path)
-  var truck = dump.read(dump_text) catch problem { fail BadFile { path: dump_path, problem } }
-  requests = sheet.read(sheet_text, edit truck) catch problem {
+  var dump = dump.read(dump_text) catch problem { fail BadFile { path: dump_path, problem } }
+  requests = sheet.read(sheet_text, edit dump) catch problem {
     fail BadFile { path: sheet_path, problem }
   }
 
-  if server is some(name) and not requests.any(request => request.is_wanted(truck.wiring, server)) {
+  if server is some(name) and not requests.any(request => request.is_wanted(dump.wiring, server)) {
     fail NoRows { server: name }
   }
 
-  found = Advice(truck, requests, server)
-  Report { text: report.write(truck, found), is_all_correct: found.problems.is_empty() }
+  found = Advice(dump, requests, server)
+  Report { text: report.write(dump, found), is_all_correct: found.problems.is_empty() }
 }
 
 fn report_error(exit_code: u8, message: Str) -> u8 {

@@ -1,8 +1,8 @@
-import ./helpers { read_job }
+import ./helpers { read_files }
 import ./wording
 
 // The router feeds input a of the server directly, and input b through two shufflers in a row.
-const equipment = """
+const dump_text = """
   source SRC
   router RTR
   shuffler UP
@@ -29,13 +29,13 @@ const equipment = """
 
 // Returns the changed lines, and then the conflicts. Lines and rows are separated by "; ".
 fn suggested(settings: Str, rows: Str, work_allowed: Int = usual_work) -> List<Text> {
-  (job, requests) =
-    read_job("{equipment}\n{settings.replace("; ", "\n")}", rows.replace("; ", "\n"))
-  plan = make(job, requests, work_allowed: work_allowed)
-  changed = plan.settings.filter((setting, choice) => job.settings.get(setting) != choice)
-  changed.map((setting, choice) => wording.setting_line(job.wiring, setting, choice))
+  (dump, requests) =
+    read_files("{dump_text}\n{settings.replace("; ", "\n")}", rows.replace("; ", "\n"))
+  plan = make(dump, requests, work_allowed: work_allowed)
+  changed = plan.settings.filter((setting, choice) => dump.settings.get(setting) != choice)
+  changed.map((setting, choice) => wording.setting_line(dump.wiring, setting, choice))
     + plan.conflicts.map((row, conflict) => {
-      "row {row}: {wording.setting_name(job.wiring, conflict.setting)} spoils {conflict.spoiled}"
+      "row {row}: {wording.setting_name(dump.wiring, conflict.setting)} spoils {conflict.spoiled}"
     })
 }
 

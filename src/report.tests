@@ -3,7 +3,7 @@ import ./checks { check_missing_cables, report_on }
 import ./helpers { advice_on }
 import ./slips { truck_with_pictures }
 
-const equipment = """
+const dump_text = """
   route RTR.out from one
   source SRC
   router RTR
@@ -21,7 +21,7 @@ const equipment = """
   """
 
 test "a shared setting is named, with the channels that depend on it" {
-  expect advice_on(equipment, "VT,a,1,cam2,,0,0\nVT,a,2,crowd,,0,0") == """
+  expect advice_on(dump_text, "VT,a,1,cam2,,0,0\nVT,a,2,crowd,,0,0") == """
     NO SAFE FIX FOUND
     route RTR.out (dump line 1) is shared with other channels
         VT.a:1  WRONG SOUND: cam1 at 0 ms; promised cam2 at 0 ms
@@ -33,7 +33,7 @@ test "a shared setting is named, with the channels that depend on it" {
 }
 
 test "a channel that a change affects but doesn't fix says what it will record" {
-  expect advice_on(equipment, "VT,a,1,cam2,,0,0\nVT,a,3,welsh,,0,0") == """
+  expect advice_on(dump_text, "VT,a,1,cam2,,0,0\nVT,a,3,welsh,,0,0") == """
     SUGGESTED CHANGES
     1. route RTR.out (dump line 1)
         now:     route RTR.out from one
@@ -53,7 +53,7 @@ test "a channel that a change affects but doesn't fix says what it will record" 
 }
 
 test "a picture isn't fixed by taking the right sound from a row that it leaves not timed" {
-  expect advice_on(equipment, "VT,a,2,crowd,,picture,0\nVT,a,picture,cam2,,,") == """
+  expect advice_on(dump_text, "VT,a,2,crowd,,picture,0\nVT,a,picture,cam2,,,") == """
     NO SAFE FIX FOUND
     route RTR.out (dump line 1) is shared with other channels
         VT.a:2  NOT TIMED: crowd at 0 ms; promised crowd with the picture
@@ -75,11 +75,11 @@ test "a channel that no setting can fix says why" {
     ("VT,direct,1,silence,,,", "No setting is on the path"),
     ("VT,a,1,crowd,,0,0", "No free routes or shuffles were found to bring crowd here"),
   )
-  expect advice_on(equipment, row).starts_with("NO SAFE FIX FOUND\n{heading}\n")
+  expect advice_on(dump_text, row).starts_with("NO SAFE FIX FOUND\n{heading}\n")
 }
 
 test "a change can't be typed if its line would be read as another, or not at all" {
-  job = dump.read("""
+  dump = dump.read("""
     router A
     router B
     shuffler SH
@@ -88,11 +88,11 @@ test "a change can't be typed if its line would be read as another, or not at al
     shuffle SH.out:1 from in:2 delay 7
     """)
 
-  [a, b, shuffle] = job.settings.map((setting, choice) => Change { setting, choice })
+  [a, b, shuffle] = dump.settings.map((setting, choice) => Change { setting, choice })
     else panic("the dump has three settings")
-  expect can_be_typed(job, [a, b, shuffle, Change { ..shuffle, choice: :off }])
-  expect not can_be_typed(job, [b, Change { ..a, choice: each(b.choice, shuffle.choice) }])
-  expect not can_be_typed(job, [Change { ..shuffle, choice: a.choice }])
+  expect can_be_typed(dump, [a, b, shuffle, Change { ..shuffle, choice: :off }])
+  expect not can_be_typed(dump, [b, Change { ..a, choice: each(b.choice, shuffle.choice) }])
+  expect not can_be_typed(dump, [Change { ..shuffle, choice: a.choice }])
 }
 
 test "whichever cable is out, the rows that it cuts off are put down to it" {

@@ -4,7 +4,7 @@ import ./advice { Advice }
 import ./checks {
   carried_out, check_advice, check_as_good_as_undoing, check_paths, cost, report_on, undoing,
 }
-import ./helpers { read_job }
+import ./helpers { read_files }
 import ./model { Truck, Wish }
 import ./reader { suggestions_in }
 import ./report
@@ -157,8 +157,8 @@ fn compare_orders(edit rng: random.Rng, truck: Truck, wishes: [Wish]) -> (Truck,
   var lines = truck.dump_text().lines().map(line => "{line}"), reordered = copy wishes
   rng.shuffle(edit lines)
   rng.shuffle(edit reordered)
-  (job, requests) = read_job(lines.join("\n"), reordered.map(wish => wish.row()).join("\n"))
-  text = report.write(job, Advice(job, requests))
+  (dump, requests) = read_files(lines.join("\n"), reordered.map(wish => wish.row()).join("\n"))
+  text = report.write(dump, Advice(dump, requests))
   check_paths(truck, reordered, text)
   check_advice(truck, reordered, text)
 

@@ -1,8 +1,8 @@
-import ./helpers { read_job }
+import ./helpers { read_files }
 
 // The crowd reaches router A's three inputs, two of them late. Router B feeds the server, and can
 // take A's output directly or 5 ms late.
-const equipment = """
+const dump_text = """
   source MIC
   router A
   router B
@@ -21,12 +21,12 @@ const equipment = """
 
 // Each pair is what A and B select.
 fn is_safe(row: Str, before: (Str, Str), after: (Str, Str)) -> Bool {
-  (truck, requests) = read_job(routed(before.0, before.1), row)
-  (changed, _) = read_job(routed(after.0, after.1), row)
-  spoils_nothing(truck, requests, changed.settings)
+  (dump, requests) = read_files(routed(before.0, before.1), row)
+  (changed, _) = read_files(routed(after.0, after.1), row)
+  spoils_nothing(dump, requests, changed.settings)
 }
 
-fn routed(a: Str, b: Str) -> Text { "{equipment}\nroute A.out from {a}\nroute B.out from {b}" }
+fn routed(a: Str, b: Str) -> Text { "{dump_text}\nroute A.out from {a}\nroute B.out from {b}" }
 
 test "a correct channel may be moved, if it stays within its tolerance" {
   expect is_safe("VT,a,1,crowd,,0,5", ("direct", "direct"), ("late", "direct"))
@@ -58,6 +58,8 @@ test "a sound stays with its picture if they're delayed alike, however many chan
   expect not is_safe(rows, ("direct", "direct"), ("back", "mic"))
 }
 
+fn settings_in(text: Str) -> Settings { dump.read(text).settings }
+
 // The picture and the sound each have their own route into a shuffler, and can be 5 ms late.
 fn stay_together(tolerance: Int, picture: Str, sound: Str) -> Bool {
   apart = """
@@ -78,12 +80,12 @@ fn stay_together(tolerance: Int, picture: Str, sound: Str) -> Bool {
     shuffle SH.out:1 from sound:1
     """
 
-  (truck, requests) = read_job(
+  (dump, requests) = read_files(
     "{apart}\nroute R.picture from direct\nroute R.sound from direct",
     "VT,a,1,crowd,,picture,{tolerance}\nVT,a,picture,wide,,,",
   )
-  changed = dump.read("{apart}\nroute R.picture from {picture}\nroute R.sound from {sound}")
-  stays_correct(truck.wiring, truck.settings, changed.settings, requests[0])
+  changed = settings_in("{apart}\nroute R.picture from {picture}\nroute R.sound from {sound}")
+  stays_correct(dump.wiring, dump.settings, changed, requests[0])
 }
 
 test "a sound is spoiled by moving its picture, even if another change would move it as well" {
@@ -107,8 +109,8 @@ test "a route that's passed twice is changed for both passes, or for neither" {
     """
 
   // Channel 1 is silent either way. It would only get the crowd by going back, and then not.
-  (truck, requests) = read_job("{reentry}\nroute R.out from back", "VT,a,1,silence,,,")
-  expect spoils_nothing(truck, requests, dump.read("{reentry}\nroute R.out from crowd").settings)
+  (dump, requests) = read_files("{reentry}\nroute R.out from back", "VT,a,1,silence,,,")
+  expect spoils_nothing(dump, requests, settings_in("{reentry}\nroute R.out from crowd"))
 }
 
 // The server is promised the left side at 0 ms. Each of the router's inputs is named for what it
@@ -132,8 +134,8 @@ fn is_no_worse_on(before: Str, after: Str) -> Bool {
     cable R.out to VT.a
     """
 
-  (truck, requests) = read_job("{choices}\nroute R.out from {before}", "VT,a,1,cam1,left,0,0")
-  worsens_nothing(truck, requests, dump.read("{choices}\nroute R.out from {after}").settings)
+  (dump, requests) = read_files("{choices}\nroute R.out from {before}", "VT,a,1,cam1,left,0,0")
+  worsens_nothing(dump, requests, settings_in("{choices}\nroute R.out from {after}"))
 }
 
 test "a late channel has to keep its sound, and a swapped one its source" {

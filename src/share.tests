@@ -4,7 +4,7 @@ import ./checks {
   carried_out, check_advice, check_count, check_listing, check_missing_cables, check_paths,
   check_references, outcome, picked, report_on, worsening,
 }
-import ./helpers { advice_on, read_job }
+import ./helpers { advice_on, read_files }
 import ./model { Truck, Wish }
 import ./plan { usual_work }
 import ./reader { Suggestion, channel_on, foretold, section, suggestions_in }
@@ -14,7 +14,7 @@ import ./tangles
 
 // Both servers take the router's output, and VT2 takes it through a shuffler, which also has the
 // desk.
-const equipment = """
+const dump_text = """
   route RTR.out from one
   source SRC
   router RTR
@@ -46,21 +46,21 @@ const picture_held_back = """
   """
 
 test "another server's correct row is protected, and named" {
-  expect advice_on(equipment, "VT2,a,1,crowd,,0,0\nVT1,a,picture,cam2,,,", "VT1")
+  expect advice_on(dump_text, "VT2,a,1,crowd,,0,0\nVT1,a,picture,cam2,,,", "VT1")
     == picture_held_back
 }
 
 test "a picture isn't fixed if only another server's change would give a row its sound back" {
   rows = "VT2,a,1,crowd,,40,0\nVT1,a,picture,cam2,,,"
-  expect advice_on(equipment, rows, none)
+  expect advice_on(dump_text, rows, none)
     .ends_with("2 wrong, of which the suggested changes fix 2.\n")
-  expect advice_on(equipment, rows, "VT1") == picture_held_back
+  expect advice_on(dump_text, rows, "VT1") == picture_held_back
 }
 
 test "a change that does nothing for a server isn't suggested, though it's on a wrong row's path" {
   rows = "VT2,a,1,welsh,,0,0\nVT1,a,picture,cam2,,,"
-  expect advice_on(equipment, rows, none).contains("after the changes, UNWANTED COMMENTARY")
-  expect advice_on(equipment, rows, "VT2") == """
+  expect advice_on(dump_text, rows, none).contains("after the changes, UNWANTED COMMENTARY")
+  expect advice_on(dump_text, rows, "VT2") == """
     NO SAFE FIX FOUND
     No source in the dump has welsh
         VT2.a:1  WRONG SOUND: crowd at 0 ms; promised welsh at 0 ms
@@ -71,18 +71,18 @@ test "a change that does nothing for a server isn't suggested, though it's on a 
 }
 
 test "a server's own row keeps its sound by a second change, though it stays out of step" {
-  (job, requests) = read_job(
-    equipment.replace("SH.out to VT2.a", "SH.out to VT1.b delay 9"),
+  (dump, requests) = read_files(
+    dump_text.replace("SH.out to VT2.a", "SH.out to VT1.b delay 9"),
     "VT1,b,1,crowd,,0,0\nVT1,a,picture,cam2,,,",
   )
-  expect Advice(job, requests, "VT1").changes.size == 2
-  expect Advice(job, requests, "VT1").changes == Advice(job, requests).changes
+  expect Advice(dump, requests, "VT1").changes.size == 2
+  expect Advice(dump, requests, "VT1").changes == Advice(dump, requests).changes
 }
 
 // VT1 only needs R.out. That leaves VT2.a:2 silent without HUB.feed, which is only on VT1's path by
 // way of a shuffle that's changed for VT2.b.
 test "a fix is held back if it's only safe with a change that none of the server's rows then pass" {
-  (job, requests) = read_job(
+  (dump, requests) = read_files(
     """
       route R.out from old
       source SRC
@@ -107,8 +107,8 @@ test "a fix is held back if it's only safe with a change that none of the server
       """,
     "VT2,b,1,cam1,,1,0\nVT1,a,1,cam1,,3,2\nVT2,a,2,crowd,,4,0",
   )
-  expect Advice(job, requests).problems[1].needs.size == 3
-  expect report.write(job, Advice(job, requests, "VT1")).ends_with("""
+  expect Advice(dump, requests).problems[1].needs.size == 3
+  expect report.write(dump, Advice(dump, requests, "VT1")).ends_with("""
 
     NO SAFE FIX FOUND
     route R.out (dump line 1) is shared with other channels

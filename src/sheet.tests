@@ -5,8 +5,8 @@ import ./tracing
 const header = "server,input,channel,sound,side,delay_ms\n"
 
 fn promises(text: Str) -> List<Promise> {
-  var truck = dump.read("server VT")
-  read(text, edit truck).map(request => request.promise)
+  var dump = dump.read("server VT")
+  read(text, edit dump).map(request => request.promise)
 }
 
 test "a row promises a sound at a time, or silence" {
@@ -54,11 +54,10 @@ test "a spreadsheet's export is read as it comes" {
 }
 
 test "a row that the dump knows nothing of still has a path" {
-  var truck = dump.read("server VT\nrouter RTR\nroute RTR.a off")
-  requests = read("{header}VT,a,1,silence,,\nEVS,a,1,silence,,\nRTR,a,1,silence,,", edit truck)
-  expect requests.map(
-    request => tracing.follow(truck.wiring, truck.settings, request.point).outcome
-  ) == [:ends(:missing_input), :ends(:missing_server), :ends(:missing_server)]
+  var dump = dump.read("server VT\nrouter RTR\nroute RTR.a off")
+  requests = read("{header}VT,a,1,silence,,\nEVS,a,1,silence,,\nRTR,a,1,silence,,", edit dump)
+  expect requests.map(request => tracing.follow(dump.wiring, dump.settings, request.point).outcome)
+    == [:ends(:missing_input), :ends(:missing_server), :ends(:missing_server)]
 }
 
 test "a sheet that's unclear is refused" {
@@ -116,9 +115,9 @@ fn any_promise(edit rng: random.Rng) -> Text {
 
 // Returns the name of each channel that was read.
 fn channels(text: Str) -> List<Text> {
-  var truck = dump.read("server V")
-  read(text, edit truck).map(request => {
-    port = truck.wiring.ports[request.point.port]
+  var dump = dump.read("server V")
+  read(text, edit dump).map(request => {
+    port = dump.wiring.ports[request.point.port]
     "{port.device},{port.name},{channel_name(request.point.channel)}"
   })
 }
