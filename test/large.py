@@ -1,35 +1,12 @@
 #!/usr/bin/env python3
 # Runs the built program, $PROGRAM, on a truck larger than a real one, and on a very long path.
-import os
 import random
 import re
-import subprocess
+
+from harness import Truck, suggestions
 
 CAMERAS = 96  # Each has a shuffler and a server input with 16 channels, and there are 400 routes.
 SPARES = 400 - 2 * CAMERAS
-HEADER = "server,input,channel,sound,side,delay_ms"
-ALL_FIXED = "Checked 1,536 channels: 1,536 wrong, of which the suggested changes fix 1,536."
-
-
-def report_on(dump, sheet, exit_code):
-    with open("dump", "w") as file:
-        file.write("\n".join(dump))
-    with open("sheet", "w") as file:
-        file.write("\n".join([HEADER] + sheet))
-    done = subprocess.run([os.environ["PROGRAM"], "sheet", "dump"], capture_output=True, text=True)
-    assert done.returncode == exit_code, (done.returncode, done.stderr)
-    return done.stdout
-
-
-def run(dump, sheet, exit_code, summary):
-    report = report_on(dump, sheet, exit_code)
-    assert report.splitlines()[-1] == summary, report.splitlines()[-1]
-    return report
-
-
-def suggestions(report):
-    lines = map(str.split, report.splitlines())
-    return {" ".join(words[2:4]): " ".join(words[4:]) for words in lines if words[:2] == ["make", "it:"]}
 
 
 def wiring():
@@ -52,41 +29,30 @@ def settings(camera_of, channel_of, delay):
     return lines
 
 
-def truck(chosen):
-    return wiring() + [f"{name} {choice}" for name, choice in chosen.items()]
-
-
 def sheet(camera_of):
     return [f"V{n},a,{c},cam{camera_of(n, c)}-{c},,40" for n in range(CAMERAS) for c in range(1, 17)]
 
 
-# Every channel has the wrong camera, the wrong channel and the wrong delay.
-plan = sheet(lambda n, c: n)
-chosen = settings(lambda n: (n + 1) % CAMERAS, lambda c: 17 - c, 7)
-report = run(truck(chosen), plan, 1, ALL_FIXED)
-run(truck(chosen | suggestions(report)), plan, 0, "Checked 1,536 channels: all correct.")
-
 intended = settings(lambda n: n, lambda c: c, 39)
+truck = Truck(wiring(), intended, sheet(lambda n, c: n))
 
-
-def expect_undone(slips):
-    report = run(truck(intended | slips), plan, 1, ALL_FIXED)
-    assert suggestions(report) == {name: intended[name] for name in slips}, suggestions(report)
-
+# Every channel has the wrong camera, the wrong channel and the wrong delay.
+truck.expect_fixed(settings(lambda n: (n + 1) % CAMERAS, lambda c: 17 - c, 7), wrong=1536)
 
 # The servers' routes are crossed in pairs, and then in one ring.
-expect_undone({f"route R.v{n}": f"from h{n ^ 1}" for n in range(CAMERAS)})
-expect_undone({f"route R.v{n}": f"from h{(n + 1) % CAMERAS}" for n in range(CAMERAS)})
+truck.expect_undone({f"route R.v{n}": f"from h{n ^ 1}" for n in range(CAMERAS)}, wrong=1536)
+truck.expect_undone({f"route R.v{n}": f"from h{(n + 1) % CAMERAS}" for n in range(CAMERAS)}, wrong=1536)
 
 # Every shuffler is bypassed, and has its first two channels swapped.
-expect_undone(
+truck.expect_undone(
     {f"route R.v{n}": f"from c{n}" for n in range(CAMERAS)}
-    | {f"shuffle H{n}.out:{c}": f"from in:{3 - c} delay 39" for n in range(CAMERAS) for c in (1, 2)}
+    | {f"shuffle H{n}.out:{c}": f"from in:{3 - c} delay 39" for n in range(CAMERAS) for c in (1, 2)},
+    wrong=1536,
 )
 
 # Half of the channels want another camera than their neighbours, so their searches come to nothing.
 torn = sheet(lambda n, c: n if c <= 8 else (n + 1) % CAMERAS)
-run(truck(intended), torn, 1, "Checked 1,536 channels: 768 wrong, of which the suggested changes fix 0.")
+Truck(wiring(), intended, torn).expect_count({}, wrong=768, fixed=0)
 
 CABLES = {words[3]: words[1] for words in map(str.split, wiring()) if words[0] == "cable"}
 
@@ -120,7 +86,7 @@ for n in range(CAMERAS):
         slipped[f"shuffle H{n}.out:{rng.randint(1, 16)}"] = f"from in:{rng.randint(1, 16)} delay 7"
 mixed = sheet(lambda n, c: (n + 1) % CAMERAS if n % 16 == 0 and c == 16 else n)
 promised = {f"{v}.a:{c}": (sound, 40) for v, _, c, sound, _, _ in (row.split(",") for row in mixed)}
-report = report_on(truck(slipped), mixed, 1)
+report = Truck(wiring(), intended, mixed).report(slipped, exit_code=1)
 _, listed, unfixed, _ = report.split("\n\n")
 changes = suggestions(report)
 
@@ -145,4 +111,4 @@ chain = ["source S", "server V", "sound S.out:1 crowd crowd mono", "cable S.out 
 for n in range(100_000):
     onward = "V.a" if n == 99_999 else f"R{n + 1}.in"
     chain += [f"router R{n} latency 3", f"route R{n}.out from in", f"cable R{n}.out to {onward}"]
-run(chain, ["V,a,1,crowd,,300000"], 0, "Checked 1 channel: all correct.")
+Truck(chain, {}, ["V,a,1,crowd,,300000"]).expect_count({}, wrong=0, fixed=0)

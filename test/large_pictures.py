@@ -1,8 +1,7 @@
 #!/usr/bin/env python3
 # Runs the built program, $PROGRAM, on a truck larger than a real one, whose sounds are all timed by
 # their pictures. The cameras have no microphones, so only the picture tells them apart.
-import os
-import subprocess
+from harness import Truck
 
 CAMERAS = range(96)  # Each has a shuffler and a synchronizer, and there are 400 routes.
 CHANNELS = range(1, 17)
@@ -33,59 +32,28 @@ INTENDED = (
     | routes("v", lambda n: f"from h{n}")
     | shuffles(lambda c: f"from desk:{c} delay 39")
 )
-SHEET = (
-    ["server,input,channel,sound,side,delay_ms"]
-    + [f"V{n},a,{c},crowd{c},,picture" for n in CAMERAS for c in CHANNELS]
-    + [f"V{n},a,picture,cam{n},," for n in CAMERAS]
-)
-
-
-# Returns the report's suggestions.
-def run(settings, exit_code, tally, lines=wiring(), server=None):
-    with open("dump", "w") as file:
-        file.write("\n".join(lines + [f"{name} {choice}" for name, choice in settings.items()]))
-    with open("sheet", "w") as file:
-        file.write("\n".join(SHEET))
-    option, rows = (["--server", server], f"17 channels on {server}") if server else ([], "1,632 channels")
-    done = subprocess.run([os.environ["PROGRAM"], *option, "sheet", "dump"], capture_output=True, text=True)
-    assert done.returncode == exit_code, (done.returncode, done.stderr)
-    report = done.stdout.splitlines()
-    assert report[-1] == f"Checked {rows}: {tally}.", report[-1]
-    return {" ".join(w[2:4]): " ".join(w[4:]) for w in map(str.split, report) if w[:2] == ["make", "it:"]}
-
-
-def fixes_for(slips, wrong):
-    changes = run(INTENDED | slips, 1, f"{wrong} wrong, of which the suggested changes fix {wrong}")
-    run(INTENDED | slips | changes, 0, "all correct")
-    assert len(changes) == len(slips), len(changes)
-    return changes
-
-
-def expect_undone(slips, wrong):
-    changes = fixes_for(slips, wrong)
-    assert changes == {name: INTENDED[name] for name in slips}, changes
-
+ROWS = [f"V{n},a,{c},crowd{c},,picture" for n in CAMERAS for c in CHANNELS]
+ROWS += [f"V{n},a,picture,cam{n},," for n in CAMERAS]
+truck = Truck(wiring(), INTENDED, ROWS)
 
 # The servers are crossed in pairs, and then every picture goes through its synchronizer.
-expect_undone(routes("v", lambda n: f"from h{n ^ 1}"), "1,632")
-expect_undone(routes("to-h", lambda n: f"from y{n}"), "1,536")
+crossed = routes("v", lambda n: f"from h{n ^ 1}")
+truck.expect_undone(crossed, wrong=1632)
+truck.expect_undone(routes("to-h", lambda n: f"from y{n}"), wrong=1536)
 
 # Nothing is routed, so each picture has a shorter way to its server than through a shuffler.
-fixes_for(routes("to-h", lambda n: "off") | routes("v", lambda n: "off"), "1,632")
+unrouted = routes("to-h", lambda n: "off") | routes("v", lambda n: "off")
+assert len(truck.expect_fixed(unrouted, wrong=1632)) == len(unrouted)
 
 # Every picture is wrong, and every sound has the wrong channel and the wrong delay.
-fixes_for(
-    routes("to-h", lambda n: f"from c{n ^ 1}") | shuffles(lambda c: f"from desk:{17 - c} delay 7"),
-    "1,632",
-)
+jumbled = routes("to-h", lambda n: f"from c{n ^ 1}") | shuffles(lambda c: f"from desk:{17 - c} delay 7")
+assert len(truck.expect_fixed(jumbled, wrong=1632)) == len(jumbled)
 
 # One server is lined up by its own changes, and its neighbour is still wrong.
-slipped = INTENDED | routes("v", lambda n: f"from h{n ^ 1}")
-changes = run(slipped, 1, "17 wrong, of which the suggested changes fix 17", server="V1")
+changes = truck.expect_fixed(crossed, wrong=17, server="V1")
 assert changes == {"route R.v1": "from h1"}, changes
-run(slipped | changes, 0, "all correct", server="V1")
-run(slipped | changes, 1, "17 wrong, of which the suggested changes fix 17", server="V0")
+truck.expect_count(crossed | changes, wrong=17, fixed=17, server="V0")
 
 # The desk is later than any picture can be made, so every sound's search comes to nothing.
 late = [line + " latency 200" if line == "source DESK" else line for line in wiring()]
-run(INTENDED, 1, "1,536 wrong, of which the suggested changes fix 0", late)
+Truck(late, INTENDED, ROWS).expect_count({}, wrong=1536, fixed=0)

@@ -1,8 +1,7 @@
 #!/usr/bin/env python3
 # Runs the built program, $PROGRAM, on a truck larger than a real one, with two routers. Each camera
 # goes through R to its own shuffler, which adds the crowd, and then over a tie line to R2.
-import os
-import subprocess
+from harness import Truck
 
 CAMERAS = range(96)
 SPARE_TIES = range(100)
@@ -11,7 +10,7 @@ WIRING = ["router R", "router R2", "server VT", "source DESK"]
 WIRING += [f"sound DESK.out:{c} crowd crowd{c} mono" for c in range(3, 17)]
 WIRING += [f"cable R.spare{n} to R2.spare{n}" for n in SPARE_TIES]
 INTENDED = {}
-SHEET = ["server,input,channel,sound,side,delay_ms"]
+ROWS = []
 for n in CAMERAS:
     WIRING += [f"source C{n}", f"shuffler H{n}", f"cable C{n}.out to R.c{n}"]
     WIRING += [f"sound C{n}.out:1 camera cam{n} left", f"sound C{n}.out:2 camera cam{n} right"]
@@ -20,25 +19,14 @@ for n in CAMERAS:
     INTENDED |= {f"route R.to-h{n}": f"from c{n}", f"route R.tie{n}": f"from h{n}"}
     INTENDED |= {f"route R2.v{n}": f"from tie{n}"}
     INTENDED |= {f"shuffle H{n}.out:{c}": f"from {'cam' if c <= 2 else 'desk'}:{c}" for c in range(1, 17)}
-    SHEET += [f"VT,in{n},1,cam{n},left,0", f"VT,in{n},2,cam{n},right,0"]
-    SHEET += [f"VT,in{n},{c},crowd{c},,0" for c in range(3, 17)]
+    ROWS += [f"VT,in{n},1,cam{n},left,0", f"VT,in{n},2,cam{n},right,0"]
+    ROWS += [f"VT,in{n},{c},crowd{c},,0" for c in range(3, 17)]
 
-
-def expect_undone(slips, *option):
-    with open("dump", "w") as file:
-        file.write("\n".join(WIRING + [f"{name} {choice}" for name, choice in (INTENDED | slips).items()]))
-    with open("sheet", "w") as file:
-        file.write("\n".join(SHEET))
-    done = subprocess.run([os.environ["PROGRAM"], *option, "sheet", "dump"], capture_output=True, text=True)
-    assert done.returncode == 1 and "NO SAFE FIX FOUND" not in done.stdout, done.stdout.splitlines()[-1:]
-    lines = map(str.split, done.stdout.splitlines())
-    changes = {" ".join(w[2:4]): " ".join(w[4:]) for w in lines if w[:2] == ["make", "it:"]}
-    assert changes == {name: INTENDED[name] for name in slips}, changes
-
+truck = Truck(WIRING, INTENDED, ROWS)
 
 # The last camera's shuffler and its server input are both given the first camera's.
-expect_undone({"route R.to-h95": "from c0", "route R2.v95": "from tie0"})
+truck.expect_undone({"route R.to-h95": "from c0", "route R2.v95": "from tie0"}, wrong=2)
 
 # Every shuffle is late, and the one server needs all 1,536 changes.
 late = {name: f"{choice} delay 7" for name, choice in INTENDED.items() if name.startswith("shuffle")}
-expect_undone(late, "--server", "VT")
+truck.expect_undone(late, wrong=1536, server="VT")
